@@ -1,0 +1,14 @@
+# Notes
+
+## Open questions about the spec
+- **Does a long silence break the line when it leaves no column empty?** The spec only rules out crossing an empty column. Here the line also breaks between neighboring columns, since the source was quiet there too. Inside one column it stays whole, so that a spike keeps its full height, and the column counts the break.
+- **What happens to a point that's older than the one before it?** The spec promises time order and doesn't say who keeps it. Here such a point is refused, because four points per column aren't enough to tell whether it would have closed a gap. So one wrong timestamp far in the future shuts out the points after it, and a caller that can't trust its source has to screen for that.
+
+## Rules that must always hold
+1. Every point that I'm given to draw is one that I put in, and they come in time order.
+2. No spike is lost: each column in view has its true first, last, lowest and highest point, and they're all drawn.
+3. A chart that doubled its column width is the same as one that started at that width.
+4. No line crosses an empty column when the silence was longer than my gap limit, and no shorter silence breaks the line.
+5. If I repaint only the columns that are said to have changed, I get the same picture as if I'd repainted them all.
+6. The chart never holds more columns than I asked for, however long the series runs.
+7. A point that's refused changes nothing.
