@@ -1,0 +1,37 @@
+// What's kept of the points in one chart column.
+
+// Times are in whatever unit the caller likes. This limit lets the difference between any two of
+// them fit in an Int, and has room for nanoseconds since 1970 until the year 2096.
+pub const max_time = 4_000_000_000_000_000_000
+
+pub type Time = Int where -max_time <= it <= max_time
+pub type Value = F64 where it.is_finite()
+
+// A point that was added to a chart. Points are numbered from 0 as they arrive, which tells apart
+// those that have the same time.
+pub data Point { number: Int, time: Time, value: Value }
+
+// Stands for a run of consecutive points. Where several tie for lowest or highest, it has the
+// earliest.
+pub data Column { first: Point, last: Point, low: Point, high: Point }
+
+pub fn Column.of(point: Point) -> Column {
+  Column { first: point, last: point, low: point, high: point }
+}
+
+// Takes in the run of points that comes right after this one.
+pub fn Column.absorb(edit self, next: Column) {
+  @last = next.last
+  if next.low.value < @low.value { @low = next.low }
+  if next.high.value > @high.value { @high = next.high }
+}
+
+// Returns the kept points in the order that they arrived, each one once.
+pub fn Column.points(self) -> List<Point> {
+  (earlier, later) = if @low.number <= @high.number { (@low, @high) } else { (@high, @low) }
+  var points: List<Point> = [@first]
+  if earlier.number > @first.number { points.push(earlier) }
+  if later.number > earlier.number { points.push(later) }
+  if @last.number > later.number { points.push(@last) }
+  points
+}
