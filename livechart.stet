@@ -3,11 +3,63 @@
 
 pub module
 
-import ./column
+import ./column { max_time }
+import ./view { column_index }
 
-pub type Value = column.Value
-
-pub type Time = column.Time
-
-pub type Point = column.Point
 pub type Column = column.Column
+pub type Point = column.Point
+pub type Time = column.Time
+pub type Value = column.Value
+pub type ColumnCount = view.ColumnCount
+pub type View = view.View
+pub type Width = view.Width
+
+pub data Settings { column_count: ColumnCount, column_width: Width }
+
+// Why a point wasn't added.
+pub type Refusal = time_out_of_range | out_of_order | not_finite
+
+Refusal is Shown {
+  fn text(self) -> Text {
+    match self {
+      :time_out_of_range => "the time is more than {max_time} away from 0"
+      :out_of_order => "the point is older than the one before it"
+      :not_finite => "the value is infinite or not a number"
+    }
+  }
+}
+
+// columns has just the columns in view that have points, from left to right.
+pub type Chart { pub readonly view: View, columns: Deque<Column>, pub readonly newest: Point? }
+
+pub fn Chart.new(settings: Settings) -> Chart {
+  view = View.ending_at(0, settings.column_count, settings.column_width)
+  Chart { view, columns: Deque(), newest: none }
+}
+
+// Adds a point, which may have the same time as the one before it, but not an earlier one.
+pub fn Chart.add(edit self, time: Int, value: F64) fails Refusal {
+  point = next_point(@newest, time, value)
+  @newest = point
+  append(edit @columns, Column.of(point), @view.column_width)
+  @view = View.ending_at(point.time, @view.column_count, @view.column_width)
+  while @columns.first() is some(oldest) and @view.x(oldest.last.time) < 0 { @columns.pop_front() }
+}
+
+fn next_point(newest: Point?, time: Int, value: F64) -> Point fails Refusal {
+  if time < -max_time or time > max_time { fail :time_out_of_range }
+  if not value.is_finite() { fail :not_finite }
+  before = newest else return Point { number: 0, time, value }
+  if time < before.time { fail :out_of_order }
+  Point { number: before.number + 1, time, value }
+}
+
+// Adds a run of points to the last column if they fall in it, or else as a new column.
+fn append(edit columns: Deque<Column>, next: Column, width: Width) {
+  index = column_index(next.first.time, width)
+  if edit columns.last() is some(last) and column_index(last.last.time, width) == index {
+    last.absorb(next)
+  } else {
+    columns.push_back(next)
+  }
+}

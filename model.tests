@@ -1,0 +1,35 @@
+// A slow, plain chart to compare the real one with. It keeps every point, works each answer out
+// from the start, and calls none of the package's code.
+
+import ./livechart { Column, Point, Settings, View }
+
+pub data Model { settings: Settings, points: List<Point> = [] }
+
+pub fn Model.add(edit self, time: Int, value: F64) {
+  @points.push(Point { number: @points.size, time, value })
+}
+
+pub fn Model.view(self) -> View {
+  now = @points.last()?.time else 0
+  Settings { column_count, column_width } = @settings
+  View { first_index: now.floor_div(column_width) - column_count + 1, column_count, column_width }
+}
+
+pub fn Model.columns(self) -> List<Column> {
+  view = @view()
+  var columns = List<Column>()
+  for x in 0..view.column_count {
+    inside = @points.filter(point => x_in(view, point) == x)
+    first = inside.first() else continue
+    lowest_first = inside.sorted_by(point => point.value)
+    highest_first = inside.sorted_by(point => -point.value)
+    last = inside[inside.size - 1]
+    columns.push(Column { first, last, low: lowest_first[0], high: highest_first[0] })
+  }
+
+  columns
+}
+
+fn x_in(view: View, point: Point) -> Int {
+  point.time.floor_div(view.column_width) - view.first_index
+}

@@ -1,0 +1,31 @@
+// Which stretch of time a chart shows, and how that's cut into columns.
+
+import ./column { Time, max_time }
+
+// The time that one column covers.
+pub type Width = Int where it >= 1
+
+// A single column couldn't always be widened to hold a whole series, since time 0 is always an edge
+// between two columns.
+pub type ColumnCount = Size where it >= 2
+
+// Columns start at multiples of their width, so that charts of the same width line up, and
+// doubling the width joins whole columns. Column 0 starts at time 0.
+pub fn column_index(time: Time, width: Width) -> Int {
+  claim -max_time <= result <= max_time
+
+  time.floor_div(width)
+}
+
+// first_index is the index of the column at the left edge.
+pub data View { first_index: Int, column_count: ColumnCount, column_width: Width }
+  where -max_time - column_count <= first_index <= max_time
+
+// Returns the column that a time falls in, counting from 0 at the left edge. It's negative for a
+// time that has scrolled out of view.
+pub fn View.x(self, time: Time) -> Int { column_index(time, @column_width) - @first_index }
+
+pub fn View.ending_at(time: Time, column_count: ColumnCount, column_width: Width) -> View {
+  first_index = column_index(time, column_width) - (column_count - 1)
+  View { first_index, column_count, column_width }
+}
