@@ -14,7 +14,12 @@ pub type ColumnCount = view.ColumnCount
 pub type View = view.View
 pub type Width = view.Width
 
-pub data Settings { column_count: ColumnCount, column_width: Width }
+// A chart that scrolls keeps its newest column at the right edge, and forgets what passes the left.
+// One that doubles its width keeps its first point at the left edge, and shows the whole series.
+pub type WhenFull = scroll | double_width
+
+// column_width is the time that each column covers at first.
+pub data Settings { column_count: ColumnCount, column_width: Width, when_full: WhenFull }
 
 // Why a point wasn't added.
 pub type Refusal = time_out_of_range | out_of_order | not_finite
@@ -30,11 +35,21 @@ Refusal is Shown {
 }
 
 // columns has just the columns in view that have points, from left to right.
-pub type Chart { pub readonly view: View, columns: Deque<Column>, pub readonly newest: Point? }
+pub type Chart {
+  when_full: WhenFull,
+  pub readonly view: View,
+  columns: Deque<Column>,
+  pub readonly newest: Point?,
+}
 
 pub fn Chart.new(settings: Settings) -> Chart {
-  view = View.ending_at(0, settings.column_count, settings.column_width)
-  Chart { view, columns: Deque(), newest: none }
+  Settings { column_count, column_width, when_full } = settings
+  view = match when_full {
+    :scroll => View.ending_at(0, column_count, column_width)
+    :double_width => View.starting_at(0, column_count, column_width)
+  }
+
+  Chart { when_full, view, columns: Deque(), newest: none }
 }
 
 // Adds a point, which may have the same time as the one before it, but not an earlier one.
@@ -42,8 +57,26 @@ pub fn Chart.add(edit self, time: Int, value: F64) fails Refusal {
   point = next_point(@newest, time, value)
   @newest = point
   append(edit @columns, Column.of(point), @view.column_width)
-  @view = View.ending_at(point.time, @view.column_count, @view.column_width)
-  while @columns.first() is some(oldest) and @view.x(oldest.last.time) < 0 { @columns.pop_front() }
+  match @when_full {
+    :scroll => scroll_to(edit @view, edit @columns, point.time)
+    :double_width => widen_to(edit @view, edit @columns, point.time)
+  }
+}
+
+fn scroll_to(edit view: View, edit columns: Deque<Column>, now: Time) {
+  view = View.ending_at(now, view.column_count, view.column_width)
+  while columns.first() is some(oldest) and view.x(oldest.last.time) < 0 { columns.pop_front() }
+}
+
+fn widen_to(edit view: View, edit columns: Deque<Column>, now: Time) {
+  start = columns.first()?.first.time else now
+  view = View.starting_at(start, view.column_count, view.column_width)
+  while view.x(now) >= view.column_count {
+    view = View.starting_at(start, view.column_count, 2 * view.column_width)
+    var wider = Deque<Column>()
+    for column in columns { append(edit wider, column, view.column_width) }
+    columns = wider
+  }
 }
 
 fn next_point(newest: Point?, time: Int, value: F64) -> Point fails Refusal {

@@ -15,29 +15,54 @@ fn Chart.kept_times(self) -> Text {
   texts.join(" ")
 }
 
-const three_columns = Settings { column_count: 3, column_width: 10 }
+const scrolling = Settings { column_count: 3, column_width: 10, when_full: :scroll }
+const doubling = Settings { ..scrolling, when_full: :double_width }
 
 test "the newest column is at the right edge, and old ones scroll away" {
-  var chart = chart_of(three_columns, [(0, 5), (2, 9), (4, 6), (6, 1), (9, 4), (10, 3)])
+  var chart = chart_of(scrolling, [(0, 5), (2, 9), (4, 6), (6, 1), (9, 4), (10, 3)])
   expect chart.kept_times() == "1:[0, 2, 6, 9] 2:[10]"
   chart.add(35, 0.0)
   expect chart.kept_times() == "0:[10] 2:[35]"
 }
 
 test "columns before time 0 are as wide as the rest" {
-  chart = chart_of(three_columns, [(-11, 0), (-10, 0), (-1, 0), (0, 0)])
+  chart = chart_of(scrolling, [(-11, 0), (-10, 0), (-1, 0), (0, 0)])
   expect chart.kept_times() == "0:[-11] 1:[-10, -1] 2:[0]"
 }
 
 test "a chart can scroll from the earliest time to the latest" {
-  settings = Settings { column_count: 2, column_width: each(1, Int.max_value()) }
+  settings = Settings { ..scrolling, column_count: 2, column_width: each(1, Int.max_value()) }
   chart = chart_of(settings, [(-max_time, 0), (max_time, 0)])
   expect chart.view.x(max_time) == 1
   expect chart.columns.size == if settings.column_width == 1 { 1 } else { 2 }
 }
 
+test "the width doubles only when a point wouldn't fit" {
+  var chart = chart_of(doubling, [(0, 5), (2, 9), (4, 6), (12, 1), (14, 3), (19, 4), (29, 3)])
+  expect chart.kept_times() == "0:[0, 2, 4] 1:[12, 19] 2:[29]"
+  chart.add(30, 0.0)
+  expect chart.view.column_width == 20
+  expect chart.kept_times() == "0:[0, 2, 12, 19] 1:[29, 30]"
+}
+
+test "a chart can double from the earliest time to the latest" {
+  width = each(1, 3, max_time, max_time + 1, Int.max_value())
+  settings = Settings { ..doubling, column_count: 2, column_width: width }
+  chart = chart_of(settings, [(-max_time, 0), (max_time, 0)])
+  expect chart.kept_times() == "0:[{-max_time}] 1:[{max_time}]"
+}
+
+test "one spike in a long series survives every doubling" {
+  var chart = Chart.new(doubling)
+  for time in 0..100_000 {
+    chart.add(time, if time == 777 { 50.0 } else { F64(time % 7) })
+  }
+
+  expect chart.columns.size == 3 and chart.columns[0].high.time == 777
+}
+
 test "a point that's refused changes nothing" {
-  before = chart_of(three_columns, [(5, 1)])
+  before = chart_of(each(scrolling, doubling), [(5, 1)])
   var chart = copy before
   expect chart.add(4, 0.0) fails :out_of_order
   expect chart.add(99, each(0.0 / 0.0, F64.infinity(), -F64.infinity())) fails :not_finite
@@ -49,10 +74,14 @@ test "a point that's refused changes nothing" {
 type Few = Int where 0 <= it <= 3
 type Pause = Int where 0 <= it <= 40
 type Step = soon(Few, Few) | later(Pause, Few)
-data Setup { extra_columns: Few, extra_width: Few, head_start: Pause }
+data Setup { extra_columns: Few, extra_width: Few, head_start: Pause, when_full: WhenFull }
 
 fn Setup.settings(self) -> Settings {
-  Settings { column_count: 2 + @extra_columns, column_width: 1 + @extra_width }
+  Settings {
+    column_count: 2 + @extra_columns,
+    column_width: 1 + @extra_width,
+    when_full: @when_full,
+  }
 }
 
 test "it agrees with a chart that keeps every point" (setup: Setup, steps: List<Step>) {
@@ -70,4 +99,17 @@ test "it agrees with a chart that keeps every point" (setup: Setup, steps: List<
     expect chart.view == model.view()
     expect chart.columns.into_list() == model.columns()
   }
+}
+
+test "doubling matches having started at that width" (setup: Setup, steps: List<(Pause, Few)>) {
+  var points = List<(Int, Int)>(), time = -setup.head_start
+  for (pause, level) in steps {
+    time += pause
+    points.push((time, level))
+  }
+
+  settings = Settings { ..setup.settings(), when_full: :double_width }
+  doubled = chart_of(settings, points)
+  expect doubled
+    == chart_of(Settings { ..settings, column_width: doubled.view.column_width }, points)
 }

@@ -11,8 +11,19 @@ pub fn Model.add(edit self, time: Int, value: F64) {
 
 pub fn Model.view(self) -> View {
   now = @points.last()?.time else 0
-  Settings { column_count, column_width } = @settings
-  View { first_index: now.floor_div(column_width) - column_count + 1, column_count, column_width }
+  column_count = @settings.column_count
+  var column_width = @settings.column_width
+  if @settings.when_full is :scroll {
+    first_index = now.floor_div(column_width) - column_count + 1
+    return View { first_index, column_count, column_width }
+  }
+
+  start = @points.first()?.time else now
+  while now.floor_div(column_width) - start.floor_div(column_width) >= column_count {
+    column_width *= 2
+  }
+
+  View { first_index: start.floor_div(column_width), column_count, column_width }
 }
 
 pub fn Model.columns(self) -> List<Column> {

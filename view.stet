@@ -29,3 +29,7 @@ pub fn View.ending_at(time: Time, column_count: ColumnCount, column_width: Width
   first_index = column_index(time, column_width) - (column_count - 1)
   View { first_index, column_count, column_width }
 }
+
+pub fn View.starting_at(time: Time, column_count: ColumnCount, column_width: Width) -> View {
+  View { first_index: column_index(time, column_width), column_count, column_width }
+}
