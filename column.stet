@@ -7,21 +7,40 @@ pub const max_time = 4_000_000_000_000_000_000
 pub type Time = Int where -max_time <= it <= max_time
 pub type Value = F64 where it.is_finite()
 
+// A break is a silence between two consecutive points that's longer than this.
+pub type GapLimit = Int where it >= 0
+
 // A point that was added to a chart. Points are numbered from 0 as they arrive, which tells apart
 // those that have the same time.
 pub data Point { number: Int, time: Time, value: Value }
 
 // Stands for a run of consecutive points. Where several tie for lowest or highest, it has the
 // earliest.
-pub data Column { first: Point, last: Point, low: Point, high: Point }
+pub data Column {
+  first: Point,
+  last: Point,
+  low: Point,
+  high: Point,
 
-pub fn Column.of(point: Point) -> Column {
-  Column { first: point, last: point, low: point, high: point }
+  // The point just before the first, unless there's a break between them. It's kept here so that a
+  // line still comes in from the left edge once that point's own column has scrolled away.
+  lead_in: Point?,
+
+  // How many of the run's points came after a break.
+  breaks: Int,
+}
+
+// Returns the run of one point, given the point that came before it.
+pub fn Column.of(point: Point, before: Point?, gap_limit: GapLimit) -> Column {
+  is_break = before is some(earlier) and point.time - earlier.time > gap_limit
+  lead_in = if is_break { none } else { before }
+  Column { first: point, last: point, low: point, high: point, lead_in, breaks: Int(is_break) }
 }
 
 // Takes in the run of points that comes right after this one.
 pub fn Column.absorb(edit self, next: Column) {
   @last = next.last
+  @breaks += next.breaks
   if next.low.value < @low.value { @low = next.low }
   if next.high.value > @high.value { @high = next.high }
 }

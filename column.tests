@@ -4,8 +4,8 @@ fn column_of(values: [Int], first_number: Int = 0) -> Column {
     Point { number: first_number + at, time: 0, value: F64(values[at]) }
   })
 
-  var column = Column.of(points[0])
-  for point in points[1..] { column.absorb(Column.of(point)) }
+  var column = Column.of(points[0], none, 0)
+  for point in points[1..] { column.absorb(Column.of(point, column.last, 0)) }
   column
 }
 

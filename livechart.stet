@@ -7,6 +7,7 @@ import ./column { max_time }
 import ./view { column_index }
 
 pub type Column = column.Column
+pub type GapLimit = column.GapLimit
 pub type Point = column.Point
 pub type Time = column.Time
 pub type Value = column.Value
@@ -18,8 +19,16 @@ pub type Width = view.Width
 // One that doubles its width keeps its first point at the left edge, and shows the whole series.
 pub type WhenFull = scroll | double_width
 
+// The gap limit for a line that never breaks.
+pub const no_gap_limit: GapLimit = Int.max_value()
+
 // column_width is the time that each column covers at first.
-pub data Settings { column_count: ColumnCount, column_width: Width, when_full: WhenFull }
+pub data Settings {
+  column_count: ColumnCount,
+  column_width: Width,
+  gap_limit: GapLimit,
+  when_full: WhenFull,
+}
 
 // Why a point wasn't added.
 pub type Refusal = time_out_of_range | out_of_order | not_finite
@@ -36,6 +45,7 @@ Refusal is Shown {
 
 // columns has just the columns in view that have points, from left to right.
 pub type Chart {
+  gap_limit: GapLimit,
   when_full: WhenFull,
   pub readonly view: View,
   columns: Deque<Column>,
@@ -43,20 +53,20 @@ pub type Chart {
 }
 
 pub fn Chart.new(settings: Settings) -> Chart {
-  Settings { column_count, column_width, when_full } = settings
+  Settings { column_count, column_width, gap_limit, when_full } = settings
   view = match when_full {
     :scroll => View.ending_at(0, column_count, column_width)
     :double_width => View.starting_at(0, column_count, column_width)
   }
 
-  Chart { when_full, view, columns: Deque(), newest: none }
+  Chart { gap_limit, when_full, view, columns: Deque(), newest: none }
 }
 
 // Adds a point, which may have the same time as the one before it, but not an earlier one.
 pub fn Chart.add(edit self, time: Int, value: F64) fails Refusal {
   point = next_point(@newest, time, value)
+  append(edit @columns, Column.of(point, @newest, @gap_limit), @view.column_width)
   @newest = point
-  append(edit @columns, Column.of(point), @view.column_width)
   match @when_full {
     :scroll => scroll_to(edit @view, edit @columns, point.time)
     :double_width => widen_to(edit @view, edit @columns, point.time)

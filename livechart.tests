@@ -15,7 +15,7 @@ fn Chart.kept_times(self) -> Text {
   texts.join(" ")
 }
 
-const scrolling = Settings { column_count: 3, column_width: 10, when_full: :scroll }
+const scrolling = Settings { column_count: 3, column_width: 10, gap_limit: 15, when_full: :scroll }
 const doubling = Settings { ..scrolling, when_full: :double_width }
 
 test "the newest column is at the right edge, and old ones scroll away" {
@@ -61,6 +61,23 @@ test "one spike in a long series survives every doubling" {
   expect chart.columns.size == 3 and chart.columns[0].high.time == 777
 }
 
+test "only a silence that's longer than the gap limit is a break" {
+  chart = chart_of(Settings { ..scrolling, column_count: 4 }, [(0, 0), (15, 0), (31, 0)])
+  expect chart.columns.map(column => column.breaks) == [0, 0, 1]
+  expect chart.columns.map(column => column.lead_in?.time) == [none, 0, none]
+}
+
+test "a break is still counted once a column has swallowed it" {
+  chart = chart_of(doubling, [(0, 0), (20, 0), (25, 0), (45, 0), (1000, 0)])
+  expect chart.kept_times() == "0:[0, 45] 1:[1000]"
+  expect chart.columns.map(column => column.breaks) == [2, 1]
+}
+
+test "with no gap limit, even the longest silence isn't a break" {
+  settings = Settings { ..scrolling, gap_limit: no_gap_limit }
+  expect chart_of(settings, [(-max_time, 0), (max_time, 0)]).columns[0].breaks == 0
+}
+
 test "a point that's refused changes nothing" {
   before = chart_of(each(scrolling, doubling), [(5, 1)])
   var chart = copy before
@@ -74,12 +91,20 @@ test "a point that's refused changes nothing" {
 type Few = Int where 0 <= it <= 3
 type Pause = Int where 0 <= it <= 40
 type Step = soon(Few, Few) | later(Pause, Few)
-data Setup { extra_columns: Few, extra_width: Few, head_start: Pause, when_full: WhenFull }
+
+data Setup {
+  extra_columns: Few,
+  extra_width: Few,
+  gap_limit: Pause,
+  head_start: Pause,
+  when_full: WhenFull,
+}
 
 fn Setup.settings(self) -> Settings {
   Settings {
     column_count: 2 + @extra_columns,
     column_width: 1 + @extra_width,
+    gap_limit: @gap_limit / 2,
     when_full: @when_full,
   }
 }

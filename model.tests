@@ -34,11 +34,21 @@ pub fn Model.columns(self) -> List<Column> {
     first = inside.first() else continue
     lowest_first = inside.sorted_by(point => point.value)
     highest_first = inside.sorted_by(point => -point.value)
-    last = inside[inside.size - 1]
-    columns.push(Column { first, last, low: lowest_first[0], high: highest_first[0] })
+    columns.push(Column {
+      first,
+      last: inside[inside.size - 1],
+      low: lowest_first[0],
+      high: highest_first[0],
+      lead_in: if @follows_break(first) { none } else { @points.get(first.number - 1) },
+      breaks: inside.count(point => @follows_break(point)),
+    })
   }
 
   columns
+}
+
+fn Model.follows_break(self, point: Point) -> Bool {
+  point.number > 0 and point.time - @points[point.number - 1].time > @settings.gap_limit
 }
 
 fn x_in(view: View, point: Point) -> Int {
