@@ -4,6 +4,7 @@
 pub module
 
 import ./column { max_time }
+import ./frame { segments_of }
 import ./view { column_index }
 
 pub type Column = column.Column
@@ -11,6 +12,8 @@ pub type GapLimit = column.GapLimit
 pub type Point = column.Point
 pub type Time = column.Time
 pub type Value = column.Value
+pub type Frame = frame.Frame
+pub type Segment = frame.Segment
 pub type ColumnCount = view.ColumnCount
 pub type View = view.View
 pub type Width = view.Width
@@ -71,6 +74,12 @@ pub fn Chart.add(edit self, time: Int, value: F64) fails Refusal {
     :scroll => scroll_to(edit @view, edit @columns, point.time)
     :double_width => widen_to(edit @view, edit @columns, point.time)
   }
+}
+
+// Returns what to draw. Its cost depends on the number of columns, and not on the number of points.
+pub fn Chart.next_frame(self) -> Frame {
+  columns = @columns.into_list()
+  Frame { view: @view, segments: segments_of(columns, @view), columns }
 }
 
 fn scroll_to(edit view: View, edit columns: Deque<Column>, now: Time) {

@@ -15,6 +15,11 @@ fn Chart.kept_times(self) -> Text {
   texts.join(" ")
 }
 
+// Lists each segment's ends, as time@x.
+fn lines(frame: Frame) -> Text {
+  frame.segments.map(line => "{line.from.time}@{line.from_x}-{line.to.time}@{line.to_x}").join(" ")
+}
+
 const scrolling = Settings { column_count: 3, column_width: 10, gap_limit: 15, when_full: :scroll }
 const doubling = Settings { ..scrolling, when_full: :double_width }
 
@@ -78,6 +83,28 @@ test "with no gap limit, even the longest silence isn't a break" {
   expect chart_of(settings, [(-max_time, 0), (max_time, 0)]).columns[0].breaks == 0
 }
 
+test "a line crosses an empty column only if the silence is within the gap limit" {
+  expect lines(chart_of(doubling, [(9, 0), (24, 0)]).next_frame()) == "9@0-9@0 9@0-24@2"
+  expect lines(chart_of(doubling, [(9, 0), (25, 0)]).next_frame()) == "9@0-9@0 25@2-25@2"
+}
+
+test "a break parts neighboring columns, but doesn't cut a spike short inside one" {
+  chart =
+    chart_of(Settings { ..doubling, gap_limit: 2 }, [(0, 0), (4, 9), (8, 0), (11, 0), (12, 0)])
+  expect lines(chart.next_frame()) == "0@0-4@0 4@0-8@0 11@1-12@1"
+}
+
+test "a line comes in from a point that has scrolled away" {
+  chart = chart_of(scrolling, [(5, 0), (15, 0), (30, 0)])
+  expect lines(chart.next_frame()) == "5@-1-15@0 15@0-30@2"
+}
+
+test "the range of values covers just what's in view" {
+  expect Chart.new(scrolling).next_frame().value_range() is none
+  chart = chart_of(scrolling, [(0, 99), (10, 4), (11, 7), (20, -2), (30, 1)])
+  expect chart.next_frame().value_range() == (-2.0, 7.0)
+}
+
 test "a point that's refused changes nothing" {
   before = chart_of(each(scrolling, doubling), [(5, 1)])
   var chart = copy before
@@ -121,8 +148,10 @@ test "it agrees with a chart that keeps every point" (setup: Setup, steps: List<
     time += pause
     chart.add(time, F64(level))
     model.add(time, F64(level))
-    expect chart.view == model.view()
-    expect chart.columns.into_list() == model.columns()
+    frame = chart.next_frame()
+    expect frame.view == model.view()
+    expect frame.columns == model.columns()
+    expect frame.segments == model.segments()
   }
 }
 

@@ -1,7 +1,7 @@
 // A slow, plain chart to compare the real one with. It keeps every point, works each answer out
 // from the start, and calls none of the package's code.
 
-import ./livechart { Column, Point, Settings, View }
+import ./livechart { Column, Point, Segment, Settings, View }
 
 pub data Model { settings: Settings, points: List<Point> = [] }
 
@@ -45,6 +45,30 @@ pub fn Model.columns(self) -> List<Column> {
   }
 
   columns
+}
+
+pub fn Model.segments(self) -> List<Segment> {
+  view = @view()
+  columns = @columns()
+  is_kept = @points.map(point => columns.any(c => [c.first, c.last, c.low, c.high].has(point)))
+  var segments = List<Segment>()
+  for to in @points.filter(point => is_kept[point.number]) {
+    to_x = x_in(view, to)
+    neighbors = @points.filter(point => is_kept[point.number] and x_in(view, point) == to_x)
+    from = if neighbors.last_where(point => point.number < to.number) is some(earlier) {
+      earlier
+    } else if to.number > 0 and not @follows_break(to) {
+      @points[to.number - 1]
+    } else if neighbors.size == 1 {
+      to
+    } else {
+      continue
+    }
+
+    segments.push(Segment { from, to, from_x: x_in(view, from), to_x })
+  }
+
+  segments
 }
 
 fn Model.follows_break(self, point: Point) -> Bool {
