@@ -33,7 +33,7 @@ pub data Settings {
   when_full: WhenFull,
 }
 
-// Why a point wasn't added.
+// Why a call changed nothing.
 pub type Refusal = time_out_of_range | out_of_order | not_finite
 
 Refusal is Shown {
@@ -53,6 +53,9 @@ pub type Chart {
   pub readonly view: View,
   columns: Deque<Column>,
   pub readonly newest: Point?,
+
+  // The latest time that add or advance_to has been given.
+  now: Time?,
 }
 
 pub fn Chart.new(settings: Settings) -> Chart {
@@ -62,7 +65,7 @@ pub fn Chart.new(settings: Settings) -> Chart {
     :double_width => View.starting_at(0, column_count, column_width)
   }
 
-  Chart { gap_limit, when_full, view, columns: Deque(), newest: none }
+  Chart { gap_limit, when_full, view, columns: Deque(), newest: none, now: none }
 }
 
 // Adds a point, which may have the same time as the one before it, but not an earlier one.
@@ -70,9 +73,21 @@ pub fn Chart.add(edit self, time: Int, value: F64) fails Refusal {
   point = next_point(@newest, time, value)
   append(edit @columns, Column.of(point, @newest, @gap_limit), @view.column_width)
   @newest = point
+  @make_room(point.time)
+}
+
+// Scrolls or widens the chart until it reaches a time, so that it keeps moving while the source is
+// quiet. It never moves back, and points from before that time can still be added.
+pub fn Chart.advance_to(edit self, time: Int) fails Refusal {
+  @make_room(Time.of(time) else fail :time_out_of_range)
+}
+
+fn Chart.make_room(edit self, time: Time) {
+  now = max(@now else time, time)
+  @now = now
   match @when_full {
-    :scroll => scroll_to(edit @view, edit @columns, point.time)
-    :double_width => widen_to(edit @view, edit @columns, point.time)
+    :scroll => scroll_to(edit @view, edit @columns, now)
+    :double_width => widen_to(edit @view, edit @columns, now)
   }
 }
 

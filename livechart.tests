@@ -105,19 +105,45 @@ test "the range of values covers just what's in view" {
   expect chart.next_frame().value_range() == (-2.0, 7.0)
 }
 
+test "the clock scrolls a quiet chart, and a late point still finds its column" {
+  var chart = chart_of(scrolling, [(5, 0), (15, 0)])
+  chart.advance_to(30)
+  expect chart.kept_times() == "0:[15]"
+  chart.add(22, 0.0)
+  chart.advance_to(0)
+  expect chart.kept_times() == "0:[15] 1:[22]"
+}
+
+test "a point that comes too late to be seen still starts the next line" {
+  var chart = Chart.new(scrolling)
+  chart.advance_to(50)
+  chart.add(29, 0.0)
+  expect chart.kept_times() == ""
+  chart.add(31, 0.0)
+  expect lines(chart.next_frame()) == "29@-1-31@0"
+}
+
+test "a chart that doubles starts at its first point, even if the clock is ahead of it" {
+  var chart = Chart.new(doubling)
+  chart.advance_to(50)
+  chart.add(0, 0.0)
+  expect chart.kept_times() == "0:[0]" and chart.view.column_width == 20
+}
+
 test "a point that's refused changes nothing" {
   before = chart_of(each(scrolling, doubling), [(5, 1)])
   var chart = copy before
   expect chart.add(4, 0.0) fails :out_of_order
   expect chart.add(99, each(0.0 / 0.0, F64.infinity(), -F64.infinity())) fails :not_finite
   expect chart.add(each(max_time + 1, Int.min_value()), 0.0) fails :time_out_of_range
+  expect chart.advance_to(max_time + 1) fails :time_out_of_range
   expect chart == before
 }
 
 // These are small, so that points often tie, share a column and land on its edges.
 type Few = Int where 0 <= it <= 3
 type Pause = Int where 0 <= it <= 40
-type Step = soon(Few, Few) | later(Pause, Few)
+type Step = soon(Few, Few) | later(Pause, Few) | clock(Pause)
 
 data Setup {
   extra_columns: Few,
@@ -136,18 +162,28 @@ fn Setup.settings(self) -> Settings {
   }
 }
 
+// time is that of the newest point. The clock may be behind it or ahead of it.
+fn take_step(edit chart: Chart, edit model: Model, edit time: Int, step: Step) {
+  (pause, level) = match step {
+    :soon(pause, level) => (Int(pause), level)
+    :later(pause, level) => (Int(pause), level)
+    :clock(offset) => {
+      chart.advance_to(time + offset - 10)
+      model.clock_times.push(time + offset - 10)
+      return
+    }
+  }
+
+  time += pause
+  chart.add(time, F64(level))
+  model.add(time, F64(level))
+}
+
 test "it agrees with a chart that keeps every point" (setup: Setup, steps: List<Step>) {
   var chart = Chart.new(setup.settings()), model = Model { settings: setup.settings() }
   var time = -setup.head_start
   for step in steps {
-    (pause, level) = match step {
-      :soon(pause, level) => (Int(pause), level)
-      :later(pause, level) => (Int(pause), level)
-    }
-
-    time += pause
-    chart.add(time, F64(level))
-    model.add(time, F64(level))
+    take_step(edit chart, edit model, edit time, step)
     frame = chart.next_frame()
     expect frame.view == model.view()
     expect frame.columns == model.columns()

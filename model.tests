@@ -3,14 +3,14 @@
 
 import ./livechart { Column, Point, Segment, Settings, View }
 
-pub data Model { settings: Settings, points: List<Point> = [] }
+pub data Model { settings: Settings, points: List<Point> = [], clock_times: List<Int> = [] }
 
 pub fn Model.add(edit self, time: Int, value: F64) {
   @points.push(Point { number: @points.size, time, value })
 }
 
 pub fn Model.view(self) -> View {
-  now = @points.last()?.time else 0
+  now = (@clock_times + @points.map(point => Int(point.time))).max() else 0
   column_count = @settings.column_count
   var column_width = @settings.column_width
   if @settings.when_full is :scroll {
