@@ -16,6 +16,34 @@ pub data Frame {
 
   // The whole picture, in time order.
   segments: List<Segment>,
+
+  // To update the last frame's picture, move it left by this many columns, and then repaint those
+  // in changed. It's 0 if none of that picture can be kept.
+  scrolled: Int,
+
+  // The columns, from left to right, that have come into view, or that a new point or a line to one
+  // has touched. That's all of them in the first frame, and after the width has doubled.
+  changed: List<Int>,
+}
+
+// What a chart remembers of its last frame. Points numbered above newest_number weren't in it.
+pub data Drawn { view: View, newest_number: Int }
+
+pub fn build_frame(view: View, take columns: List<Column>, drawn: Drawn?) -> Frame {
+  segments = segments_of(columns, view)
+  if drawn is some(before) and scrolled_since(before.view, view) is some(scrolled) {
+    changed = changed_columns(segments, view.column_count, scrolled, before.newest_number)
+    return Frame { view, columns, segments, scrolled, changed }
+  }
+
+  Frame { view, columns, segments, scrolled: 0, changed: List.filled_by(view.column_count, x => x) }
+}
+
+// Returns the segments that start in, end in or cross a column, which are all that it takes to
+// repaint it.
+pub fn Frame.segments_at(self, x: Int) -> [Segment] {
+  rest = @segments[@segments.partition_point(segment => segment.to_x < x)..]
+  rest[..rest.partition_point(segment => segment.from_x <= x)]
 }
 
 // Returns the lowest and the highest value in view, for scaling the vertical axis.
@@ -25,7 +53,7 @@ pub fn Frame.value_range(self) -> (F64, F64)? {
   (lowest.low.value, highest.high.value)
 }
 
-pub fn segments_of(columns: [Column], view: View) -> List<Segment> {
+fn segments_of(columns: [Column], view: View) -> List<Segment> {
   var segments = List<Segment>()
   for column in columns { add_segments(edit segments, column, view) }
   segments
@@ -45,4 +73,33 @@ fn add_segments(edit segments: List<Segment>, column: Column, view: View) {
   for at in 1..points.size {
     segments.push(Segment { from: points[at - 1], to: points[at], from_x: x, to_x: x })
   }
+}
+
+// Returns none if the old picture is of no use.
+fn scrolled_since(before: View, view: View) -> Int? {
+  if view.column_width != before.column_width { return none }
+  scrolled = view.first_index - before.first_index
+  if 0 <= scrolled < view.column_count { scrolled } else { none }
+}
+
+// A new point always becomes its column's last, so every change shows up as a segment that ends at
+// a new point. That spares each add from marking anything.
+fn changed_columns(
+  segments: [Segment],
+  count: Size,
+  scrolled: Int,
+  newest_drawn: Int,
+) -> List<Int> {
+  var is_changed = List.filled_by(count, x => x >= count - scrolled)
+  for segment in segments {
+    if segment.to.number <= newest_drawn { continue }
+    for x in max(segment.from_x, 0)..segment.to_x + 1 { is_changed[x] = true }
+  }
+
+  var changed = List<Int>()
+  for x in 0..count {
+    if is_changed[x] { changed.push(x) }
+  }
+
+  changed
 }

@@ -4,7 +4,7 @@
 pub module
 
 import ./column { max_time }
-import ./frame { segments_of }
+import ./frame { Drawn, build_frame }
 import ./view { column_index }
 
 pub type Column = column.Column
@@ -56,6 +56,7 @@ pub type Chart {
 
   // The latest time that add or advance_to has been given.
   now: Time?,
+  drawn: Drawn?,
 }
 
 pub fn Chart.new(settings: Settings) -> Chart {
@@ -65,7 +66,7 @@ pub fn Chart.new(settings: Settings) -> Chart {
     :double_width => View.starting_at(0, column_count, column_width)
   }
 
-  Chart { gap_limit, when_full, view, columns: Deque(), newest: none, now: none }
+  Chart { gap_limit, when_full, view, columns: Deque(), newest: none, now: none, drawn: none }
 }
 
 // Adds a point, which may have the same time as the one before it, but not an earlier one.
@@ -91,10 +92,11 @@ fn Chart.make_room(edit self, time: Time) {
   }
 }
 
-// Returns what to draw. Its cost depends on the number of columns, and not on the number of points.
-pub fn Chart.next_frame(self) -> Frame {
-  columns = @columns.into_list()
-  Frame { view: @view, segments: segments_of(columns, @view), columns }
+// Returns what to draw, and what has changed since the last call. Its cost depends on the number of
+// columns, and not on the number of points.
+pub fn Chart.next_frame(edit self) -> Frame {
+  drawn = replace(edit @drawn, Drawn { view: @view, newest_number: @newest?.number else -1 })
+  build_frame(@view, @columns.into_list(), drawn)
 }
 
 fn scroll_to(edit view: View, edit columns: Deque<Column>, now: Time) {

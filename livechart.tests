@@ -15,6 +15,11 @@ fn Chart.kept_times(self) -> Text {
   texts.join(" ")
 }
 
+fn frame_of(settings: Settings, points: [(Int, Int)]) -> Frame {
+  var chart = chart_of(settings, points)
+  chart.next_frame()
+}
+
 // Lists each segment's ends, as time@x.
 fn lines(frame: Frame) -> Text {
   frame.segments.map(line => "{line.from.time}@{line.from_x}-{line.to.time}@{line.to_x}").join(" ")
@@ -84,25 +89,24 @@ test "with no gap limit, even the longest silence isn't a break" {
 }
 
 test "a line crosses an empty column only if the silence is within the gap limit" {
-  expect lines(chart_of(doubling, [(9, 0), (24, 0)]).next_frame()) == "9@0-9@0 9@0-24@2"
-  expect lines(chart_of(doubling, [(9, 0), (25, 0)]).next_frame()) == "9@0-9@0 25@2-25@2"
+  expect lines(frame_of(doubling, [(9, 0), (24, 0)])) == "9@0-9@0 9@0-24@2"
+  expect lines(frame_of(doubling, [(9, 0), (25, 0)])) == "9@0-9@0 25@2-25@2"
 }
 
 test "a break parts neighboring columns, but doesn't cut a spike short inside one" {
-  chart =
-    chart_of(Settings { ..doubling, gap_limit: 2 }, [(0, 0), (4, 9), (8, 0), (11, 0), (12, 0)])
-  expect lines(chart.next_frame()) == "0@0-4@0 4@0-8@0 11@1-12@1"
+  points = [(0, 0), (4, 9), (8, 0), (11, 0), (12, 0)]
+  frame = frame_of(Settings { ..doubling, gap_limit: 2 }, points)
+  expect lines(frame) == "0@0-4@0 4@0-8@0 11@1-12@1"
 }
 
 test "a line comes in from a point that has scrolled away" {
-  chart = chart_of(scrolling, [(5, 0), (15, 0), (30, 0)])
-  expect lines(chart.next_frame()) == "5@-1-15@0 15@0-30@2"
+  expect lines(frame_of(scrolling, [(5, 0), (15, 0), (30, 0)])) == "5@-1-15@0 15@0-30@2"
 }
 
 test "the range of values covers just what's in view" {
-  expect Chart.new(scrolling).next_frame().value_range() is none
-  chart = chart_of(scrolling, [(0, 99), (10, 4), (11, 7), (20, -2), (30, 1)])
-  expect chart.next_frame().value_range() == (-2.0, 7.0)
+  expect frame_of(scrolling, []).value_range() is none
+  frame = frame_of(scrolling, [(0, 99), (10, 4), (11, 7), (20, -2), (30, 1)])
+  expect frame.value_range() == (-2.0, 7.0)
 }
 
 test "the clock scrolls a quiet chart, and a late point still finds its column" {
@@ -128,6 +132,32 @@ test "a chart that doubles starts at its first point, even if the clock is ahead
   chart.advance_to(50)
   chart.add(0, 0.0)
   expect chart.kept_times() == "0:[0]" and chart.view.column_width == 20
+}
+
+test "a frame lists the columns that new points and their lines touch" {
+  var chart = chart_of(Settings { ..doubling, column_count: 8 }, [(0, 0), (10, 0)])
+  expect chart.next_frame().changed == [0, 1, 2, 3, 4, 5, 6, 7]
+  expect chart.next_frame().changed == []
+  chart.add(19, 0.0)
+  expect chart.next_frame().changed == [1]
+  chart.add(30, 0.0)
+  expect chart.next_frame().changed == [1, 2, 3]
+  chart.add(31, 0.0)
+  chart.add(60, 0.0)
+  expect chart.next_frame().changed == [3, 6]
+  chart.add(80, 0.0)
+  expect chart.next_frame().changed.size == 8
+}
+
+test "scrolling changes only the columns that come into view" {
+  var chart = chart_of(scrolling, [(0, 0), (10, 0), (20, 0)])
+  _ = chart.next_frame()
+  chart.advance_to(30)
+  frame = chart.next_frame()
+  expect frame.scrolled == 1 and frame.changed == [2]
+  chart.advance_to(60)
+  jumped = chart.next_frame()
+  expect jumped.scrolled == 0 and jumped.changed == [0, 1, 2]
 }
 
 test "a point that's refused changes nothing" {
@@ -188,6 +218,42 @@ test "it agrees with a chart that keeps every point" (setup: Setup, steps: List<
     expect frame.view == model.view()
     expect frame.columns == model.columns()
     expect frame.segments == model.segments()
+  }
+}
+
+// What a column looks like. The segments are cut down to their points, since scrolling moves them.
+data Strip { column: Column? = none, lines: List<(Point, Point)> = [] }
+
+fn strip_at(frame: Frame, x: Int) -> Strip {
+  touching = frame.segments.filter(segment => segment.from_x <= x <= segment.to_x)
+  expect frame.segments_at(x) == touching
+  column = frame.columns.first_where(column => frame.view.x(column.first.time) == x)
+  Strip { column, lines: touching.map(segment => (segment.from, segment.to)) }
+}
+
+test "repainting the changed columns gives the whole picture, and none is repainted for nothing" (
+  setup: Setup,
+  steps_by_frame: List<List<Step>>,
+) {
+  var chart = Chart.new(setup.settings()), model = Model { settings: setup.settings() }
+  var time = -setup.head_start, screen = List<Strip?>(), last_view = chart.view
+  for steps in steps_by_frame {
+    for step in steps.first_items(3) { take_step(edit chart, edit model, edit time, step) }
+    frame = chart.next_frame()
+    is_reusable = frame.view.column_width == last_view.column_width
+      and frame.view.first_index - last_view.first_index == frame.scrolled
+
+    var repainted = List<Strip?>(), changed = List<Int>()
+    for x in 0..frame.view.column_count {
+      kept: Strip? = screen.get(x + frame.scrolled) else none
+      repainted.push(if frame.changed.has(x) { strip_at(frame, x) } else { kept })
+      expect repainted[x] == strip_at(frame, x)
+      if not is_reusable or kept != repainted[x] { changed.push(x) }
+    }
+
+    expect frame.changed == changed
+    screen = repainted
+    last_view = frame.view
   }
 }
 
