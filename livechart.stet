@@ -5,7 +5,7 @@ pub module
 
 import ./column { max_time }
 import ./frame { Drawn, build_frame }
-import ./view { column_index }
+import ./view { column_end, column_index }
 
 pub type Column = column.Column
 pub type GapLimit = column.GapLimit
@@ -52,6 +52,10 @@ pub type Chart {
   when_full: WhenFull,
   pub readonly view: View,
   columns: Deque<Column>,
+
+  // Where the last column ends, if there is one. Most points fall in it, and this spares them a
+  // division.
+  last_column_end: Int,
   pub readonly newest: Point?,
 
   // The latest time that add or advance_to has been given.
@@ -66,15 +70,30 @@ pub fn Chart.new(settings: Settings) -> Chart {
     :double_width => View.starting_at(0, column_count, column_width)
   }
 
-  Chart { gap_limit, when_full, view, columns: Deque(), newest: none, now: none, drawn: none }
+  Chart {
+    gap_limit,
+    when_full,
+    view,
+    columns: Deque(),
+    last_column_end: 0,
+    newest: none,
+    now: none,
+    drawn: none,
+  }
 }
 
 // Adds a point, which may have the same time as the one before it, but not an earlier one.
 pub fn Chart.add(edit self, time: Int, value: F64) fails Refusal {
   point = next_point(@newest, time, value)
-  append(edit @columns, Column.of(point, @newest, @gap_limit), @view.column_width)
+  next = Column.of(point, @newest, @gap_limit)
   @newest = point
-  @make_room(point.time)
+  if time < @last_column_end and edit @columns.last() is some(last) {
+    last.absorb(next)
+    @now = max(@now else point.time, point.time)
+  } else {
+    @columns.push_back(next)
+    @make_room(point.time)
+  }
 }
 
 // Scrolls or widens the chart until it reaches a time, so that it keeps moving while the source is
@@ -89,6 +108,10 @@ fn Chart.make_room(edit self, time: Time) {
   match @when_full {
     :scroll => scroll_to(edit @view, edit @columns, now)
     :double_width => widen_to(edit @view, edit @columns, now)
+  }
+
+  if @columns.last() is some(last) {
+    @last_column_end = column_end(last.last.time, @view.column_width)
   }
 }
 

@@ -17,6 +17,9 @@ pub fn column_index(time: Time, width: Width) -> Int {
   time.floor_div(width)
 }
 
+// Returns the time at which the column after this time's starts.
+pub fn column_end(time: Time, width: Width) -> Int { (column_index(time, width) + 1) * width }
+
 // first_index is the index of the column at the left edge.
 pub data View { first_index: Int, column_count: ColumnCount, column_width: Width }
   where -max_time - column_count <= first_index <= max_time

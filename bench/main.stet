@@ -1,0 +1,34 @@
+// Times a chart of 800 columns on a long series, and checks that its one spike comes through.
+
+import livechart { Chart, Settings, WhenFull }
+
+const point_count = 100_000_000
+const frame_count = 10_000
+
+data LostSpike {}
+
+fn measure(title: Str, when_full: WhenFull, column_width: Int) {
+  var chart = Chart.new(Settings { column_count: 800, column_width, gap_limit: 100, when_full })
+  var noise: u64 = 1
+  spike_time = point_count - 500
+  started = Clock.monotonic()
+  for time in 0..point_count {
+    noise = noise *% 6364136223846793005 +% 1442695040888963407
+    chart.add(time, if time == spike_time { 9999.0 } else { F64(noise >> 54) })
+  }
+
+  added = Clock.monotonic()
+  for _ in 0..frame_count {
+    if not chart.next_frame().segments.any(line => line.to.value == 9999.0) { fail LostSpike {} }
+  }
+
+  per_frame = (Clock.monotonic() - added) / frame_count
+  per_point = (added - started).float_seconds() * 1e9 / F64(point_count)
+  Console.print("{title}: {per_point.to_fixed(1)} ns per point, {per_frame} per frame")
+}
+
+fn main() {
+  measure("doubling", :double_width, 1)
+  measure("scrolling, 1000 points per column", :scroll, 1000)
+  measure("scrolling, 1 point per column", :scroll, 1)
+}
