@@ -5,7 +5,8 @@ pub module
 
 import ./column { max_time }
 import ./frame { Drawn, build_frame }
-import ./view { column_end, column_index }
+import ./series { Series }
+import ./view
 
 pub type Column = column.Column
 pub type GapLimit = column.GapLimit
@@ -46,112 +47,68 @@ Refusal is Shown {
   }
 }
 
-// columns has just the columns in view that have points, from left to right.
 pub type Chart {
-  gap_limit: GapLimit,
-  when_full: WhenFull,
-  pub readonly view: View,
-  columns: Deque<Column>,
+  settings: Settings,
 
-  // Where the last column ends, if there is one. Most points fall in it, and this spares them a
-  // division.
-  last_column_end: Int,
-  pub readonly newest: Point?,
+  // It holds just the columns that are in view.
+  series: Series,
 
   // The latest time that add or advance_to has been given.
-  now: Time?,
-  drawn: Drawn?,
+  now: Time? = none,
+  drawn: Drawn? = none,
 }
 
 pub fn Chart.new(settings: Settings) -> Chart {
-  Settings { column_count, column_width, gap_limit, when_full } = settings
-  view = match when_full {
-    :scroll => View.ending_at(0, column_count, column_width)
-    :double_width => View.starting_at(0, column_count, column_width)
-  }
-
-  Chart {
-    gap_limit,
-    when_full,
-    view,
-    columns: Deque(),
-    last_column_end: 0,
-    newest: none,
-    now: none,
-    drawn: none,
-  }
+  Chart { settings, series: Series.new(settings.column_width, settings.gap_limit) }
 }
 
 // Adds a point, which may have the same time as the one before it, but not an earlier one.
 pub fn Chart.add(edit self, time: Int, value: F64) fails Refusal {
-  point = next_point(@newest, time, value)
-  next = Column.of(point, @newest, @gap_limit)
-  @newest = point
-  if time < @last_column_end and edit @columns.last() is some(last) {
-    last.absorb(next)
-    @now = max(@now else point.time, point.time)
-  } else {
-    @columns.push_back(next)
-    @make_room(point.time)
-  }
+  if time < -max_time or time > max_time { fail :time_out_of_range }
+  if not value.is_finite() { fail :not_finite }
+  if @series.newest is some(before) and time < before.time { fail :out_of_order }
+
+  now = max(@now else time, time)
+  @now = now
+  if @series.add(time, value) { make_room(edit @series, @settings, now) }
 }
 
 // Scrolls or widens the chart until it reaches a time, so that it keeps moving while the source is
 // quiet. It never moves back, and points from before that time can still be added.
 pub fn Chart.advance_to(edit self, time: Int) fails Refusal {
-  @make_room(Time.of(time) else fail :time_out_of_range)
-}
+  if time < -max_time or time > max_time { fail :time_out_of_range }
 
-fn Chart.make_room(edit self, time: Time) {
   now = max(@now else time, time)
   @now = now
-  match @when_full {
-    :scroll => scroll_to(edit @view, edit @columns, now)
-    :double_width => widen_to(edit @view, edit @columns, now)
-  }
-
-  if @columns.last() is some(last) {
-    @last_column_end = column_end(last.last.time, @view.column_width)
-  }
+  make_room(edit @series, @settings, now)
 }
+
+// Returns the stretch of time that the chart shows. Until it's given a time, it shows time 0.
+pub fn Chart.view(self) -> View { view_of(@series, @settings, @now else 0) }
 
 // Returns what to draw, and what has changed since the last call. Its cost depends on the number of
 // columns, and not on the number of points.
 pub fn Chart.next_frame(edit self) -> Frame {
-  drawn = replace(edit @drawn, Drawn { view: @view, newest_number: @newest?.number else -1 })
-  build_frame(@view, @columns.into_list(), drawn)
+  view = @view()
+  drawn = replace(edit @drawn, Drawn { view, newest_number: @series.newest?.number else -1 })
+  build_frame(view, @series.columns.into_list(), drawn)
 }
 
-fn scroll_to(edit view: View, edit columns: Deque<Column>, now: Time) {
-  view = View.ending_at(now, view.column_count, view.column_width)
-  while columns.first() is some(oldest) and view.x(oldest.last.time) < 0 { columns.pop_front() }
-}
-
-fn widen_to(edit view: View, edit columns: Deque<Column>, now: Time) {
-  start = columns.first()?.first.time else now
-  view = View.starting_at(start, view.column_count, view.column_width)
-  while view.x(now) >= view.column_count {
-    view = View.starting_at(start, view.column_count, 2 * view.column_width)
-    var wider = Deque<Column>()
-    for column in columns { append(edit wider, column, view.column_width) }
-    columns = wider
+fn view_of(series: Series, settings: Settings, now: Time) -> View {
+  match settings.when_full {
+    :scroll => View.ending_at(now, settings.column_count, series.width)
+    :double_width => {
+      start = series.columns.first()?.first.time else now
+      View.starting_at(start, settings.column_count, series.width)
+    }
   }
 }
 
-fn next_point(newest: Point?, time: Int, value: F64) -> Point fails Refusal {
-  if time < -max_time or time > max_time { fail :time_out_of_range }
-  if not value.is_finite() { fail :not_finite }
-  before = newest else return Point { number: 0, time, value }
-  if time < before.time { fail :out_of_order }
-  Point { number: before.number + 1, time, value }
-}
-
-// Adds a run of points to the last column if they fall in it, or else as a new column.
-fn append(edit columns: Deque<Column>, next: Column, width: Width) {
-  index = column_index(next.first.time, width)
-  if edit columns.last() is some(last) and column_index(last.last.time, width) == index {
-    last.absorb(next)
-  } else {
-    columns.push_back(next)
+fn make_room(edit series: Series, settings: Settings, now: Time) {
+  match settings.when_full {
+    :scroll => series.drop_columns_before(view_of(series, settings, now).first_index)
+    :double_width => while view_of(series, settings, now).x(now) >= settings.column_count {
+      series.double_width()
+    }
   }
 }

@@ -8,8 +8,8 @@ fn chart_of(settings: Settings, points: [(Int, Int)]) -> Chart {
 
 // Lists each column's position, and the times of the points that it kept.
 fn Chart.kept_times(self) -> Text {
-  texts = @columns.map(column => {
-    "{@view.x(column.first.time)}:{column.points().map(point => point.time)}"
+  texts = @series.columns.map(column => {
+    "{@view().x(column.first.time)}:{column.points().map(point => point.time)}"
   })
 
   texts.join(" ")
@@ -43,15 +43,15 @@ test "columns before time 0 are as wide as the rest" {
 test "a chart can scroll from the earliest time to the latest" {
   settings = Settings { ..scrolling, column_count: 2, column_width: each(1, Int.max_value()) }
   chart = chart_of(settings, [(-max_time, 0), (max_time, 0)])
-  expect chart.view.x(max_time) == 1
-  expect chart.columns.size == if settings.column_width == 1 { 1 } else { 2 }
+  expect chart.view().x(max_time) == 1
+  expect chart.series.columns.size == if settings.column_width == 1 { 1 } else { 2 }
 }
 
 test "the width doubles only when a point wouldn't fit" {
   var chart = chart_of(doubling, [(0, 5), (2, 9), (4, 6), (12, 1), (14, 3), (19, 4), (29, 3)])
   expect chart.kept_times() == "0:[0, 2, 4] 1:[12, 19] 2:[29]"
   chart.add(30, 0.0)
-  expect chart.view.column_width == 20
+  expect chart.view().column_width == 20
   expect chart.kept_times() == "0:[0, 2, 12, 19] 1:[29, 30]"
 }
 
@@ -68,24 +68,24 @@ test "one spike in a long series survives every doubling" {
     chart.add(time, if time == 777 { 50.0 } else { F64(time % 7) })
   }
 
-  expect chart.columns.size == 3 and chart.columns[0].high.time == 777
+  expect chart.series.columns.size == 3 and chart.series.columns[0].high.time == 777
 }
 
 test "only a silence that's longer than the gap limit is a break" {
   chart = chart_of(Settings { ..scrolling, column_count: 4 }, [(0, 0), (15, 0), (31, 0)])
-  expect chart.columns.map(column => column.breaks) == [0, 0, 1]
-  expect chart.columns.map(column => column.lead_in?.time) == [none, 0, none]
+  expect chart.series.columns.map(column => column.breaks) == [0, 0, 1]
+  expect chart.series.columns.map(column => column.lead_in?.time) == [none, 0, none]
 }
 
 test "a break is still counted once a column has swallowed it" {
   chart = chart_of(doubling, [(0, 0), (20, 0), (25, 0), (45, 0), (1000, 0)])
   expect chart.kept_times() == "0:[0, 45] 1:[1000]"
-  expect chart.columns.map(column => column.breaks) == [2, 1]
+  expect chart.series.columns.map(column => column.breaks) == [2, 1]
 }
 
 test "with no gap limit, even the longest silence isn't a break" {
   settings = Settings { ..scrolling, gap_limit: no_gap_limit }
-  expect chart_of(settings, [(-max_time, 0), (max_time, 0)]).columns[0].breaks == 0
+  expect chart_of(settings, [(-max_time, 0), (max_time, 0)]).series.columns[0].breaks == 0
 }
 
 test "a line crosses an empty column only if the silence is within the gap limit" {
@@ -131,7 +131,7 @@ test "a chart that doubles starts at its first point, even if the clock is ahead
   var chart = Chart.new(doubling)
   chart.advance_to(50)
   chart.add(0, 0.0)
-  expect chart.kept_times() == "0:[0]" and chart.view.column_width == 20
+  expect chart.kept_times() == "0:[0]" and chart.view().column_width == 20
 }
 
 test "a frame lists the columns that new points and their lines touch" {
@@ -236,7 +236,7 @@ test "repainting the changed columns gives the whole picture, and none is repain
   steps_by_frame: List<List<Step>>,
 ) {
   var chart = Chart.new(setup.settings()), model = Model { settings: setup.settings() }
-  var time = -setup.head_start, screen = List<Strip?>(), last_view = chart.view
+  var time = -setup.head_start, screen = List<Strip?>(), last_view = chart.view()
   for steps in steps_by_frame {
     for step in steps.first_items(3) { take_step(edit chart, edit model, edit time, step) }
     frame = chart.next_frame()
@@ -265,7 +265,7 @@ test "doubling matches having started at that width" (setup: Setup, steps: List<
   }
 
   settings = Settings { ..setup.settings(), when_full: :double_width }
-  doubled = chart_of(settings, points)
-  expect doubled
-    == chart_of(Settings { ..settings, column_width: doubled.view.column_width }, points)
+  doubled = frame_of(settings, points)
+  started_wide = Settings { ..settings, column_width: doubled.view.column_width }
+  expect doubled == frame_of(started_wide, points)
 }

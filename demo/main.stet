@@ -51,7 +51,7 @@ fn row_of(value: F64) -> Int {
 }
 
 fn Plot.print(self, title: Str) {
-  Console.print("{title}, at {@chart.view.column_width} ms per column")
+  Console.print("{title}, at {@chart.view().column_width} ms per column")
   for row in reverse 0..row_count {
     Console.print("|{@strips.map(strip => if strip[row] { "#" } else { " " }).join("")}|")
   }
