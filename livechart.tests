@@ -161,13 +161,14 @@ test "scrolling changes only the columns that come into view" {
 }
 
 test "a point that's refused changes nothing" {
-  before = chart_of(each(scrolling, doubling), [(5, 1)])
-  var chart = copy before
+  var chart = chart_of(each(scrolling, doubling), [(5, 1)])
+  var before = copy chart
   expect chart.add(4, 0.0) fails :out_of_order
   expect chart.add(99, each(0.0 / 0.0, F64.infinity(), -F64.infinity())) fails :not_finite
   expect chart.add(each(max_time + 1, Int.min_value()), 0.0) fails :time_out_of_range
   expect chart.advance_to(max_time + 1) fails :time_out_of_range
-  expect chart == before
+  expect chart.now == before.now and chart.series.newest == before.series.newest
+  expect chart.next_frame() == before.next_frame()
 }
 
 // These are small, so that points often tie, share a column and land on its edges.

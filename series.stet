@@ -1,6 +1,9 @@
 // A series of points, cut into columns of one width. It doesn't know which of them are in view.
 
+part proofs/series
+
 import ./column { Column, GapLimit, Point, Time, Value }
+import ./rules { breaks_before, index_at, is_cut_at, is_in_order, is_input, summarizes }
 import ./view { Width, column_end, column_index }
 
 pub type Series {
@@ -14,17 +17,46 @@ pub type Series {
   // Where the last column ends, if there is one. Most points fall in it, and this spares them a
   // division.
   last_column_end: Int = 0,
+  pub readonly history: ProofOnly<List<Point>> = proof_only([]),
+}
+  claim is_in_order(@history)
+  claim identical(@newest, @history.last())
+  claim every column in @columns.items() { summarizes(column, @history, @gap_limit) }
+  claim is_cut_at(@width, @columns.items())
+  claim if @columns.items().last() is some(last) {
+    last.last.number == @history.size - 1
+      and @last_column_end == (index_at(last.last.time, @width) + 1) * @width
+  }
+
+// The points numbered below this are those whose columns have been dropped.
+pub spec fn Series.dropped_count(self) -> Int {
+  if @columns.size == 0 { @history.size } else { @columns.items()[0].first.number }
 }
 
 pub fn Series.new(width: Width, gap_limit: GapLimit) -> Series { Series { gap_limit, width } }
 
 // Returns true if the point starts a new column.
 pub fn Series.add(edit self, time: Time, value: Value) -> Bool {
+  proved require if @newest is some(before) { before.time <= time }
+
   point = Point { number: if @newest is some(before) { before.number + 1 } else { 0 }, time, value }
   next = Column.of(point, @newest, @gap_limit)
+  prove every column in @columns.items() { summarizes(column, @history + [point], @gap_limit) } by {
+    summary_stays(column, @history, point, @gap_limit)
+  }
+
+  if @newest is some(before) {
+    proof later_is_no_further_left(before.time, time, @width)
+    proof index_is_below(time, @width, index_at(before.time, @width) + 1)
+  }
+
   @newest = point
+  @history = proof_only(@history + [point])
+  prove summarizes(next, @history, @gap_limit)
   if time < @last_column_end and edit @columns.last() is some(last) {
+    spec left = last
     last.absorb(next)
+    proof absorbing_summarizes(left, next, last, @history, @gap_limit)
     return false
   }
 
@@ -42,18 +74,32 @@ pub fn Series.drop_columns_before(edit self, index: Int) {
 pub fn Series.double_width(edit self) {
   width = 2 * @width
   var wider = Deque<Column>()
-  for column in @columns { append(edit wider, column, width) }
+  for at, column in @columns {
+    invariant every done in wider.items() { summarizes(done, @history, @gap_limit) }
+    invariant is_cut_at(width, wider.items())
+    invariant (wider.size == 0) == (at == 0)
+    invariant if at > 0 {
+      identical(wider.items()[0].first, @columns.items()[0].first)
+        and identical(wider.items()[wider.size - 1].last, @columns.items()[at - 1].last)
+    }
+
+    proof doubling_halves_the_index(column.first.time, @width)
+    proof doubling_halves_the_index(column.last.time, @width)
+    index = column_index(column.first.time, width)
+    if edit wider.last() is some(last) and column_index(last.last.time, width) == index {
+      spec left = last
+      last.absorb(column)
+      proof absorbing_summarizes(left, column, last, @history, @gap_limit)
+    } else {
+      if at > 0 {
+        proof doubling_halves_the_index(@columns.items()[at - 1].last.time, @width)
+      }
+
+      wider.push_back(column)
+    }
+  }
+
   @columns = wider
   @width = width
   if @newest is some(point) { @last_column_end = column_end(point.time, width) }
-}
-
-// Adds a run of points to the last column if they fall in it, or else as a new column.
-fn append(edit columns: Deque<Column>, next: Column, width: Width) {
-  index = column_index(next.first.time, width)
-  if edit columns.last() is some(last) and column_index(last.last.time, width) == index {
-    last.absorb(next)
-  } else {
-    columns.push_back(next)
-  }
 }

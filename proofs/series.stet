@@ -1,0 +1,55 @@
+part of series
+
+proof fn later_is_no_further_left(earlier: Int, later: Int, width: Int) {
+  require earlier <= later
+  claim index_at(earlier, width) <= index_at(later, width)
+}
+
+proof fn doubling_halves_the_index(time: Int, width: Int) {
+  require width > 0
+  claim index_at(time, 2 * width) == index_at(time, width).floor_div(2)
+}
+
+proof fn index_is_below(time: Int, width: Int, index: Int) {
+  require width > 0
+  claim (index_at(time, width) < index) == (time < index * width)
+}
+
+proof fn old_breaks_stay(number: Int, history: [Point], point: Point, gap_limit: Int) {
+  require number <= history.size
+  claim breaks_before(number, history + [point], gap_limit)
+    == breaks_before(number, history, gap_limit)
+}
+
+proof fn summary_stays(column: Column, history: [Point], point: Point, gap_limit: Int) {
+  require summarizes(column, history, gap_limit)
+  claim summarizes(column, history + [point], gap_limit)
+
+  old_breaks_stay(column.first.number, history, point, gap_limit)
+  old_breaks_stay(column.last.number + 1, history, point, gap_limit)
+}
+
+proof fn absorbing_summarizes(
+  left: Column,
+  right: Column,
+  both: Column,
+  history: [Point],
+  gap_limit: Int,
+) {
+  require summarizes(left, history, gap_limit), summarizes(right, history, gap_limit)
+  require right.first.number == left.last.number + 1
+  require is_join(both, left, right)
+  claim summarizes(both, history, gap_limit)
+}
+
+spec fn is_join(both: Column, left: Column, right: Column) -> Bool {
+  identical(both.first, left.first)
+    and identical(both.last, right.last)
+    and identical(both.lead_in, left.lead_in)
+    and both.breaks == left.breaks + right.breaks
+    and identical(both.low, if right.low.value < left.low.value { right.low } else { left.low })
+    and identical(
+      both.high,
+      if right.high.value > left.high.value { right.high } else { left.high },
+    )
+}

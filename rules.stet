@@ -1,0 +1,77 @@
+// The terms that the claims are written in. None of this is compiled. A history is the list of all
+// the points that were ever added, which only the proofs keep.
+
+import ./column { Column, Point }
+
+// The points are numbered from 0, and their times never go back.
+pub spec fn is_in_order(history: [Point]) -> Bool {
+  every n in 0..history.size {
+    history[n].number == n and every earlier in 0..n { history[earlier].time <= history[n].time }
+  }
+}
+
+pub spec fn is_input(point: Point, history: [Point]) -> Bool {
+  0 <= point.number < history.size and identical(history[point.number], point)
+}
+
+// Which column a time falls in.
+pub spec fn index_at(time: Int, width: Int) -> Int {
+  if width > 0 { time.floor_div(width) } else { 0 }
+}
+
+pub spec fn follows_break(number: Int, history: [Point], gap_limit: Int) -> Bool {
+  0 < number < history.size and history[number].time - history[number - 1].time > gap_limit
+}
+
+// How many of the points before this number came after a break.
+pub spec fn breaks_before(number: Int, history: [Point], gap_limit: Int) -> Int {
+  if number <= 0 { return 0 }
+  breaks_before(number - 1, history, gap_limit) + Int(follows_break(number - 1, history, gap_limit))
+}
+
+// The column's four points are inputs, and its low and high are the earliest of the lowest and of
+// the highest from its first to its last.
+pub spec fn has_true_extremes(column: Column, history: [Point]) -> Bool {
+  is_input(column.first, history)
+    and is_input(column.last, history)
+    and is_input(column.low, history)
+    and is_input(column.high, history)
+    and column.first.number <= column.low.number <= column.last.number
+    and column.first.number <= column.high.number <= column.last.number
+    and every n in column.first.number..column.last.number + 1 {
+      column.low.value <= history[n].value <= column.high.value
+        and (n >= column.low.number or column.low.value < history[n].value)
+        and (n >= column.high.number or history[n].value < column.high.value)
+    }
+}
+
+// The column counts its breaks, and has a lead-in exactly if an unbroken line leads to it.
+pub spec fn has_true_breaks(column: Column, history: [Point], gap_limit: Int) -> Bool {
+  start = column.first.number
+  column.breaks
+      == breaks_before(column.last.number + 1, history, gap_limit)
+        - breaks_before(start, history, gap_limit)
+    and if column.lead_in is some(before) {
+      is_input(before, history)
+        and before.number == start - 1
+        and not follows_break(start, history, gap_limit)
+    } else {
+      start == 0 or follows_break(start, history, gap_limit)
+    }
+}
+
+pub spec fn summarizes(column: Column, history: [Point], gap_limit: Int) -> Bool {
+  has_true_extremes(column, history) and has_true_breaks(column, history, gap_limit)
+}
+
+// Each column lies in one slot of this width, and takes over from the one before it, in a later
+// slot and with no point left out.
+pub spec fn is_cut_at(width: Int, columns: [Column]) -> Bool {
+  (every column in columns {
+    index_at(column.first.time, width) == index_at(column.last.time, width)
+  })
+    and every at in 1..columns.size {
+      columns[at].first.number == columns[at - 1].last.number + 1
+        and index_at(columns[at - 1].last.time, width) < index_at(columns[at].first.time, width)
+    }
+}
