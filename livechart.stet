@@ -5,6 +5,7 @@ pub module
 
 import ./column { max_time }
 import ./frame { Drawn, build_frame }
+import ./rules { index_at, is_extended }
 import ./series { Series }
 import ./view
 
@@ -57,13 +58,31 @@ pub type Chart {
   now: Time? = none,
   drawn: Drawn? = none,
 }
+  claim @series.gap_limit == @settings.gap_limit
+  claim if @series.newest is some(newest) { @now is some(now) and newest.time <= now }
+  claim if @now is some(now) { is_fitted(@series, @settings, now) }
+
+// All the points that the chart has accepted. Only proofs can read it.
+pub spec fn Chart.history(self) -> [Point] { @series.history }
 
 pub fn Chart.new(settings: Settings) -> Chart {
+  claim result.history().size == 0
+
   Chart { settings, series: Series.new(settings.column_width, settings.gap_limit) }
 }
 
 // Adds a point, which may have the same time as the one before it, but not an earlier one.
 pub fn Chart.add(edit self, time: Int, value: F64) fails Refusal {
+  claim succeeds
+    == (-max_time <= time <= max_time
+      and value.is_finite()
+      and every point in (old self).history() { point.time <= time })
+  claim if succeeds {
+    is_extended((old self).history(), @history(), time, value)
+  } else {
+    identical(self, old self)
+  }
+
   if time < -max_time or time > max_time { fail :time_out_of_range }
   if not value.is_finite() { fail :not_finite }
   if @series.newest is some(before) and time < before.time { fail :out_of_order }
@@ -76,6 +95,10 @@ pub fn Chart.add(edit self, time: Int, value: F64) fails Refusal {
 // Scrolls or widens the chart until it reaches a time, so that it keeps moving while the source is
 // quiet. It never moves back, and points from before that time can still be added.
 pub fn Chart.advance_to(edit self, time: Int) fails Refusal {
+  claim succeeds == (-max_time <= time <= max_time)
+  claim identical(@history(), (old self).history())
+  claim if fails { identical(self, old self) }
+
   if time < -max_time or time > max_time { fail :time_out_of_range }
 
   now = max(@now else time, time)
@@ -105,10 +128,45 @@ fn view_of(series: Series, settings: Settings, now: Time) -> View {
 }
 
 fn make_room(edit series: Series, settings: Settings, now: Time) {
+  proved require has_dropped_none_in_view(series, settings, now)
+
+  claim is_fitted(series, settings, now)
+  claim identical(series.history, old series.history) and series.gap_limit == old series.gap_limit
+
   match settings.when_full {
     :scroll => series.drop_columns_before(view_of(series, settings, now).first_index)
     :double_width => while view_of(series, settings, now).x(now) >= settings.column_count {
+      invariant series.dropped_count() == 0
+      invariant identical(series.history, old series.history)
+        and series.gap_limit == old series.gap_limit
+
       series.double_width()
     }
   }
+}
+
+// The index of the column at the left edge.
+spec fn left_edge(series: Series, settings: Settings, now: Int) -> Int {
+  match settings.when_full {
+    :scroll => index_at(now, series.width) - settings.column_count + 1
+    :double_width => index_at(series.history.first()?.time else now, series.width)
+  }
+}
+
+spec fn has_dropped_none_in_view(series: Series, settings: Settings, now: Int) -> Bool {
+  dropped = series.dropped_count()
+  dropped == 0
+    or (settings.when_full is :scroll
+      and series.history.get(dropped - 1) is some(point)
+      and index_at(point.time, series.width) < left_edge(series, settings, now))
+}
+
+// The view reaches now, and the series holds exactly the columns that are in it.
+spec fn is_fitted(series: Series, settings: Settings, now: Int) -> Bool {
+  left = left_edge(series, settings, now)
+  has_dropped_none_in_view(series, settings, now)
+    and index_at(now, series.width) < left + settings.column_count
+    and if series.history.get(series.dropped_count()) is some(oldest) {
+      index_at(oldest.time, series.width) >= left
+    }
 }

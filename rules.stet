@@ -10,6 +10,14 @@ pub spec fn is_in_order(history: [Point]) -> Bool {
   }
 }
 
+// The history has gained one point, with this time and value.
+pub spec fn is_extended(before: [Point], after: [Point], time: Int, value: F64) -> Bool {
+  after.last() is some(point)
+    and point.time == time
+    and identical(point.value, value)
+    and identical(after, before + [point])
+}
+
 pub spec fn is_input(point: Point, history: [Point]) -> Bool {
   0 <= point.number < history.size and identical(history[point.number], point)
 }
@@ -17,6 +25,11 @@ pub spec fn is_input(point: Point, history: [Point]) -> Bool {
 // Which column a time falls in.
 pub spec fn index_at(time: Int, width: Int) -> Int {
   if width > 0 { time.floor_div(width) } else { 0 }
+}
+
+pub proof fn later_is_no_further_left(earlier: Int, later: Int, width: Int) {
+  about index_at(earlier, width), index_at(later, width)
+  claim if earlier <= later { index_at(earlier, width) <= index_at(later, width) }
 }
 
 pub spec fn follows_break(number: Int, history: [Point], gap_limit: Int) -> Bool {

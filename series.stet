@@ -3,7 +3,9 @@
 part proofs/series
 
 import ./column { Column, GapLimit, Point, Time, Value }
-import ./rules { breaks_before, index_at, is_cut_at, is_in_order, is_input, summarizes }
+import ./rules {
+  breaks_before, index_at, is_cut_at, is_extended, is_in_order, is_input, summarizes,
+}
 import ./view { Width, column_end, column_index }
 
 pub type Series {
@@ -39,6 +41,11 @@ pub fn Series.new(width: Width, gap_limit: GapLimit) -> Series { Series { gap_li
 pub fn Series.add(edit self, time: Time, value: Value) -> Bool {
   proved require if @newest is some(before) { before.time <= time }
 
+  claim is_extended(old @history, @history, time, value)
+  claim @dropped_count() == (old self).dropped_count()
+  claim result
+    or (old @newest is some(before) and index_at(before.time, @width) == index_at(time, @width))
+
   point = Point { number: if @newest is some(before) { before.number + 1 } else { 0 }, time, value }
   next = Column.of(point, @newest, @gap_limit)
   prove every column in @columns.items() { summarizes(column, @history + [point], @gap_limit) } by {
@@ -46,7 +53,6 @@ pub fn Series.add(edit self, time: Time, value: Value) -> Bool {
   }
 
   if @newest is some(before) {
-    proof later_is_no_further_left(before.time, time, @width)
     proof index_is_below(time, @width, index_at(before.time, @width) + 1)
   }
 
@@ -66,12 +72,18 @@ pub fn Series.add(edit self, time: Time, value: Value) -> Bool {
 }
 
 pub fn Series.drop_columns_before(edit self, index: Int) {
+  claim @columns.size == 0 or index_at(@history[@dropped_count()].time, @width) >= index
+  claim @dropped_count() == (old self).dropped_count()
+    or index_at(@history[@dropped_count() - 1].time, @width) < index
+
   while @columns.first() is some(oldest) and column_index(oldest.first.time, @width) < index {
     @columns.pop_front()
   }
 }
 
 pub fn Series.double_width(edit self) {
+  claim @width == 2 * old @width and @dropped_count() == (old self).dropped_count()
+
   width = 2 * @width
   var wider = Deque<Column>()
   for at, column in @columns {

@@ -1,10 +1,5 @@
 part of series
 
-proof fn later_is_no_further_left(earlier: Int, later: Int, width: Int) {
-  require earlier <= later
-  claim index_at(earlier, width) <= index_at(later, width)
-}
-
 proof fn doubling_halves_the_index(time: Int, width: Int) {
   require width > 0
   claim index_at(time, 2 * width) == index_at(time, width).floor_div(2)
