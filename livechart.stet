@@ -3,9 +3,11 @@
 
 pub module
 
+part proofs/livechart
+
 import ./column { max_time }
 import ./frame { Drawn, build_frame }
-import ./rules { index_at, is_extended }
+import ./rules { covers, index_at, is_cut_at, is_extended, is_input, summarizes, x_at }
 import ./series { Series }
 import ./view
 
@@ -112,7 +114,42 @@ pub fn Chart.view(self) -> View { view_of(@series, @settings, @now else 0) }
 // Returns what to draw, and what has changed since the last call. Its cost depends on the number of
 // columns, and not on the number of points.
 pub fn Chart.next_frame(edit self) -> Frame {
+  claim identical(@history(), (old self).history())
+  claim result.view.column_count == @settings.column_count
+  claim result.columns.size <= @settings.column_count
+  claim is_cut_at(result.view.column_width, result.columns)
+  claim every column in result.columns {
+    summarizes(column, @history(), @settings.gap_limit)
+      and 0 <= x_at(column.first.time, result.view) < @settings.column_count
+  }
+
+  // No spike is lost, unless it has scrolled away.
+  claim every point in @history() {
+    if @settings.when_full is :double_width or x_at(point.time, result.view) >= 0 {
+      any column in result.columns { covers(column, point, result.view) }
+    }
+  }
+
+  // A chart that scrolls has gone no further than the latest time that it was given.
+  claim if @settings.when_full is :scroll and @now is some(now) {
+    x_at(now, result.view) == @settings.column_count - 1
+  }
+
   view = @view()
+  spec columns = @series.columns.items()
+  prove if @now is some(now) { view.first_index == left_edge(@series, @settings, now) }
+  if @series.columns.size > 0 {
+    proof columns_need_room(columns, @series.width, columns.size - 1)
+  }
+
+  prove every point in @history() {
+    if point.number >= @series.dropped_count() {
+      any column in columns { covers(column, point, view) }
+    }
+  } by {
+    point_is_covered(point, @series, view)
+  }
+
   drawn = replace(edit @drawn, Drawn { view, newest_number: @series.newest?.number else -1 })
   build_frame(view, @series.columns.into_list(), drawn)
 }

@@ -2,6 +2,7 @@
 // the points that were ever added, which only the proofs keep.
 
 import ./column { Column, Point }
+import ./view { View }
 
 // The points are numbered from 0, and their times never go back.
 pub spec fn is_in_order(history: [Point]) -> Bool {
@@ -87,4 +88,15 @@ pub spec fn is_cut_at(width: Int, columns: [Column]) -> Bool {
       columns[at].first.number == columns[at - 1].last.number + 1
         and index_at(columns[at - 1].last.time, width) < index_at(columns[at].first.time, width)
     }
+}
+
+pub spec fn x_at(time: Int, view: View) -> Int {
+  index_at(time, view.column_width) - view.first_index
+}
+
+// The column is where the point belongs, and reaches it on all four sides.
+pub spec fn covers(column: Column, point: Point, view: View) -> Bool {
+  x_at(column.first.time, view) == x_at(point.time, view)
+    and column.first.number <= point.number <= column.last.number
+    and column.low.value <= point.value <= column.high.value
 }
