@@ -1,6 +1,10 @@
 // Turns a chart's columns into what the caller draws.
 
+part proofs/frame
+
 import ./column { Column, Point }
+import ./rules { carries_on, draws, ends_at, is_line, summarizes, x_at }
+import ./series { Series }
 import ./view { View }
 
 // A straight line between two points, which are in the columns from_x and to_x. from_x is negative
@@ -29,8 +33,11 @@ pub data Frame {
 // What a chart remembers of its last frame. Points numbered above newest_number weren't in it.
 pub data Drawn { view: View, newest_number: Int }
 
-pub fn build_frame(view: View, take columns: List<Column>, drawn: Drawn?) -> Frame {
-  segments = segments_of(columns, view)
+pub fn build_frame(view: View, series: Series, drawn: Drawn?) -> Frame {
+  proved require view.column_width == series.width
+
+  columns = series.columns.into_list()
+  segments = segments_of(series, view)
   if drawn is some(before) and scrolled_since(before.view, view) is some(scrolled) {
     changed = changed_columns(segments, view.column_count, scrolled, before.newest_number)
     return Frame { view, columns, segments, scrolled, changed }
@@ -53,15 +60,46 @@ pub fn Frame.value_range(self) -> (F64, F64)? {
   (lowest.low.value, highest.high.value)
 }
 
-fn segments_of(columns: [Column], view: View) -> List<Segment> {
+fn segments_of(series: Series, view: View) -> List<Segment> {
+  proved require view.column_width == series.width
+
+  claim is_line(result, view, series.history, series.gap_limit)
+  claim every column in series.columns.items() { draws(result, column) }
+
   var segments = List<Segment>()
-  for column in columns { add_segments(edit segments, column, view) }
+  for at, column in series.columns {
+    invariant is_line(segments, view, series.history, series.gap_limit)
+    invariant every done in 0..at { draws(segments, series.columns.items()[done]) }
+    invariant if at == 0 {
+      segments.size == 0
+    } else {
+      ends_at(segments, series.columns.items()[at - 1].last)
+    }
+
+    spec before = segments
+    more = column_segments(column, view, series)
+    segments.extend(more)
+    proof lines_join(before, more, view, series.history, series.gap_limit)
+    proof drawing_stays(before, more, column)
+    prove every done in 0..at { draws(segments, series.columns.items()[done]) } by {
+      drawing_stays(before, more, series.columns.items()[done])
+    }
+  }
+
   segments
 }
 
 // A column's own points are joined even across a break. Such a line stays inside the column, and
 // without it a spike could shrink to a dot.
-fn add_segments(edit segments: List<Segment>, column: Column, view: View) {
+fn column_segments(column: Column, view: View, series: Series) -> List<Segment> {
+  proved require summarizes(column, series.history, series.gap_limit)
+  proved require x_at(column.first.time, view) == x_at(column.last.time, view)
+
+  claim is_line(result, view, series.history, series.gap_limit)
+  claim draws(result, column) and ends_at(result, column.last)
+  claim identical(result[0].from, column.lead_in else column.first)
+
+  var segments = List<Segment>()
   x = view.x(column.first.time)
   points = column.points()
   if column.lead_in is some(from) {
@@ -73,6 +111,8 @@ fn add_segments(edit segments: List<Segment>, column: Column, view: View) {
   for at in 1..points.size {
     segments.push(Segment { from: points[at - 1], to: points[at], from_x: x, to_x: x })
   }
+
+  segments
 }
 
 // Returns none if the old picture is of no use.

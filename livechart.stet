@@ -7,7 +7,9 @@ part proofs/livechart
 
 import ./column { max_time }
 import ./frame { Drawn, build_frame }
-import ./rules { covers, index_at, is_cut_at, is_extended, is_input, summarizes, x_at }
+import ./rules {
+  covers, draws, index_at, is_cut_at, is_extended, is_input, is_line, summarizes, x_at,
+}
 import ./series { Series }
 import ./view
 
@@ -123,6 +125,16 @@ pub fn Chart.next_frame(edit self) -> Frame {
       and 0 <= x_at(column.first.time, result.view) < @settings.column_count
   }
 
+  claim is_line(result.segments, result.view, @history(), @settings.gap_limit)
+  claim every column in result.columns { draws(result.segments, column) }
+
+  // No line hides a stretch in which the source was quiet.
+  claim every segment in result.segments {
+    if segment.to_x - segment.from_x > 1 {
+      segment.to.time - segment.from.time <= @settings.gap_limit
+    }
+  }
+
   // No spike is lost, unless it has scrolled away.
   claim every point in @history() {
     if @settings.when_full is :double_width or x_at(point.time, result.view) >= 0 {
@@ -151,7 +163,7 @@ pub fn Chart.next_frame(edit self) -> Frame {
   }
 
   drawn = replace(edit @drawn, Drawn { view, newest_number: @series.newest?.number else -1 })
-  build_frame(view, @series.columns.into_list(), drawn)
+  build_frame(view, @series, drawn)
 }
 
 fn view_of(series: Series, settings: Settings, now: Time) -> View {

@@ -2,6 +2,7 @@
 // the points that were ever added, which only the proofs keep.
 
 import ./column { Column, Point }
+import ./frame { Segment }
 import ./view { View }
 
 // The points are numbered from 0, and their times never go back.
@@ -99,4 +100,51 @@ pub spec fn covers(column: Column, point: Point, view: View) -> Bool {
   x_at(column.first.time, view) == x_at(point.time, view)
     and column.first.number <= point.number <= column.last.number
     and column.low.value <= point.value <= column.high.value
+}
+
+// The segment joins two inputs, in order and at their own columns. If it leaves its column, then
+// they're consecutive, and the silence between them is within the gap limit.
+pub spec fn is_honest(segment: Segment, view: View, history: [Point], gap_limit: Int) -> Bool {
+  is_input(segment.from, history)
+    and is_input(segment.to, history)
+    and segment.from.number <= segment.to.number
+    and segment.from.time <= segment.to.time
+    and segment.from_x == x_at(segment.from.time, view)
+    and segment.to_x == x_at(segment.to.time, view)
+    and if segment.from_x != segment.to_x {
+      segment.to.number == segment.from.number + 1
+        and segment.to.time - segment.from.time <= gap_limit
+    }
+}
+
+// A segment starts where the one before it ended, or else at the next point, after a break.
+pub spec fn carries_on(before: Segment, next: Segment, history: [Point], gap_limit: Int) -> Bool {
+  next.from.number == before.to.number
+    or (next.from.number == before.to.number + 1
+      and follows_break(next.from.number, history, gap_limit))
+}
+
+pub spec fn is_line(segments: [Segment], view: View, history: [Point], gap_limit: Int) -> Bool {
+  (every segment in segments { is_honest(segment, view, history, gap_limit) })
+    and every at in 1..segments.size {
+      carries_on(segments[at - 1], segments[at], history, gap_limit)
+    }
+}
+
+pub spec fn reaches(segments: [Segment], point: Point) -> Bool {
+  any segment in segments {
+    segment.from.number == point.number or segment.to.number == point.number
+  }
+}
+
+pub spec fn draws(segments: [Segment], column: Column) -> Bool {
+  reaches(segments, column.first)
+    and reaches(segments, column.last)
+    and reaches(segments, column.low)
+    and reaches(segments, column.high)
+    and if column.lead_in is some(before) { reaches(segments, before) }
+}
+
+pub spec fn ends_at(segments: [Segment], point: Point) -> Bool {
+  segments.last() is some(last) and last.to.number == point.number
 }
