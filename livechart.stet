@@ -8,7 +8,7 @@ part proofs/livechart
 import ./column { max_time }
 import ./frame { Drawn, build_frame }
 import ./rules {
-  covers, draws, index_at, is_cut_at, is_extended, is_input, is_line, summarizes, x_at,
+  covers, draws, index_at, is_cut_at, is_extended, is_in_order, is_input, is_line, summarizes, x_at,
 }
 import ./series { Series }
 import ./view
@@ -65,18 +65,41 @@ pub type Chart {
   claim @series.gap_limit == @settings.gap_limit
   claim if @series.newest is some(newest) { @now is some(now) and newest.time <= now }
   claim if @now is some(now) { is_fitted(@series, @settings, now) }
+  claim has_reason_for_width(@series, @settings, @now else 0)
 
 // All the points that the chart has accepted. Only proofs can read it.
 pub spec fn Chart.history(self) -> [Point] { @series.history }
 
+// Doubling the width matches having started at that width.
+pub proof fn doubling_matches(doubled: Chart, wide: Chart) {
+  require doubled.settings.when_full is :double_width
+  require wide.settings == Settings { ..doubled.settings, column_width: doubled.series.width }
+  require identical(wide.history(), doubled.history()), wide.now == doubled.now
+
+  claim wide.view() == doubled.view()
+  claim identical(wide.series.columns.items(), doubled.series.columns.items())
+
+  prove wide.series.width == doubled.series.width
+
+  a_history_has_one_cut(
+    wide.series.columns.items(),
+    doubled.series.columns.items(),
+    doubled.history(),
+    doubled.series.width,
+    doubled.settings.gap_limit,
+  )
+}
+
 pub fn Chart.new(settings: Settings) -> Chart {
-  claim result.history().size == 0
+  claim result.settings == settings and result.history().size == 0 and result.now is none
 
   Chart { settings, series: Series.new(settings.column_width, settings.gap_limit) }
 }
 
 // Adds a point, which may have the same time as the one before it, but not an earlier one.
 pub fn Chart.add(edit self, time: Int, value: F64) fails Refusal {
+  claim @settings == old @settings
+  claim if succeeds { @now is some(now) and now == max(old @now else time, time) }
   claim succeeds
     == (-max_time <= time <= max_time
       and value.is_finite()
@@ -99,6 +122,8 @@ pub fn Chart.add(edit self, time: Int, value: F64) fails Refusal {
 // Scrolls or widens the chart until it reaches a time, so that it keeps moving while the source is
 // quiet. It never moves back, and points from before that time can still be added.
 pub fn Chart.advance_to(edit self, time: Int) fails Refusal {
+  claim @settings == old @settings
+  claim if succeeds { @now is some(now) and now == max(old @now else time, time) }
   claim succeeds == (-max_time <= time <= max_time)
   claim identical(@history(), (old self).history())
   claim if fails { identical(self, old self) }
@@ -116,7 +141,8 @@ pub fn Chart.view(self) -> View { view_of(@series, @settings, @now else 0) }
 // Returns what to draw, and what has changed since the last call. Its cost depends on the number of
 // columns, and not on the number of points.
 pub fn Chart.next_frame(edit self) -> Frame {
-  claim identical(@history(), (old self).history())
+  claim identical(self, Chart { ..old self, drawn: @drawn })
+  claim result.view == @view() and identical(result.columns, @series.columns.items())
   claim result.view.column_count == @settings.column_count
   claim result.columns.size <= @settings.column_count
   claim is_cut_at(result.view.column_width, result.columns)
@@ -178,14 +204,15 @@ fn view_of(series: Series, settings: Settings, now: Time) -> View {
 
 fn make_room(edit series: Series, settings: Settings, now: Time) {
   proved require has_dropped_none_in_view(series, settings, now)
+  proved require has_reason_for_width(series, settings, now)
 
-  claim is_fitted(series, settings, now)
+  claim is_fitted(series, settings, now) and has_reason_for_width(series, settings, now)
   claim identical(series.history, old series.history) and series.gap_limit == old series.gap_limit
 
   match settings.when_full {
     :scroll => series.drop_columns_before(view_of(series, settings, now).first_index)
     :double_width => while view_of(series, settings, now).x(now) >= settings.column_count {
-      invariant series.dropped_count() == 0
+      invariant series.dropped_count() == 0 and has_reason_for_width(series, settings, now)
       invariant identical(series.history, old series.history)
         and series.gap_limit == old series.gap_limit
 
@@ -218,4 +245,13 @@ spec fn is_fitted(series: Series, settings: Settings, now: Int) -> Bool {
     and if series.history.get(series.dropped_count()) is some(oldest) {
       index_at(oldest.time, series.width) >= left
     }
+}
+
+// The width is still the one that was asked for, unless the series has outgrown that.
+spec fn has_reason_for_width(series: Series, settings: Settings, now: Int) -> Bool {
+  width = settings.column_width
+  series.width == width
+    or (settings.when_full is :double_width
+      and series.history.first() is some(start)
+      and index_at(now, width) - index_at(start.time, width) >= settings.column_count)
 }
