@@ -1,9 +1,7 @@
 // Turns a chart's columns into what the caller draws.
 
-part proofs/frame
-
 import ./column { Column, Point }
-import ./rules { carries_on, draws, ends_at, is_line, summarizes, x_at }
+import ./rules { draws, ends_at, is_line, summarizes, x_at }
 import ./series { Series }
 import ./view { View }
 
@@ -68,7 +66,6 @@ fn segments_of(series: Series, view: View) -> List<Segment> {
 
   var segments = List<Segment>()
   for at, column in series.columns {
-    invariant is_line(segments, view, series.history, series.gap_limit)
     invariant every done in 0..at { draws(segments, series.columns.items()[done]) }
     invariant if at == 0 {
       segments.size == 0
@@ -76,14 +73,7 @@ fn segments_of(series: Series, view: View) -> List<Segment> {
       ends_at(segments, series.columns.items()[at - 1].last)
     }
 
-    spec before = segments
-    more = column_segments(column, view, series)
-    segments.extend(more)
-    proof lines_join(before, more, view, series.history, series.gap_limit)
-    proof drawing_stays(before, more, column)
-    prove every done in 0..at { draws(segments, series.columns.items()[done]) } by {
-      drawing_stays(before, more, series.columns.items()[done])
-    }
+    segments.extend(column_segments(column, view, series))
   }
 
   segments

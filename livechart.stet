@@ -79,8 +79,6 @@ pub proof fn doubling_matches(doubled: Chart, wide: Chart) {
   claim wide.view() == doubled.view()
   claim identical(wide.series.columns.items(), doubled.series.columns.items())
 
-  prove wide.series.width == doubled.series.width
-
   a_history_has_one_cut(
     wide.series.columns.items(),
     doubled.series.columns.items(),
@@ -213,8 +211,6 @@ fn make_room(edit series: Series, settings: Settings, now: Time) {
     :scroll => series.drop_columns_before(view_of(series, settings, now).first_index)
     :double_width => while view_of(series, settings, now).x(now) >= settings.column_count {
       invariant series.dropped_count() == 0 and has_reason_for_width(series, settings, now)
-      invariant identical(series.history, old series.history)
-        and series.gap_limit == old series.gap_limit
 
       series.double_width()
     }

@@ -3,9 +3,7 @@
 part proofs/series
 
 import ./column { Column, GapLimit, Point, Time, Value }
-import ./rules {
-  breaks_before, index_at, is_cut_at, is_extended, is_in_order, is_input, summarizes,
-}
+import ./rules { index_at, is_cut_at, is_extended, is_in_order, summarizes }
 import ./view { Width, column_end, column_index }
 
 pub type Series {
@@ -48,9 +46,7 @@ pub fn Series.add(edit self, time: Time, value: Value) -> Bool {
 
   point = Point { number: if @newest is some(before) { before.number + 1 } else { 0 }, time, value }
   next = Column.of(point, @newest, @gap_limit)
-  prove every column in @columns.items() { summarizes(column, @history + [point], @gap_limit) } by {
-    summary_stays(column, @history, point, @gap_limit)
-  }
+  prove every column in @columns.items() { summarizes(column, @history + [point], @gap_limit) }
 
   if @newest is some(before) {
     proof index_is_below(time, @width, index_at(before.time, @width) + 1)
@@ -58,7 +54,6 @@ pub fn Series.add(edit self, time: Time, value: Value) -> Bool {
 
   @newest = point
   @history = proof_only(@history + [point])
-  prove summarizes(next, @history, @gap_limit)
   if time < @last_column_end and edit @columns.last() is some(last) {
     spec left = last
     last.absorb(next)

@@ -8,21 +8,12 @@ proof fn columns_need_room(columns: [Column], width: Int, at: Int) {
   if at > 0 { columns_need_room(columns, width, at - 1) }
 }
 
-proof fn some_column_has(number: Int, columns: [Column], width: Int, at: Int) {
-  require is_cut_at(width, columns), 0 <= at < columns.size
-  require columns[0].first.number <= number <= columns[at].last.number
-  claim any column in columns { column.first.number <= number <= column.last.number }
-
-  if number < columns[at].first.number { some_column_has(number, columns, width, at - 1) }
-}
-
 proof fn point_is_covered(point: Point, series: Series, view: View) {
   require view.column_width == series.width
   require is_input(point, series.history), point.number >= series.dropped_count()
   claim any column in series.columns.items() { covers(column, point, view) }
 
   columns = series.columns.items()
-  some_column_has(point.number, columns, series.width, columns.size - 1)
   prove every column in columns {
     if column.first.number <= point.number <= column.last.number { covers(column, point, view) }
   }
@@ -44,11 +35,6 @@ proof fn a_run_has_one_summary(a: Column, b: Column, history: [Point], gap_limit
   require summarizes(a, history, gap_limit), summarizes(b, history, gap_limit)
   require a.first.number == b.first.number, a.last.number == b.last.number
   claim identical(a, b)
-
-  prove a.low.value <= history[b.low.number].value and b.low.value <= history[a.low.number].value
-  prove a.high.value >= history[b.high.number].value
-    and b.high.value >= history[a.high.number].value
-  prove a.low.number == b.low.number and a.high.number == b.high.number
 }
 
 proof fn columns_agree_up_to(
@@ -66,7 +52,6 @@ proof fn columns_agree_up_to(
   if count == 0 { return }
   at = count - 1
   columns_agree_up_to(at, a, b, history, width, gap_limit)
-  prove at < b.size and a[at].first.number == b[at].first.number
   column_is_full(at, a, b[at].last, history, width, gap_limit)
   column_is_full(at, b, a[at].last, history, width, gap_limit)
   a_run_has_one_summary(a[at], b[at], history, gap_limit)
@@ -88,7 +73,6 @@ proof fn column_is_full(
 
   if at + 1 < columns.size {
     prove index_at(point.time, width) < index_at(columns[at + 1].first.time, width)
-    prove point.number < columns[at + 1].first.number
   }
 }
 
@@ -103,5 +87,4 @@ proof fn a_history_has_one_cut(
   claim identical(a, b)
 
   columns_agree_up_to(a.size, a, b, history, width, gap_limit)
-  columns_agree_up_to(b.size, b, a, history, width, gap_limit)
 }

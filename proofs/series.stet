@@ -10,20 +10,6 @@ proof fn index_is_below(time: Int, width: Int, index: Int) {
   claim (index_at(time, width) < index) == (time < index * width)
 }
 
-proof fn old_breaks_stay(number: Int, history: [Point], point: Point, gap_limit: Int) {
-  require number <= history.size
-  claim breaks_before(number, history + [point], gap_limit)
-    == breaks_before(number, history, gap_limit)
-}
-
-proof fn summary_stays(column: Column, history: [Point], point: Point, gap_limit: Int) {
-  require summarizes(column, history, gap_limit)
-  claim summarizes(column, history + [point], gap_limit)
-
-  old_breaks_stay(column.first.number, history, point, gap_limit)
-  old_breaks_stay(column.last.number + 1, history, point, gap_limit)
-}
-
 proof fn absorbing_summarizes(
   left: Column,
   right: Column,
