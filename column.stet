@@ -31,14 +31,14 @@ pub data Column {
 }
 
 // Returns the run of one point, given the point that came before it.
-pub fn Column.of(point: Point, before: Point?, gap_limit: GapLimit) -> Column {
+internal fn Column.of(point: Point, before: Point?, gap_limit: GapLimit) -> Column {
   is_break = before is some(earlier) and point.time - earlier.time > gap_limit
   lead_in = if is_break { none } else { before }
   Column { first: point, last: point, low: point, high: point, lead_in, breaks: Int(is_break) }
 }
 
 // Takes in the run of points that comes right after this one.
-pub fn Column.absorb(edit self, next: Column) {
+internal fn Column.absorb(edit self, next: Column) {
   @last = next.last
   @breaks += next.breaks
   if next.low.value < @low.value { @low = next.low }

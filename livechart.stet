@@ -211,6 +211,7 @@ fn make_room(edit series: Series, settings: Settings, now: Time) {
     :scroll => series.drop_columns_before(view_of(series, settings, now).first_index)
     :double_width => while view_of(series, settings, now).x(now) >= settings.column_count {
       invariant series.dropped_count() == 0 and has_reason_for_width(series, settings, now)
+      decreases Int.max_value() - series.width
 
       series.double_width()
     }

@@ -28,11 +28,11 @@ pub data View { first_index: Int, column_count: ColumnCount, column_width: Width
 // time that has scrolled out of view.
 pub fn View.x(self, time: Time) -> Int { column_index(time, @column_width) - @first_index }
 
-pub fn View.ending_at(time: Time, column_count: ColumnCount, column_width: Width) -> View {
+internal fn View.ending_at(time: Time, column_count: ColumnCount, column_width: Width) -> View {
   first_index = column_index(time, column_width) - (column_count - 1)
   View { first_index, column_count, column_width }
 }
 
-pub fn View.starting_at(time: Time, column_count: ColumnCount, column_width: Width) -> View {
+internal fn View.starting_at(time: Time, column_count: ColumnCount, column_width: Width) -> View {
   View { first_index: column_index(time, column_width), column_count, column_width }
 }
