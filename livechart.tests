@@ -62,6 +62,19 @@ test "a chart can double from the earliest time to the latest" {
   expect chart.kept_times() == "0:[{-max_time}] 1:[{max_time}]"
 }
 
+test "frames can be drawn at the most extreme times and widths" {
+  width = each(1, 3, max_time, max_time + 1, Int.max_value())
+  when_full = each(WhenFull.all)
+  var chart =
+    Chart.new(Settings { column_count: 2, column_width: width, gap_limit: no_gap_limit, when_full })
+  chart.add(-max_time, -F64.max_value())
+  expect chart.next_frame().changed == [0, 1]
+  chart.add(max_time, F64.max_value())
+  frame = chart.next_frame()
+  expect frame.changed == [0, 1]
+  expect frame.segments_at(1).map(line => (line.from.time, line.to.time)) == [(-max_time, max_time)]
+}
+
 test "one spike in a long series survives every doubling" {
   var chart = Chart.new(doubling)
   for time in 0..100_000 {
