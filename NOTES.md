@@ -12,3 +12,13 @@
 5. If I repaint only the columns that are said to have changed, I get the same picture as if I'd repainted them all.
 6. The chart never holds more columns than I asked for, however long the series runs.
 7. A point that's refused changes nothing.
+
+## Other rules
+- Columns start at multiples of their width, counted from time 0, so two charts of the same width line up. A chart that doubles may therefore start with a partly filled column.
+- Points with the same time keep the order that they came in. Each point's `number` counts those accepted before it.
+- Where points tie for a column's lowest or highest, the earliest is kept.
+- A break is counted in the column of the point that ends it. A silence that's still going on isn't counted yet.
+- A column's `lead_in` is the point just before its first, unless there's a break between them.
+- A point that arrives after its column has scrolled away is accepted and not shown, though the next line may start from it.
+- A chart that hasn't been given any time shows time 0.
+- Every column is listed as changed, and `scrolled` is 0, in the first frame, after a doubling, and when the view has moved back or by the whole chart or more. It can only move back up to the first point.

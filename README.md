@@ -1,3 +1,75 @@
 # livechart
 
-Reduces an endless series to the first, last, lowest and highest point in each chart column, so that spikes and gaps survive at any length.
+Reduces an endless series to the first, last, lowest and highest point in each chart column, so that spikes and gaps survive at any length. You add timestamped values, and each frame gives you line segments to draw and the columns that changed. Memory and the cost of a frame depend only on the number of columns.
+
+Add it to a program with `stet add PATH/TO/THIS/FOLDER charts/livechart`, and then:
+
+```stet
+import charts/livechart { Chart, Settings }
+
+fn main() {
+  // Four columns of 100 ms each. A silence of more than 150 ms breaks the line.
+  settings = Settings { column_count: 4, column_width: 100, gap_limit: 150, when_full: :double_width }
+  var chart = Chart.new(settings)
+  for (time, value) in [(0, 1.0), (20, 2.0), (40, 9.0), (60, 3.0), (80, 2.0), (300, 4.0)] {
+    chart.add(time, value)
+  }
+
+  for line in chart.next_frame().segments {
+    Console.print("({line.from_x}, {line.from.value}) to ({line.to_x}, {line.to.value})")
+  }
+
+  chart.add(350, 5.0)
+  Console.print("repaint {chart.next_frame().changed}")
+}
+```
+```text
+(0, 1) to (0, 9)
+(0, 9) to (0, 2)
+(3, 4) to (3, 4)
+repaint [3]
+```
+The third segment is a dot, for a point that stands alone after a break. [demo/main.stet](demo/main.stet) is a whole plot that scrolls and repaints only what changed. Build it with `stet build demo/main.stet -o tmp/demo`.
+
+## Settings
+Times are Ints in any unit, up to 4 × 10^18 either side of 0, so nanoseconds since 1970 fit.
+
+| Setting | What it is |
+|-|-|
+| `column_count` | Usually the plot's width in pixels. At least 2. |
+| `column_width` | The time that a column covers at first. At least 1. |
+| `gap_limit` | The longest silence that isn't a break. At least 0, or `no_gap_limit`. |
+| `when_full` | `:scroll` keeps the latest time at the right edge. `:double_width` keeps the first point at the left edge, and doubles the width whenever the series outgrows the chart. |
+
+A setting that's out of range panics, so check one from outside with `ColumnCount.of(n)`, `Width.of(n)` or `GapLimit.of(n)`.
+
+## Calls
+| Call | What it does |
+|-|-|
+| `chart.add(time, value)` | Adds a point. It fails with a `Refusal` if the time is out of range or before the last point's, or the value is NaN or infinite. |
+| `chart.advance_to(time)` | Moves the chart on while the source is quiet. Call it with your clock before each frame. Points from before that time are still accepted. |
+| `chart.next_frame()` | Returns a `Frame`. |
+| `chart.view()`, `frame.view` | Has the current `column_width`, and `x(time)`, the column that a time falls in. |
+| `frame.segments` | The whole picture, in time order. Clip it, since the first may come in from a negative x. |
+| `frame.columns` | Each column that has points: its `first`, `last`, `low` and `high`, and its number of `breaks`, which lets you mark gaps that have become too narrow to see. |
+| `frame.scrolled`, `frame.changed` | Move your last picture left by `scrolled` columns, and then clear and repaint those in `changed`. If you rescale the vertical axis, or didn't draw the last frame, repaint them all. |
+| `frame.segments_at(x)` | The segments that it takes to repaint one column. |
+| `frame.value_range()` | The lowest and highest value in view, if there are any points. |
+
+[bench/main.stet](bench/main.stet) runs 100 million points through 800 columns, in under 1 MB. It took about 6 ns a point, or 30 ns if each starts a new column, and 50 µs a frame.
+
+## What's proved
+These hold for any settings and any series of calls.
+- Every point in a frame is one that was added, and the columns and segments are in time order.
+- Every point in view has its column in the frame, with that column's true first, last, lowest and highest point and its true count of breaks. A segment reaches each of the four. A chart that doubles has every point in view, and one that scrolls ends at the latest time.
+- A chart that doubled has the same view and columns as one that started at that width.
+- No segment goes from one column to another across a silence that's longer than the gap limit. Each starts where the last one ended, unless there's a break between them.
+- A frame, and the chart between calls, has at most `column_count` columns.
+- A call is refused only for the reasons above, and then it changes nothing.
+
+## What's only tested
+- `scrolled`, `changed` and `segments_at`: repainting just the changed columns gives the whole picture, and no other column is listed.
+- That the width doubles no more often than it has to, and the exact list of segments. Both are compared with a plain chart that keeps every point.
+- `value_range`, and which `Refusal` a call fails with.
+
+The proofs are about calls that return. A few sums and one index are checked at run time, and the tests try them on the most extreme times and widths.
