@@ -108,6 +108,13 @@ pub fn Chart.add(edit self, time: Int, value: F64) fails Refusal {
     identical(self, old self)
   }
 
+  // The reason that it gives is true.
+  claim if fails :time_out_of_range { not (-max_time <= time <= max_time) }
+  claim if fails :not_finite { not value.is_finite() }
+  claim if fails :out_of_order {
+    any point in @history() { time < point.time }
+  }
+
   if time < -max_time or time > max_time { fail :time_out_of_range }
   if not value.is_finite() { fail :not_finite }
   if @series.newest is some(before) and time < before.time { fail :out_of_order }
@@ -124,7 +131,7 @@ pub fn Chart.advance_to(edit self, time: Int) fails Refusal {
   claim if succeeds { @now is some(now) and now == max(old @now else time, time) }
   claim succeeds == (-max_time <= time <= max_time)
   claim identical(@history(), (old self).history())
-  claim if fails { identical(self, old self) }
+  claim if fails { fails :time_out_of_range and identical(self, old self) }
 
   if time < -max_time or time > max_time { fail :time_out_of_range }
 

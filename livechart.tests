@@ -184,6 +184,15 @@ test "a point that's refused changes nothing" {
   expect chart.next_frame() == before.next_frame()
 }
 
+test "each refusal's text gives its own reason" {
+  refusal = each(Refusal.all)
+  expect "{refusal}" == match refusal {
+    :time_out_of_range => "the time is more than 4000000000000000000 away from 0"
+    :out_of_order => "the point is older than the one before it"
+    :not_finite => "the value is infinite or not a number"
+  }
+}
+
 // These are small, so that points often tie, share a column and land on its edges.
 type Few = Int where 0 <= it <= 3
 type Pause = Int where 0 <= it <= 40
