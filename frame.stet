@@ -53,6 +53,15 @@ pub fn Frame.segments_at(self, x: Int) -> [Segment] {
 
 // Returns the lowest and the highest value in view, for scaling the vertical axis.
 pub fn Frame.value_range(self) -> (F64, F64)? {
+  claim (result is none) == (@columns.size == 0)
+
+  // No spike is cut off, and there's no room to spare.
+  claim if result is some((low, high)) {
+    (every column in @columns { low <= column.low.value and column.high.value <= high })
+      and (any column in @columns { column.low.value == low })
+      and any column in @columns { column.high.value == high }
+  }
+
   lowest = try @columns.min_by(column => column.low.value)
   highest = try @columns.max_by(column => column.high.value)
   (lowest.low.value, highest.high.value)

@@ -122,6 +122,12 @@ test "the range of values covers just what's in view" {
   expect frame.value_range() == (-2.0, 7.0)
 }
 
+test "the range of values reaches a spike in the middle of a column" {
+  // The first column has the lowest first and last, and the third has the highest.
+  points = [(0, 1), (1, 1), (10, 5), (11, -50), (12, 50), (13, 5), (20, 9), (21, 9)]
+  expect frame_of(scrolling, points).value_range() == (-50.0, 50.0)
+}
+
 test "the clock scrolls a quiet chart, and a late point still finds its column" {
   var chart = chart_of(scrolling, [(5, 0), (15, 0)])
   chart.advance_to(30)
@@ -241,6 +247,7 @@ test "it agrees with a chart that keeps every point" (setup: Setup, steps: List<
     expect frame.view == model.view()
     expect frame.columns == model.columns()
     expect frame.segments == model.segments()
+    expect frame.value_range() == model.value_range()
   }
 }
 

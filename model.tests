@@ -71,6 +71,12 @@ pub fn Model.segments(self) -> List<Segment> {
   segments
 }
 
+pub fn Model.value_range(self) -> (F64, F64)? {
+  view = @view()
+  values = @points.filter(point => x_in(view, point) >= 0).map(point => F64(point.value))
+  (try values.min(), try values.max())
+}
+
 fn Model.follows_break(self, point: Point) -> Bool {
   point.number > 0 and point.time - @points[point.number - 1].time > @settings.gap_limit
 }
