@@ -55,6 +55,18 @@ test "the width doubles only when a point wouldn't fit" {
   expect chart.kept_times() == "0:[0, 2, 12, 19] 1:[29, 30]"
 }
 
+test "a wide chart fills its last column before each doubling" {
+  column_count = each(10, 333, 800)
+  var chart = chart_of(Settings { ..doubling, column_count }, [(0, 0)])
+  for doublings in 0..40 {
+    width = doubling.column_width << doublings
+    chart.add(column_count * width - 1, 0.0)
+    expect chart.view().column_width == width
+    chart.advance_to(column_count * width)
+    expect chart.view().column_width == 2 * width
+  }
+}
+
 test "a chart can double from the earliest time to the latest" {
   width = each(1, 3, max_time, max_time + 1, Int.max_value())
   settings = Settings { ..doubling, column_count: 2, column_width: width }
@@ -179,6 +191,24 @@ test "scrolling changes only the columns that come into view" {
   expect jumped.scrolled == 0 and jumped.changed == [0, 1, 2]
 }
 
+test "a long line changes every column that it crosses" {
+  settings = Settings { ..doubling, column_count: 800, gap_limit: no_gap_limit }
+  var chart = chart_of(settings, [(0, 0), (1000, 0)])
+  _ = chart.next_frame()
+  chart.add(7000, 0.0)
+  expect chart.next_frame().changed == List.filled_by(601, x => 100 + x)
+}
+
+test "a long scroll changes every column that it brings into view" {
+  var chart = chart_of(Settings { ..scrolling, column_count: 800 }, [(0, 0)])
+  _ = chart.next_frame()
+  distance = each(9, 500, 799)
+  chart.advance_to(distance * scrolling.column_width)
+  frame = chart.next_frame()
+  expect frame.scrolled == distance
+  expect frame.changed == List.filled_by(distance, x => 800 - distance + x)
+}
+
 test "a point that's refused changes nothing" {
   var chart = chart_of(each(scrolling, doubling), [(5, 1)])
   var before = copy chart
@@ -221,34 +251,62 @@ fn Setup.settings(self) -> Settings {
   }
 }
 
-// time is that of the newest point. The clock may be behind it or ahead of it.
-fn take_step(edit chart: Chart, edit model: Model, edit time: Int, step: Step) {
+// A chart of a real plot's size.
+type Pixels = Int where 10 <= it <= 1000
+data WideSetup { small: Setup, column_count: Pixels }
+
+// Long pauses are multiplied by this, so that the longest still crosses the whole chart.
+fn WideSetup.stride(self) -> Int { 1 + @column_count * @small.settings().column_width / 30 }
+
+fn WideSetup.settings(self) -> Settings {
+  gap_limit = @small.gap_limit * @stride()
+  Settings { ..@small.settings(), column_count: @column_count, gap_limit }
+}
+
+// A chart and a model that are given the same steps. time is that of the newest point, and the
+// clock may be behind it or ahead of it.
+type Trial { chart: Chart, model: Model, time: Int, stride: Int }
+
+fn Trial.new(settings: Settings, head_start: Int, stride: Int = 1) -> Trial {
+  Trial { chart: Chart.new(settings), model: Model { settings }, time: -head_start, stride }
+}
+
+fn WideSetup.trial(self) -> Trial { Trial.new(@settings(), @small.head_start, @stride()) }
+
+fn Trial.take_step(edit self, step: Step) {
   (pause, level) = match step {
     :soon(pause, level) => (Int(pause), level)
-    :later(pause, level) => (Int(pause), level)
+    :later(pause, level) => (pause * @stride, level)
     :clock(offset) => {
-      chart.advance_to(time + offset - 10)
-      model.clock_times.push(time + offset - 10)
+      clock_time = @time + (offset - 10) * @stride
+      @chart.advance_to(clock_time)
+      @model.clock_times.push(clock_time)
       return
     }
   }
 
-  time += pause
-  chart.add(time, F64(level))
-  model.add(time, F64(level))
+  @time += pause
+  @chart.add(@time, F64(level))
+  @model.add(@time, F64(level))
+}
+
+fn expect_agreement(take trial: Trial, steps: [Step]) {
+  for step in steps {
+    trial.take_step(step)
+    frame = trial.chart.next_frame()
+    expect frame.view == trial.model.view()
+    expect frame.columns == trial.model.columns()
+    expect frame.segments == trial.model.segments()
+    expect frame.value_range() == trial.model.value_range()
+  }
 }
 
 test "it agrees with a chart that keeps every point" (setup: Setup, steps: List<Step>) {
-  var chart = Chart.new(setup.settings()), model = Model { settings: setup.settings() }
-  var time = -setup.head_start
-  for step in steps {
-    take_step(edit chart, edit model, edit time, step)
-    frame = chart.next_frame()
-    expect frame.view == model.view()
-    expect frame.columns == model.columns()
-    expect frame.segments == model.segments()
-    expect frame.value_range() == model.value_range()
-  }
+  expect_agreement(Trial.new(setup.settings(), setup.head_start), steps)
+}
+
+test "a wide chart agrees with one that keeps every point" (setup: WideSetup, steps: List<Step>) {
+  expect_agreement(setup.trial(), steps)
 }
 
 // What a column looks like. The segments are cut down to their points, since scrolling moves them.
@@ -261,15 +319,11 @@ fn strip_at(frame: Frame, x: Int) -> Strip {
   Strip { column, lines: touching.map(segment => (segment.from, segment.to)) }
 }
 
-test "repainting the changed columns gives the whole picture, and none is repainted for nothing" (
-  setup: Setup,
-  steps_by_frame: List<List<Step>>,
-) {
-  var chart = Chart.new(setup.settings()), model = Model { settings: setup.settings() }
-  var time = -setup.head_start, screen = List<Strip?>(), last_view = chart.view()
+fn expect_exact_repainting(take trial: Trial, steps_by_frame: [List<Step>]) {
+  var screen = List<Strip?>(), last_view = trial.chart.view()
   for steps in steps_by_frame {
-    for step in steps.first_items(3) { take_step(edit chart, edit model, edit time, step) }
-    frame = chart.next_frame()
+    for step in steps.first_items(3) { trial.take_step(step) }
+    frame = trial.chart.next_frame()
     is_reusable = frame.view.column_width == last_view.column_width
       and frame.view.first_index - last_view.first_index == frame.scrolled
 
@@ -285,6 +339,20 @@ test "repainting the changed columns gives the whole picture, and none is repain
     screen = repainted
     last_view = frame.view
   }
+}
+
+test "repainting the changed columns gives the whole picture, and none is repainted for nothing" (
+  setup: Setup,
+  steps_by_frame: List<List<Step>>,
+) {
+  expect_exact_repainting(Trial.new(setup.settings(), setup.head_start), steps_by_frame)
+}
+
+test "a wide chart is repainted just as exactly" (
+  setup: WideSetup,
+  steps_by_frame: List<List<Step>>,
+) {
+  expect_exact_repainting(setup.trial(), steps_by_frame)
 }
 
 test "doubling matches having started at that width" (setup: Setup, steps: List<(Pause, Few)>) {
