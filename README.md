@@ -62,6 +62,7 @@ A setting that's out of range panics, so check one from outside with `ColumnCoun
 These hold for any settings and any series of calls.
 - Every point in a frame is one that was added, and the columns and segments are in time order.
 - Every point in view has its column in the frame, with that column's true first, last, lowest and highest point and its true count of breaks. A segment reaches each of the four. A chart that doubles has every point in view, and one that scrolls ends at the latest time.
+- The width changes only by doubling, and only when it has to: the time from the first point to the latest time wouldn't fit at half of it. A chart that doubles starts at its first point.
 - A chart that doubled has the same view and columns as one that started at that width.
 - No segment goes from one column to another across a silence that's longer than the gap limit. Each starts where the last one ended, unless there's a break between them.
 - `value_range` is the lowest of the columns' lows and the highest of their highs, and is none only if there are no columns.
@@ -70,7 +71,7 @@ These hold for any settings and any series of calls.
 
 ## What's only tested
 - `scrolled`, `changed` and `segments_at`: repainting just the changed columns gives the whole picture, and no other column is listed.
-- That the width doubles no more often than it has to, and the exact list of segments. Both are compared with a plain chart that keeps every point.
+- The exact list of segments, which is compared with a plain chart that keeps every point.
 - The text of each `Refusal`.
 
 The proofs are about calls that return. A few sums and one index are checked at run time, and the tests try them on the most extreme times and widths.

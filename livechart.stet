@@ -8,7 +8,8 @@ part proofs/livechart
 import ./column { max_time }
 import ./frame { Drawn, build_frame }
 import ./rules {
-  covers, draws, index_at, is_cut_at, is_extended, is_in_order, is_input, is_line, summarizes, x_at,
+  covers, draws, index_at, is_cut_at, is_doubled_from, is_extended, is_in_order, is_input, is_line,
+  outgrows, summarizes, x_at,
 }
 import ./series { Series }
 import ./view
@@ -178,6 +179,20 @@ pub fn Chart.next_frame(edit self) -> Frame {
     x_at(now, result.view) == @settings.column_count - 1
   }
 
+  // A chart that doubles starts at its first point and reaches the latest time.
+  claim if @settings.when_full is :double_width and @now is some(now) {
+    x_at(@history().first()?.time else now, result.view) == 0
+      and x_at(now, result.view) < @settings.column_count
+  }
+
+  // No detail is given up for nothing: a chart that has doubled wouldn't fit at half its width.
+  claim is_doubled_from(@settings.column_width, result.view.column_width)
+  claim if result.view.column_width != @settings.column_width {
+    @settings.when_full is :double_width
+      and @history().first() is some(start)
+      and outgrows(start.time, @now else 0, result.view.column_width / 2, @settings.column_count)
+  }
+
   view = @view()
   spec columns = @series.columns.items()
   prove if @now is some(now) { view.first_index == left_edge(@series, @settings, now) }
@@ -251,11 +266,13 @@ spec fn is_fitted(series: Series, settings: Settings, now: Int) -> Bool {
     }
 }
 
-// The width is still the one that was asked for, unless the series has outgrown that.
+// The width is still the one that was asked for, unless the series has outgrown both that and half
+// of the present width.
 spec fn has_reason_for_width(series: Series, settings: Settings, now: Int) -> Bool {
-  width = settings.column_width
-  series.width == width
+  series.width == settings.column_width
     or (settings.when_full is :double_width
+      and is_doubled_from(settings.column_width, series.width)
       and series.history.first() is some(start)
-      and index_at(now, width) - index_at(start.time, width) >= settings.column_count)
+      and outgrows(start.time, now, settings.column_width, settings.column_count)
+      and outgrows(start.time, now, series.width / 2, settings.column_count))
 }

@@ -34,6 +34,16 @@ pub proof fn later_is_no_further_left(earlier: Int, later: Int, width: Int) {
   claim if earlier <= later { index_at(earlier, width) <= index_at(later, width) }
 }
 
+// The times from start to end take more than this many columns.
+pub spec fn outgrows(start: Int, end: Int, width: Int, column_count: Int) -> Bool {
+  index_at(end, width) - index_at(start, width) >= column_count
+}
+
+// The width is the first one, doubled any number of times or not at all.
+pub spec fn is_doubled_from(first_width: Int, width: Int) -> Bool {
+  width == first_width or (width > 0 and width % 2 == 0 and is_doubled_from(first_width, width / 2))
+}
+
 pub spec fn follows_break(number: Int, history: [Point], gap_limit: Int) -> Bool {
   0 < number < history.size and history[number].time - history[number - 1].time > gap_limit
 }
