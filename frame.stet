@@ -1,7 +1,7 @@
 // Turns a chart's columns into what the caller draws.
 
 import ./column { Column, Point }
-import ./rules { draws, ends_at, is_line, summarizes, x_at }
+import ./rules { calls_for, draws, ends_at, has_segments_for, is_line, summarizes, traces, x_at }
 import ./series { Series }
 import ./view { View }
 
@@ -72,10 +72,16 @@ fn segments_of(series: Series, view: View) -> List<Segment> {
 
   claim is_line(result, view, series.history, series.gap_limit)
   claim every column in series.columns.items() { draws(result, column) }
+  claim traces(result, series.columns.items())
 
   var segments = List<Segment>()
   for at, column in series.columns {
     invariant every done in 0..at { draws(segments, series.columns.items()[done]) }
+    invariant every done in 0..at { has_segments_for(series.columns.items()[done], segments) }
+    invariant every segment in segments {
+      any done in series.columns.items() { calls_for(done, segment.from.number, segment.to.number) }
+    }
+
     invariant if at == 0 {
       segments.size == 0
     } else {
@@ -97,6 +103,8 @@ fn column_segments(column: Column, view: View, series: Series) -> List<Segment> 
   claim is_line(result, view, series.history, series.gap_limit)
   claim draws(result, column) and ends_at(result, column.last)
   claim identical(result[0].from, column.lead_in else column.first)
+  claim has_segments_for(column, result)
+  claim every segment in result { calls_for(column, segment.from.number, segment.to.number) }
 
   var segments = List<Segment>()
   x = view.x(column.first.time)

@@ -127,11 +127,13 @@ pub spec fn is_honest(segment: Segment, view: View, history: [Point], gap_limit:
     }
 }
 
-// A segment starts where the one before it ended, or else at the next point, after a break.
+// A segment starts where the one before it ended, or else at the next point, after a break. It ends
+// further on, so none is listed twice.
 pub spec fn carries_on(before: Segment, next: Segment, history: [Point], gap_limit: Int) -> Bool {
-  next.from.number == before.to.number
-    or (next.from.number == before.to.number + 1
-      and follows_break(next.from.number, history, gap_limit))
+  before.to.number < next.to.number
+    and (next.from.number == before.to.number
+      or (next.from.number == before.to.number + 1
+        and follows_break(next.from.number, history, gap_limit)))
 }
 
 pub spec fn is_line(segments: [Segment], view: View, history: [Point], gap_limit: Int) -> Bool {
@@ -157,4 +159,48 @@ pub spec fn draws(segments: [Segment], column: Column) -> Bool {
 
 pub spec fn ends_at(segments: [Segment], point: Point) -> Bool {
   segments.last() is some(last) and last.to.number == point.number
+}
+
+pub spec fn is_kept(number: Int, column: Column) -> Bool {
+  number == column.first.number
+    or number == column.last.number
+    or number == column.low.number
+    or number == column.high.number
+}
+
+// The column calls for a segment between the points with these numbers: from its lead-in to its
+// first point, from each kept point to the next, or as a dot if it has no other.
+pub spec fn calls_for(column: Column, from: Int, to: Int) -> Bool {
+  if to == column.first.number {
+    if column.lead_in is some(before) {
+      from == before.number
+    } else {
+      from == to and to == column.last.number
+    }
+  } else {
+    is_kept(from, column)
+      and is_kept(to, column)
+      and from < to
+      and not (from < column.low.number < to)
+      and not (from < column.high.number < to)
+  }
+}
+
+pub spec fn joins(segments: [Segment], from: Int, to: Int) -> Bool {
+  any segment in segments { segment.from.number == from and segment.to.number == to }
+}
+
+pub spec fn has_segments_for(column: Column, segments: [Segment]) -> Bool {
+  every from: Int {
+    every to: Int {
+      if calls_for(column, from, to) { joins(segments, from, to) }
+    }
+  }
+}
+
+// The segments are those that the columns call for, and no others.
+pub spec fn traces(segments: [Segment], columns: [Column]) -> Bool {
+  (every column in columns { has_segments_for(column, segments) }) and every segment in segments {
+    any column in columns { calls_for(column, segment.from.number, segment.to.number) }
+  }
 }
