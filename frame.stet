@@ -1,7 +1,10 @@
 // Turns a chart's columns into what the caller draws.
 
 import ./column { Column, Point }
-import ./rules { calls_for, draws, ends_at, has_segments_for, is_line, summarizes, traces, x_at }
+import ./rules {
+  calls_for, draws, ends_at, has_segments_for, is_line, runs_left_to_right, summarizes, touches,
+  traces, x_at,
+}
 import ./series { Series }
 import ./view { View }
 
@@ -47,6 +50,11 @@ pub fn build_frame(view: View, series: Series, drawn: Drawn?) -> Frame {
 // Returns the segments that start in, end in or cross a column, which are all that it takes to
 // repaint it.
 pub fn Frame.segments_at(self, x: Int) -> [Segment] {
+  // That condition holds for every frame that a chart returns.
+  claim if runs_left_to_right(@segments) {
+    identical(result, @segments.filter(segment => touches(segment, x)))
+  }
+
   rest = @segments[@segments.partition_point(segment => segment.to_x < x)..]
   rest[..rest.partition_point(segment => segment.from_x <= x)]
 }

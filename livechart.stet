@@ -9,7 +9,7 @@ import ./column { max_time }
 import ./frame { Drawn, build_frame }
 import ./rules {
   covers, draws, index_at, is_cut_at, is_doubled_from, is_extended, is_in_order, is_input, is_line,
-  outgrows, summarizes, traces, x_at,
+  outgrows, runs_left_to_right, summarizes, traces, x_at,
 }
 import ./series { Series }
 import ./view
@@ -159,7 +159,7 @@ pub fn Chart.next_frame(edit self) -> Frame {
 
   claim is_line(result.segments, result.view, @history(), @settings.gap_limit)
   claim every column in result.columns { draws(result.segments, column) }
-  claim traces(result.segments, result.columns)
+  claim traces(result.segments, result.columns) and runs_left_to_right(result.segments)
 
   // No line hides a stretch in which the source was quiet.
   claim every segment in result.segments {

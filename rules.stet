@@ -204,3 +204,15 @@ pub spec fn traces(segments: [Segment], columns: [Column]) -> Bool {
     any column in columns { calls_for(column, segment.from.number, segment.to.number) }
   }
 }
+
+// The segment starts in, ends in or crosses column x.
+pub spec fn touches(segment: Segment, x: Int) -> Bool { segment.from_x <= x <= segment.to_x }
+
+pub spec fn runs_left_to_right(segments: [Segment]) -> Bool {
+  every at in 0..segments.size {
+    every earlier in 0..at {
+      segments[earlier].from_x <= segments[at].from_x
+        and segments[earlier].to_x <= segments[at].to_x
+    }
+  }
+}
