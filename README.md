@@ -66,13 +66,13 @@ These hold for any settings and any series of calls.
 - A chart that doubled has the same view and columns as one that started at that width.
 - No segment goes from one column to another across a silence that's longer than the gap limit. Each starts where the last one ended, unless there's a break between them.
 - The segments are exactly these, once each: from a column's lead-in to its first point, from each of its kept points to the next, and a dot for a point that has neither.
+- Repainting the changed columns gives the whole picture: at every other x, the last frame moved left by `scrolled` has the same column and the same segments as the new one. No column is listed for nothing, except that all are in the first frame, after a doubling, and when the view has moved back or by the whole chart.
 - `segments_at` gives just the segments that start in, end in or cross its column.
 - `value_range` is the lowest of the columns' lows and the highest of their highs, and is none only if there are no columns.
 - A frame, and the chart between calls, has at most `column_count` columns.
 - A call is refused only for the reasons above, with a `Refusal` that's true of it, and then it changes nothing.
 
 ## What's only tested
-- `scrolled` and `changed`: repainting just the changed columns gives the whole picture, and no other column is listed.
 - The text of each `Refusal`.
 
 The proofs are about calls that return. A few sums and one index are checked at run time, and the tests try them on the most extreme times and widths.

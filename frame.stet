@@ -2,8 +2,8 @@
 
 import ./column { Column, Point }
 import ./rules {
-  calls_for, draws, ends_at, has_segments_for, is_line, runs_left_to_right, summarizes, touches,
-  traces, x_at,
+  are_positions, calls_for, draws, ends_at, has_new_line, overlaps, has_segments_for, is_line,
+  runs_left_to_right, summarizes, touches, traces, x_at,
 }
 import ./series { Series }
 import ./view { View }
@@ -32,10 +32,36 @@ pub data Frame {
 }
 
 // What a chart remembers of its last frame. Points numbered above newest_number weren't in it.
-pub data Drawn { view: View, newest_number: Int }
+pub data Drawn {
+  view: View,
+  newest_number: Int,
+
+  // The frame itself, and the points that had been added by then.
+  frame: ProofOnly<Frame>,
+  history: ProofOnly<List<Point>>,
+}
 
 pub fn build_frame(view: View, series: Series, drawn: Drawn?) -> Frame {
   proved require view.column_width == series.width
+  proved require every column in series.columns.items() {
+    x_at(column.first.time, view) < view.column_count
+  }
+
+  claim result.view == view and identical(result.columns, series.columns.items())
+  claim is_line(result.segments, view, series.history, series.gap_limit)
+  claim every column in result.columns { draws(result.segments, column) }
+  claim traces(result.segments, result.columns) and runs_left_to_right(result.segments)
+  claim are_positions(result.changed, view.column_count)
+  claim if drawn is some(before) and overlaps(before.view, view) {
+    result.scrolled == view.first_index - before.view.first_index
+      and every x in 0..view.column_count {
+        result.changed.has(x)
+          == (x >= view.column_count - result.scrolled
+            or has_new_line(result.segments, x, before.newest_number))
+      }
+  } else {
+    result.scrolled == 0 and every x in 0..view.column_count { result.changed.has(x) }
+  }
 
   columns = series.columns.into_list()
   segments = segments_of(series, view)
@@ -80,7 +106,7 @@ fn segments_of(series: Series, view: View) -> List<Segment> {
 
   claim is_line(result, view, series.history, series.gap_limit)
   claim every column in series.columns.items() { draws(result, column) }
-  claim traces(result, series.columns.items())
+  claim traces(result, series.columns.items()) and runs_left_to_right(result)
 
   var segments = List<Segment>()
   for at, column in series.columns {
@@ -145,14 +171,38 @@ fn changed_columns(
   scrolled: Int,
   newest_drawn: Int,
 ) -> List<Int> {
+  proved require 0 <= scrolled < count
+  proved require every segment in segments { segment.to_x < count }
+
+  claim are_positions(result, count)
+  claim every x in 0..count {
+    result.has(x) == (x >= count - scrolled or has_new_line(segments, x, newest_drawn))
+  }
+
   var is_changed = List.filled_by(count, x => x >= count - scrolled)
-  for segment in segments {
+  for at, segment in segments {
+    invariant is_changed.size == count
+    invariant every x in 0..count {
+      is_changed[x] == (x >= count - scrolled or has_new_line(segments[..at], x, newest_drawn))
+    }
+
     if segment.to.number <= newest_drawn { continue }
-    for x in max(segment.from_x, 0)..segment.to_x + 1 { is_changed[x] = true }
+    spec before = is_changed
+    for x in max(segment.from_x, 0)..segment.to_x + 1 {
+      invariant is_changed.size == count
+      invariant every y in 0..count {
+        is_changed[y] == (before[y] or (touches(segment, y) and y < x))
+      }
+
+      is_changed[x] = true
+    }
   }
 
   var changed = List<Int>()
   for x in 0..count {
+    invariant are_positions(changed, x)
+    invariant every done in 0..x { changed.has(done) == is_changed[done] }
+
     if is_changed[x] { changed.push(x) }
   }
 

@@ -3,13 +3,14 @@
 
 pub module
 
-part proofs/livechart
+part proofs/livechart, proofs/repainting
 
 import ./column { max_time }
 import ./frame { Drawn, build_frame }
 import ./rules {
-  covers, draws, index_at, is_cut_at, is_doubled_from, is_extended, is_in_order, is_input, is_line,
-  outgrows, runs_left_to_right, summarizes, traces, x_at,
+  are_positions, covers, draws, has_new_line, is_found_in, is_unchanged, overlaps, shows, calls_for,
+  touches, is_moved, joins, breaks_before, index_at, is_cut_at, is_doubled_from, is_extended,
+  is_in_order, is_honest, is_input, is_line, outgrows, runs_left_to_right, summarizes, traces, x_at,
 }
 import ./series { Series }
 import ./view
@@ -67,9 +68,17 @@ pub type Chart {
   claim if @series.newest is some(newest) { @now is some(now) and newest.time <= now }
   claim if @now is some(now) { is_fitted(@series, @settings, now) }
   claim has_reason_for_width(@series, @settings, @now else 0)
+  claim if @drawn is some(drawn) {
+    remembers(drawn, @settings) and drawn.history.is_prefix_of(@series.history)
+  }
 
 // All the points that the chart has accepted. Only proofs can read it.
 pub spec fn Chart.history(self) -> [Point] { @series.history }
+
+// What next_frame last returned. Only proofs can read it.
+pub spec fn Chart.last_frame(self) -> Frame? {
+  if @drawn is some(drawn) { drawn.frame } else { none }
+}
 
 // Doubling the width matches having started at that width.
 pub proof fn doubling_matches(doubled: Chart, wide: Chart) {
@@ -91,13 +100,14 @@ pub proof fn doubling_matches(doubled: Chart, wide: Chart) {
 
 pub fn Chart.new(settings: Settings) -> Chart {
   claim result.settings == settings and result.history().size == 0 and result.now is none
+  claim result.last_frame() is none
 
   Chart { settings, series: Series.new(settings.column_width, settings.gap_limit) }
 }
 
 // Adds a point, which may have the same time as the one before it, but not an earlier one.
 pub fn Chart.add(edit self, time: Int, value: F64) fails Refusal {
-  claim @settings == old @settings
+  claim @settings == old @settings and identical(@last_frame(), (old self).last_frame())
   claim if succeeds { @now is some(now) and now == max(old @now else time, time) }
   claim succeeds
     == (-max_time <= time <= max_time
@@ -128,7 +138,7 @@ pub fn Chart.add(edit self, time: Int, value: F64) fails Refusal {
 // Scrolls or widens the chart until it reaches a time, so that it keeps moving while the source is
 // quiet. It never moves back, and points from before that time can still be added.
 pub fn Chart.advance_to(edit self, time: Int) fails Refusal {
-  claim @settings == old @settings
+  claim @settings == old @settings and identical(@last_frame(), (old self).last_frame())
   claim if succeeds { @now is some(now) and now == max(old @now else time, time) }
   claim succeeds == (-max_time <= time <= max_time)
   claim identical(@history(), (old self).history())
@@ -194,6 +204,21 @@ pub fn Chart.next_frame(edit self) -> Frame {
       and outgrows(start.time, @now else 0, result.view.column_width / 2, @settings.column_count)
   }
 
+  // Repainting the changed columns gives the whole picture.
+  claim identical(@last_frame(), result) and are_positions(result.changed, @settings.column_count)
+  claim every x in 0..@settings.column_count {
+    result.changed.has(x)
+      or ((old self).last_frame() is some(last) and is_unchanged(last, result, x))
+  }
+
+  // If any of the last picture can be kept, then no column is repainted for nothing.
+  claim if (old self).last_frame() is some(last) and overlaps(last.view, result.view) {
+    result.scrolled == result.view.first_index - last.view.first_index
+      and every x in result.changed { not is_unchanged(last, result, x) }
+  } else {
+    result.scrolled == 0 and every x in 0..@settings.column_count { result.changed.has(x) }
+  }
+
   view = @view()
   spec columns = @series.columns.items()
   prove if @now is some(now) { view.first_index == left_edge(@series, @settings, now) }
@@ -209,8 +234,26 @@ pub fn Chart.next_frame(edit self) -> Frame {
     point_is_covered(point, @series, view)
   }
 
-  drawn = replace(edit @drawn, Drawn { view, newest_number: @series.newest?.number else -1 })
-  build_frame(view, @series, drawn)
+  frame = build_frame(view, @series, @drawn)
+  prove shows(frame, @history(), @settings.gap_limit)
+  if @drawn is some(drawn) {
+    proof only_new_lines_change_a_column(
+      drawn.frame,
+      drawn.history,
+      frame,
+      @history(),
+      @settings.gap_limit,
+    )
+  }
+
+  @drawn = Drawn {
+    view,
+    newest_number: @series.newest?.number else -1,
+    frame: proof_only(frame),
+    history: proof_only(@history()),
+  }
+
+  frame
 }
 
 fn view_of(series: Series, settings: Settings, now: Time) -> View {
@@ -276,4 +319,13 @@ spec fn has_reason_for_width(series: Series, settings: Settings, now: Int) -> Bo
       and series.history.first() is some(start)
       and outgrows(start.time, now, settings.column_width, settings.column_count)
       and outgrows(start.time, now, series.width / 2, settings.column_count))
+}
+
+// What's kept of the last frame agrees with that frame, which was right for the points so far.
+spec fn remembers(drawn: Drawn, settings: Settings) -> Bool {
+  opaque
+  drawn.view == drawn.frame.view
+    and drawn.view.column_count == settings.column_count
+    and drawn.newest_number == drawn.history.size - 1
+    and shows(drawn.frame, drawn.history, settings.gap_limit)
 }

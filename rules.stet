@@ -2,7 +2,7 @@
 // the points that were ever added, which only the proofs keep.
 
 import ./column { Column, Point }
-import ./frame { Segment }
+import ./frame { Frame, Segment }
 import ./view { View }
 
 // The points are numbered from 0, and their times never go back.
@@ -215,4 +215,70 @@ pub spec fn runs_left_to_right(segments: [Segment]) -> Bool {
         and segments[earlier].to_x <= segments[at].to_x
     }
   }
+}
+
+// A segment that ends at a point numbered above newest_drawn touches column x.
+pub spec fn has_new_line(segments: [Segment], x: Int, newest_drawn: Int) -> Bool {
+  any segment in segments { segment.to.number > newest_drawn and touches(segment, x) }
+}
+
+// These are columns of a chart this wide, from left to right and each once.
+pub spec fn are_positions(xs: [Int], column_count: Int) -> Bool {
+  (every x in xs { 0 <= x < column_count }) and every at in 1..xs.size { xs[at - 1] < xs[at] }
+}
+
+// The frame has the true columns of all the points that are in its view, and the line through them.
+pub spec fn shows(frame: Frame, history: [Point], gap_limit: Int) -> Bool {
+  is_in_order(history)
+    and is_cut_at(frame.view.column_width, frame.columns)
+    and (every column in frame.columns {
+      summarizes(column, history, gap_limit)
+        and 0 <= x_at(column.first.time, frame.view) < frame.view.column_count
+    })
+    and (every point in history {
+      if x_at(point.time, frame.view) >= 0 {
+        any column in frame.columns { covers(column, point, frame.view) }
+      }
+    })
+    and is_line(frame.segments, frame.view, history, gap_limit)
+    and traces(frame.segments, frame.columns)
+}
+
+// The two segments join the same points, and the second is this many columns further right.
+pub spec fn is_moved(segment: Segment, moved: Segment, distance: Int) -> Bool {
+  identical(moved.from, segment.from)
+    and identical(moved.to, segment.to)
+    and moved.from_x == segment.from_x + distance
+    and moved.to_x == segment.to_x + distance
+}
+
+// All that one frame has at x, the other has at other_x.
+pub spec fn is_found_in(other: Frame, other_x: Int, frame: Frame, x: Int) -> Bool {
+  (every column in frame.columns {
+    if x_at(column.first.time, frame.view) == x {
+      any same in other.columns {
+        identical(same, column) and x_at(same.first.time, other.view) == other_x
+      }
+    }
+  })
+    and every segment in frame.segments {
+      if touches(segment, x) {
+        any moved in other.segments { is_moved(segment, moved, other_x - x) }
+      }
+    }
+}
+
+// Moving the last frame's picture left by `scrolled` puts at x just what this frame has there.
+pub spec fn is_unchanged(last: Frame, frame: Frame, x: Int) -> Bool {
+  last_x = x + frame.scrolled
+  0 <= last_x < last.view.column_count
+    and is_found_in(last, last_x, frame, x)
+    and is_found_in(frame, x, last, last_x)
+}
+
+// The view has the same columns as before, and has moved on by less than the whole chart, if at
+// all.
+pub spec fn overlaps(before: View, view: View) -> Bool {
+  view.column_width == before.column_width
+    and 0 <= view.first_index - before.first_index < view.column_count
 }
