@@ -3,6 +3,7 @@
 ## Open questions about the spec
 - **Does a long silence break the line when it leaves no column empty?** The spec only rules out crossing an empty column. Here the line also breaks between neighboring columns, since the source was quiet there too. Inside one column it stays whole, so that a spike keeps its full height, and the column counts the break.
 - **What happens to a point that's older than the one before it?** The spec promises time order and doesn't say who keeps it. Here such a point is refused, because four points per column aren't enough to tell whether it would have closed a gap. So one wrong timestamp far in the future shuts out the points after it, and a caller that can't trust its source has to screen for that.
+- **Is "any length" allowed to end at 2^63 points?** Each point has an Int for its number, so something has to happen when those run out. Here `add` refuses with `:too_many_points`, and the chart can still be drawn.
 
 ## Rules that must always hold
 1. Every point that I'm given to draw is one that I put in, and they come in time order.
@@ -12,6 +13,7 @@
 5. If I repaint only the columns that are said to have changed, I get the same picture as if I'd repainted them all.
 6. The chart never holds more columns than I asked for, however long the series runs.
 7. A point that's refused changes nothing.
+8. No call panics or hangs, whatever I give it and however long the chart has run.
 
 ## Other rules
 - Columns start at multiples of their width, counted from time 0, so two charts of the same width line up. A chart that doubles may therefore start with a partly filled column.

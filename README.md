@@ -46,7 +46,7 @@ A setting that's out of range panics, so check one from outside with `ColumnCoun
 ## Calls
 | Call | What it does |
 |-|-|
-| `chart.add(time, value)` | Adds a point. It fails with a `Refusal` if the time is out of range or before the last point's, or the value is NaN or infinite. |
+| `chart.add(time, value)` | Adds a point. It fails with a `Refusal` if the time is out of range or before the last point's, or the value is NaN or infinite. It also fails once the chart has taken 2^63 points, which is 292 years at a billion a second. |
 | `chart.advance_to(time)` | Moves the chart on while the source is quiet. Call it with your clock before each frame. Points from before that time are still accepted. |
 | `chart.next_frame()` | Returns a `Frame`. |
 | `chart.view()`, `frame.view` | Has the current `column_width`, and `x(time)`, the column that a time falls in. |
@@ -71,8 +71,9 @@ These hold for any settings and any series of calls.
 - `value_range` is the lowest of the columns' lows and the highest of their highs, and is none only if there are no columns.
 - A frame, and the chart between calls, has at most `column_count` columns.
 - A call is refused only for the reasons above, with a `Refusal` that's true of it, and then it changes nothing.
+- No call panics or loops forever, so a program that says `must not panic` or `must terminate` can use the package. [test/never_panics.stet](test/never_panics.stet) is one.
 
 ## What's only tested
 - The text of each `Refusal`.
 
-The proofs are about calls that return. A few sums and one index are checked at run time, and the tests try them on the most extreme times and widths.
+The proofs don't cover running out of memory, which a huge `column_count` can cause. A setting's range is checked in your own code, where you build the `Settings`.

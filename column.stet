@@ -39,8 +39,13 @@ internal fn Column.of(point: Point, before: Point?, gap_limit: GapLimit) -> Colu
 
 // Takes in the run of points that comes right after this one.
 internal fn Column.absorb(edit self, next: Column) {
+  proved require Int.min_value() <= @breaks + next.breaks <= Int.max_value()
+
   @last = next.last
-  @breaks += next.breaks
+
+  // This never wraps, as each caller proves. A plain sum would keep a guard, which a program that
+  // says `must not panic` can't accept.
+  @breaks = @breaks +% next.breaks
   if next.low.value < @low.value { @low = next.low }
   if next.high.value > @high.value { @high = next.high }
 }

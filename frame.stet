@@ -2,7 +2,7 @@
 
 import ./column { Column, Point }
 import ./rules {
-  are_positions, calls_for, draws, ends_at, has_new_line, overlaps, has_segments_for, is_line,
+  are_positions, calls_for, draws, ends_at, has_new_line, has_segments_for, is_line, overlaps,
   runs_left_to_right, summarizes, touches, traces, x_at,
 }
 import ./series { Series }
@@ -43,9 +43,6 @@ pub data Drawn {
 
 pub fn build_frame(view: View, series: Series, drawn: Drawn?) -> Frame {
   proved require view.column_width == series.width
-  proved require every column in series.columns.items() {
-    x_at(column.first.time, view) < view.column_count
-  }
 
   claim result.view == view and identical(result.columns, series.columns.items())
   claim is_line(result.segments, view, series.history, series.gap_limit)
@@ -157,7 +154,7 @@ fn column_segments(column: Column, view: View, series: Series) -> List<Segment> 
 }
 
 // Returns none if the old picture is of no use.
-fn scrolled_since(before: View, view: View) -> Int? {
+fn scrolled_since(before: View, view: View) -> Size? {
   if view.column_width != before.column_width { return none }
   scrolled = view.first_index - before.first_index
   if 0 <= scrolled < view.column_count { scrolled } else { none }
@@ -168,12 +165,9 @@ fn scrolled_since(before: View, view: View) -> Int? {
 fn changed_columns(
   segments: [Segment],
   count: Size,
-  scrolled: Int,
+  scrolled: Size,
   newest_drawn: Int,
 ) -> List<Int> {
-  proved require 0 <= scrolled < count
-  proved require every segment in segments { segment.to_x < count }
-
   claim are_positions(result, count)
   claim every x in 0..count {
     result.has(x) == (x >= count - scrolled or has_new_line(segments, x, newest_drawn))
@@ -188,7 +182,7 @@ fn changed_columns(
 
     if segment.to.number <= newest_drawn { continue }
     spec before = is_changed
-    for x in max(segment.from_x, 0)..segment.to_x + 1 {
+    for x in max(segment.from_x, 0)..min(segment.to_x, count - 1) + 1 {
       invariant is_changed.size == count
       invariant every y in 0..count {
         is_changed[y] == (before[y] or (touches(segment, y) and y < x))

@@ -3,14 +3,19 @@
 
 pub module
 
+// A live plot runs for weeks, so no call may panic or hang, whatever it's given.
+must not panic
+must terminate
+
 part proofs/livechart, proofs/repainting
 
 import ./column { max_time }
 import ./frame { Drawn, build_frame }
 import ./rules {
-  are_positions, covers, draws, has_new_line, is_found_in, is_unchanged, overlaps, shows, calls_for,
-  touches, is_moved, joins, breaks_before, index_at, is_cut_at, is_doubled_from, is_extended,
-  is_in_order, is_honest, is_input, is_line, outgrows, runs_left_to_right, summarizes, traces, x_at,
+  are_positions, breaks_before, calls_for, covers, draws, has_new_line, index_at, is_cut_at,
+  is_doubled_from, is_extended, is_found_in, is_honest, is_in_order, is_input, is_line, is_moved,
+  is_unchanged, joins, outgrows, overlaps, runs_left_to_right, shows, summarizes, touches, traces,
+  x_at,
 }
 import ./series { Series }
 import ./view
@@ -41,8 +46,9 @@ pub data Settings {
   when_full: WhenFull,
 }
 
-// Why a call changed nothing.
-pub type Refusal = time_out_of_range | out_of_order | not_finite
+// Why a call changed nothing. too_many_points means that every Int from 0 up has been used to
+// number a point, which takes 292 years at a billion points a second.
+pub type Refusal = time_out_of_range | out_of_order | not_finite | too_many_points
 
 Refusal is Shown {
   fn text(self) -> Text {
@@ -50,6 +56,7 @@ Refusal is Shown {
       :time_out_of_range => "the time is more than {max_time} away from 0"
       :out_of_order => "the point is older than the one before it"
       :not_finite => "the value is infinite or not a number"
+      :too_many_points => "the chart has run out of numbers for its points"
     }
   }
 }
@@ -112,6 +119,7 @@ pub fn Chart.add(edit self, time: Int, value: F64) fails Refusal {
   claim succeeds
     == (-max_time <= time <= max_time
       and value.is_finite()
+      and (old self).history().size < 1 << 63
       and every point in (old self).history() { point.time <= time })
   claim if succeeds {
     is_extended((old self).history(), @history(), time, value)
@@ -126,9 +134,14 @@ pub fn Chart.add(edit self, time: Int, value: F64) fails Refusal {
     any point in @history() { time < point.time }
   }
 
+  claim if fails :too_many_points { @history().size == 1 << 63 }
+
   if time < -max_time or time > max_time { fail :time_out_of_range }
   if not value.is_finite() { fail :not_finite }
-  if @series.newest is some(before) and time < before.time { fail :out_of_order }
+  if @series.newest is some(before) {
+    if time < before.time { fail :out_of_order }
+    if before.number == Int.max_value() { fail :too_many_points }
+  }
 
   now = max(@now else time, time)
   @now = now
@@ -275,7 +288,10 @@ fn make_room(edit series: Series, settings: Settings, now: Time) {
 
   match settings.when_full {
     :scroll => series.drop_columns_before(view_of(series, settings, now).first_index)
-    :double_width => while view_of(series, settings, now).x(now) >= settings.column_count {
+
+    // At a width above max_time, every time falls in one of two columns, so any series fits.
+    :double_width => while series.width <= max_time
+        and view_of(series, settings, now).x(now) >= settings.column_count {
       invariant series.dropped_count() == 0 and has_reason_for_width(series, settings, now)
       decreases Int.max_value() - series.width
 

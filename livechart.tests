@@ -1,4 +1,5 @@
 import ./model { Model }
+import ./series { renumber_newest }
 
 fn chart_of(settings: Settings, points: [(Int, Int)]) -> Chart {
   var chart = Chart.new(settings)
@@ -220,12 +221,23 @@ test "a point that's refused changes nothing" {
   expect chart.next_frame() == before.next_frame()
 }
 
+test "a chart takes a point with the very last number, and then refuses any more" {
+  var chart = chart_of(each(scrolling, doubling), [(5, 1)])
+  renumber_newest(edit chart.series, Int.max_value() - 1)
+  chart.add(6, 2.0)
+  var before = copy chart
+  expect chart.add(99, 3.0) fails :too_many_points
+  frame = chart.next_frame()
+  expect frame == before.next_frame() and frame.columns[0].last.number == Int.max_value()
+}
+
 test "each refusal's text gives its own reason" {
   refusal = each(Refusal.all)
   expect "{refusal}" == match refusal {
     :time_out_of_range => "the time is more than 4000000000000000000 away from 0"
     :out_of_order => "the point is older than the one before it"
     :not_finite => "the value is infinite or not a number"
+    :too_many_points => "the chart has run out of numbers for its points"
   }
 }
 

@@ -50,6 +50,8 @@ pub spec fn follows_break(number: Int, history: [Point], gap_limit: Int) -> Bool
 
 // How many of the points before this number came after a break.
 pub spec fn breaks_before(number: Int, history: [Point], gap_limit: Int) -> Int {
+  claim 0 <= result <= max(number - 1, 0)
+
   if number <= 0 { return 0 }
   breaks_before(number - 1, history, gap_limit) + Int(follows_break(number - 1, history, gap_limit))
 }

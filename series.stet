@@ -37,6 +37,7 @@ pub fn Series.new(width: Width, gap_limit: GapLimit) -> Series { Series { gap_li
 
 // Returns true if the point starts a new column.
 pub fn Series.add(edit self, time: Time, value: Value) -> Bool {
+  require if @newest is some(before) { before.number < Int.max_value() }
   proved require if @newest is some(before) { before.time <= time }
 
   claim is_extended(old @history, @history, time, value)
@@ -77,7 +78,10 @@ pub fn Series.drop_columns_before(edit self, index: Int) {
 }
 
 pub fn Series.double_width(edit self) {
-  claim @width == 2 * old @width and @dropped_count() == (old self).dropped_count()
+  require @width <= Int.max_value() / 2
+
+  claim @width == 2 * old @width
+  claim @dropped_count() == (old self).dropped_count()
 
   width = 2 * @width
   var wider = Deque<Column>()
