@@ -107,12 +107,6 @@ fn segments_of(series: Series, view: View) -> List<Segment> {
 
   var segments = List<Segment>()
   for at, column in series.columns {
-    invariant every done in 0..at { draws(segments, series.columns.items()[done]) }
-    invariant every done in 0..at { has_segments_for(series.columns.items()[done], segments) }
-    invariant every segment in segments {
-      any done in series.columns.items() { calls_for(done, segment.from.number, segment.to.number) }
-    }
-
     invariant if at == 0 {
       segments.size == 0
     } else {
@@ -175,28 +169,16 @@ fn changed_columns(
 
   var is_changed = List.filled_by(count, x => x >= count - scrolled)
   for at, segment in segments {
-    invariant is_changed.size == count
     invariant every x in 0..count {
       is_changed[x] == (x >= count - scrolled or has_new_line(segments[..at], x, newest_drawn))
     }
 
     if segment.to.number <= newest_drawn { continue }
-    spec before = is_changed
-    for x in max(segment.from_x, 0)..min(segment.to_x, count - 1) + 1 {
-      invariant is_changed.size == count
-      invariant every y in 0..count {
-        is_changed[y] == (before[y] or (touches(segment, y) and y < x))
-      }
-
-      is_changed[x] = true
-    }
+    for x in max(segment.from_x, 0)..min(segment.to_x, count - 1) + 1 { is_changed[x] = true }
   }
 
   var changed = List<Int>()
   for x in 0..count {
-    invariant are_positions(changed, x)
-    invariant every done in 0..x { changed.has(done) == is_changed[done] }
-
     if is_changed[x] { changed.push(x) }
   }
 

@@ -12,10 +12,9 @@ part proofs/livechart, proofs/repainting
 import ./column { max_time }
 import ./frame { Drawn, build_frame }
 import ./rules {
-  are_positions, breaks_before, calls_for, covers, draws, has_new_line, index_at, is_cut_at,
-  is_doubled_from, is_extended, is_found_in, is_honest, is_in_order, is_input, is_line, is_moved,
-  is_unchanged, joins, outgrows, overlaps, runs_left_to_right, shows, summarizes, touches, traces,
-  x_at,
+  are_positions, calls_for, covers, draws, has_new_line, index_at, is_cut_at, is_doubled_from,
+  is_extended, is_found_in, is_honest, is_in_order, is_input, is_line, is_moved, is_unchanged,
+  joins, outgrows, overlaps, runs_left_to_right, shows, summarizes, touches, traces, x_at,
 }
 import ./series { Series }
 import ./view

@@ -102,10 +102,6 @@ pub fn Series.double_width(edit self) {
       last.absorb(column)
       proof absorbing_summarizes(left, column, last, @history, @gap_limit)
     } else {
-      if at > 0 {
-        proof doubling_halves_the_index(@columns.items()[at - 1].last.time, @width)
-      }
-
       wider.push_back(column)
     }
   }

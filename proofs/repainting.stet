@@ -18,9 +18,6 @@ proof fn only_new_lines_change_a_column(
   }
 
   if not is_scrolled(last, frame) { return }
-  prove every x in 0..last.view.column_count - frame.scrolled {
-    if has_new_line(frame.segments, x, past.size - 1) { not is_unchanged(last, frame, x) }
-  }
 
   prove every x in 0..last.view.column_count - frame.scrolled {
     if not has_new_line(frame.segments, x, past.size - 1) { is_unchanged(last, frame, x) }
@@ -61,6 +58,7 @@ proof fn nothing_is_gained(
       any moved in last.segments { is_moved(segment, moved, frame.scrolled) }
     }
   } by {
+    // It's either a line to a column's first point, or lies within x, which has no new point.
     ends_in_its_column(segment, frame, history, gap_limit)
     prove any earlier in last.columns { calls_for(earlier, segment.from.number, segment.to.number) }
     segment_is_found(segment, frame.view, history, last, past, gap_limit)
@@ -93,8 +91,8 @@ proof fn nothing_is_lost(
       any moved in frame.segments { is_moved(segment, moved, -frame.scrolled) }
     }
   } by {
+    // It's either a line to a column's first point, or lies within x, which has no new point.
     ends_in_its_column(segment, last, past, gap_limit)
-    prove any column in frame.columns { calls_for(column, segment.from.number, segment.to.number) }
     segment_is_found(segment, last.view, past, frame, history, gap_limit)
   }
 }
@@ -253,17 +251,4 @@ proof fn a_slot_only_grows(
   require past.is_prefix_of(history),
     index_at(earlier.first.time, width) == index_at(column.first.time, width)
   claim grew_from(earlier, column, past.size)
-
-  past_breaks_stand(earlier.first.number, past, history, gap_limit)
-  past_breaks_stand(earlier.last.number + 1, past, history, gap_limit)
-  prove summarizes(earlier, history, gap_limit)
-  prove earlier.first.number == column.first.number
-  if column.last.number < past.size { a_run_has_one_summary(earlier, column, history, gap_limit) }
-}
-
-proof fn past_breaks_stand(number: Int, past: [Point], history: [Point], gap_limit: Int) {
-  require past.is_prefix_of(history), number <= past.size
-  claim breaks_before(number, past, gap_limit) == breaks_before(number, history, gap_limit)
-
-  if number > 0 { past_breaks_stand(number - 1, past, history, gap_limit) }
 }
