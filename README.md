@@ -61,7 +61,7 @@ A setting that's out of range panics, so check one from outside with `ColumnCoun
 ## What's proved
 These hold for any settings and any series of calls.
 - Every point in a frame is one that was added, and the columns and segments are in time order.
-- Every point in view has its column in the frame, with that column's true first, last, lowest and highest point and its true count of breaks. A segment reaches each of the four. A chart that doubles has every point in view, and one that scrolls ends at the latest time.
+- Every point in view has its column in the frame, with that column's true first, last, lowest and highest point and its true count of breaks. A segment reaches each of the four. A chart that doubles has every point in view, and one that scrolls ends at the latest time. Until it's given a time, either shows time 0.
 - The width changes only by doubling, and only when it has to: the time from the first point to the latest time wouldn't fit at half of it. A chart that doubles starts at its first point.
 - A chart that doubled has the same view and columns as one that started at that width.
 - No segment goes from one column to another across a silence that's longer than the gap limit. Each starts where the last one ended, unless there's a break between them.

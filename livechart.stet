@@ -198,14 +198,14 @@ pub fn Chart.next_frame(edit self) -> Frame {
   }
 
   // A chart that scrolls has gone no further than the latest time that it was given.
-  claim if @settings.when_full is :scroll and @now is some(now) {
-    x_at(now, result.view) == @settings.column_count - 1
+  claim if @settings.when_full is :scroll {
+    x_at(@now else 0, result.view) == @settings.column_count - 1
   }
 
   // A chart that doubles starts at its first point and reaches the latest time.
-  claim if @settings.when_full is :double_width and @now is some(now) {
-    x_at(@history().first()?.time else now, result.view) == 0
-      and x_at(now, result.view) < @settings.column_count
+  claim if @settings.when_full is :double_width {
+    x_at(@history().first()?.time else @now else 0, result.view) == 0
+      and x_at(@now else 0, result.view) < @settings.column_count
   }
 
   // No detail is given up for nothing: a chart that has doubled wouldn't fit at half its width.

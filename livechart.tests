@@ -36,6 +36,11 @@ test "the newest column is at the right edge, and old ones scroll away" {
   expect chart.kept_times() == "0:[10] 2:[35]"
 }
 
+test "a chart that hasn't been given a time shows time 0" {
+  expect frame_of(Settings { ..scrolling, column_width: 1 }, []).view.x(0) == 2
+  expect frame_of(Settings { ..doubling, column_width: 1 }, []).view.x(0) == 0
+}
+
 test "columns before time 0 are as wide as the rest" {
   chart = chart_of(scrolling, [(-11, 0), (-10, 0), (-1, 0), (0, 0)])
   expect chart.kept_times() == "0:[-11] 1:[-10, -1] 2:[0]"
