@@ -65,8 +65,8 @@ These hold for any settings and any series of calls.
 - The width changes only by doubling, and only when it has to: the time from the first point to the latest time wouldn't fit at half of it. A chart that doubles starts at its first point.
 - A chart that doubled has the same view and columns as one that started at that width.
 - No segment goes from one column to another across a silence that's longer than the gap limit. Each starts where the last one ended, unless there's a break between them.
-- The segments are exactly these, once each: from a column's lead-in to its first point, from each of its kept points to the next, and a dot for a point that has neither.
-- Repainting the changed columns gives the whole picture: at every other x, the last frame moved left by `scrolled` has the same column and the same segments as the new one. No column is listed for nothing, except that all are in the first frame, after a doubling, and when the view has moved back or by the whole chart.
+- The segments are exactly these, once each: from a column's lead-in to its first point, from each of its kept points to the next, and a dot for a column that has one point and no lead-in.
+- Repainting the changed columns gives the whole picture: at every other x, the last frame moved left by `scrolled` has the same column and the same segments as the new one. No column is listed for nothing, except that all are in the first frame, after a doubling, and when the view has moved back, or by the whole chart or more.
 - `segments_at` gives just the segments that start in, end in or cross its column.
 - `value_range` is the lowest of the columns' lows and the highest of their highs, and is none only if there are no columns.
 - A frame, and the chart between calls, has at most `column_count` columns.
@@ -75,5 +75,9 @@ These hold for any settings and any series of calls.
 
 ## What's only tested
 - The text of each `Refusal`.
+- That the limit on times is 4 × 10^18, and that `no_gap_limit` never breaks the line. The proofs take both constants as they find them.
+- That a separate project which says `must not panic` and `must terminate` passes its own proofs. [test/import.sh](test/import.sh) builds one.
+
+The tests also compare charts of 2 to 1000 columns with a plain one that keeps every point. Speed and memory are only measured, by the benchmark.
 
 The proofs don't cover running out of memory, which a huge `column_count` can cause. A setting's range is checked in your own code, where you build the `Settings`.
