@@ -93,6 +93,17 @@ test "frames can be drawn at the most extreme times and widths" {
   expect frame.segments_at(1).map(line => (line.from.time, line.to.time)) == [(-max_time, max_time)]
 }
 
+test "a time that a chart would refuse still has a column" {
+  view = chart_of(doubling, [(50, 0)]).view()
+  (time, x) = each(
+    (max_time + 10, 399_999_999_999_999_996),
+    (-max_time - 1, -400_000_000_000_000_006),
+    (Int.max_value(), 922_337_203_685_477_575),
+  )
+
+  expect view.x(time) == x
+}
+
 test "one spike in a long series survives every doubling" {
   var chart = Chart.new(doubling)
   for time in 0..100_000 {
