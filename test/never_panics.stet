@@ -45,6 +45,20 @@ fn plot(when_full: WhenFull) {
   if last.value_range() != (0.0, 9999.0) { fail Fault.lost_spike }
 }
 
+// Makes every call that the package has, with numbers that nothing has checked. A ranged type or a
+// `require` on any of them would leave a guard here, where the package's own proofs can't see it.
+pub fn call_with_anything(settings: Settings, number: Int, value: F64) {
+  var chart = Chart.new(settings)
+  chart.add(number, value) catch _ {}
+  chart.advance_to(number) catch _ {}
+  _ = chart.view().x(number)
+
+  frame = chart.next_frame()
+  _ = frame.segments_at(number)
+  _ = frame.value_range()
+  for column in frame.columns { _ = column.points() }
+}
+
 fn main() {
   for when_full in WhenFull.all { plot(when_full) }
 }
