@@ -49,7 +49,7 @@ A setting that's out of range panics, so check one from outside with `ColumnCoun
 | `chart.add(time, value)` | Adds a point. It fails with a `Refusal` if the time is out of range or before the last point's, or the value is NaN or infinite. It also fails once the chart has taken 2^63 points, which is 292 years at a billion a second. |
 | `chart.advance_to(time)` | Moves the chart on while the source is quiet. Call it with your clock before each frame. Points from before that time are still accepted. |
 | `chart.next_frame()` | Returns a `Frame`. |
-| `chart.view()`, `frame.view` | Has the current `column_width`, and `x(time)`, the column that a time falls in. |
+| `chart.view()`, `frame.view` | Has the current `column_width`, and `x(time)`, the column that a time falls in. It takes any Int, even a time that `add` would refuse. |
 | `frame.segments` | The whole picture, in time order. Clip it, since the first may come in from a negative x. |
 | `frame.columns` | Each column that has points: its `first`, `last`, `low` and `high`, and its number of `breaks`, which lets you mark gaps that have become too narrow to see. |
 | `frame.scrolled`, `frame.changed` | Move your last picture left by `scrolled` columns, and then clear and repaint those in `changed`. If you rescale the vertical axis, or didn't draw the last frame, repaint them all. |
@@ -67,11 +67,12 @@ These hold for any settings and any series of calls.
 - No segment goes from one column to another across a silence that's longer than the gap limit. Each starts where the last one ended, unless there's a break between them.
 - The segments are exactly these, once each: from a column's lead-in to its first point, from each of its kept points to the next, and a dot for a column that has one point and no lead-in.
 - Repainting the changed columns gives the whole picture: at every other x, the last frame moved left by `scrolled` has the same column and the same segments as the new one. No column is listed for nothing, except that all are in the first frame, after a doubling, and when the view has moved back, or by the whole chart or more.
+- `x(time)` is that time's column. If that's too far off to count, it's the lowest or the highest Int, on the same side of the chart.
 - `segments_at` gives just the segments that start in, end in or cross its column.
 - `value_range` is the lowest of the columns' lows and the highest of their highs, and is none only if there are no columns.
 - A frame, and the chart between calls, has at most `column_count` columns.
 - A call is refused only for the reasons above, with a `Refusal` that's true of it, and then it changes nothing.
-- No call panics or loops forever, so a program that says `must not panic` or `must terminate` can use the package. [test/never_panics.stet](test/never_panics.stet) is one.
+- No call panics or loops forever, so a program that says `must not panic` or `must terminate` can use the package. [test/never_panics.stet](test/never_panics.stet) is one, and makes every call with unchecked numbers.
 
 ## What's only tested
 - The text of each `Refusal`.

@@ -104,6 +104,12 @@ test "a time that a chart would refuse still has a column" {
   expect view.x(time) == x
 }
 
+test "a column that's too far off to count stays on its own side of the chart" {
+  settings = Settings { ..doubling, column_width: 1 }
+  expect chart_of(settings, [(-max_time, 0)]).view().x(Int.max_value()) == Int.max_value()
+  expect chart_of(settings, [(max_time, 0)]).view().x(Int.min_value()) == Int.min_value()
+}
+
 test "one spike in a long series survives every doubling" {
   var chart = Chart.new(doubling)
   for time in 0..100_000 {

@@ -1,6 +1,7 @@
 // Which stretch of time a chart shows, and how that's cut into columns.
 
 import ./column { Time, max_time }
+import ./rules { x_at }
 
 // The time that one column covers.
 pub type Width = Int where it >= 1
@@ -25,8 +26,13 @@ pub data View { first_index: Int, column_count: ColumnCount, column_width: Width
   where -max_time - column_count <= first_index <= max_time
 
 // Returns the column that a time falls in, counting from 0 at the left edge. It's negative for a
-// time that has scrolled out of view.
-pub fn View.x(self, time: Time) -> Int { column_index(time, @column_width) - @first_index }
+// time that has scrolled out of view. Any Int will do. If its column is further off than an Int can
+// count, which takes a time that a chart would refuse, the result is the last Int on that side.
+pub fn View.x(self, time: Int) -> Int {
+  claim result == max(Int.min_value(), min(x_at(time, self), Int.max_value()))
+
+  time.floor_div(@column_width).saturating_sub(@first_index)
+}
 
 internal fn View.ending_at(time: Time, column_count: ColumnCount, column_width: Width) -> View {
   first_index = column_index(time, column_width) - (column_count - 1)
