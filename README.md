@@ -41,20 +41,20 @@ Times are Ints in any unit, up to 4 × 10^18 either side of 0, so nanoseconds si
 | `gap_limit` | The longest silence that isn't a break. At least 0, or `no_gap_limit`. |
 | `when_full` | `:scroll` keeps the latest time at the right edge. `:double_width` keeps the first point at the left edge, and doubles the width whenever the series outgrows the chart. |
 
-A setting that's out of range panics, so check one from outside with `ColumnCount.of(n)`, `Width.of(n)` or `GapLimit.of(n)`.
+A setting that's out of range panics, so check one from outside with `ColumnCount.of(n)`, `Width.of(n)` or `GapLimit.of(n)`. Put your own upper limit on a `column_count` from outside, since `ColumnCount.of` accepts more columns than fit in memory.
 
 ## Calls
 | Call | What it does |
 |-|-|
 | `chart.add(time, value)` | Adds a point. It fails with a `Refusal` if the time is out of range or before the last point's, or the value is NaN or infinite. It also fails once the chart has taken 2^63 points, which is 292 years at a billion a second. |
-| `chart.advance_to(time)` | Moves the chart on while the source is quiet. Call it with your clock before each frame. Points from before that time are still accepted. |
+| `chart.advance_to(time)` | Moves the chart on while the source is quiet. Call it with your clock before each frame. Points from before that time are still accepted. The latest time never goes back, so one wrong time far ahead leaves the chart blank if it scrolls, or too coarse to read if it doubles. |
 | `chart.next_frame()` | Returns a `Frame`. |
 | `chart.view()`, `frame.view` | Has the current `column_width`, and `x(time)`, the column that a time falls in. It takes any Int, even a time that `add` would refuse. |
 | `frame.segments` | The whole picture, in time order. Clip it, since the first may come in from a negative x. |
 | `frame.columns` | Each column that has points: its `first`, `last`, `low` and `high`, and its number of `breaks`, which lets you mark gaps that have become too narrow to see. |
 | `frame.scrolled`, `frame.changed` | Move your last picture left by `scrolled` columns, and then clear and repaint those in `changed`. If you rescale the vertical axis, or didn't draw the last frame, repaint them all. |
 | `frame.segments_at(x)` | The segments that it takes to repaint one column. |
-| `frame.value_range()` | The lowest and highest value in view, if there are any points. |
+| `frame.value_range()` | The lowest and highest value in view, if there are any points. A line that comes in from the left edge may be outside that range. |
 
 [bench/main.stet](bench/main.stet) runs 100 million points through 800 columns, in under 1 MB. It took about 6 ns a point, or 30 ns if each starts a new column, and 50 µs a frame.
 
