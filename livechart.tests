@@ -29,6 +29,16 @@ fn lines(frame: Frame) -> Text {
 const scrolling = Settings { column_count: 3, column_width: 10, gap_limit: 15, when_full: :scroll }
 const doubling = Settings { ..scrolling, when_full: :double_width }
 
+test "a column count is from 2 to 65,536" {
+  expect ColumnCount.of(each(2, 65_536)) is not none
+  expect ColumnCount.of(each(1, 65_537, 1_000_000_000_000)) is none
+}
+
+test "the widest chart's first frame lists every column as changed" {
+  settings = Settings { ..each(scrolling, doubling), column_count: 65_536 }
+  expect frame_of(settings, []).changed == List.filled_by(65_536, x => x)
+}
+
 test "the newest column is at the right edge, and old ones scroll away" {
   var chart = chart_of(scrolling, [(0, 5), (2, 9), (4, 6), (6, 1), (9, 4), (10, 3)])
   expect chart.kept_times() == "1:[0, 2, 6, 9] 2:[10]"
