@@ -48,7 +48,9 @@ pub fn build_frame(view: View, series: Series, drawn: Drawn?) -> Frame {
   claim is_line(result.segments, view, series.history, series.gap_limit)
   claim every column in result.columns { draws(result.segments, column) }
   claim traces(result.segments, result.columns) and runs_left_to_right(result.segments)
+  claim result.segments.size <= 4 * result.columns.size
   claim are_positions(result.changed, view.column_count)
+    and result.changed.size <= view.column_count
   claim if drawn is some(before) and overlaps(before.view, view) {
     result.scrolled == view.first_index - before.view.first_index
       and every x in 0..view.column_count {
@@ -104,6 +106,7 @@ fn segments_of(series: Series, view: View) -> List<Segment> {
   claim is_line(result, view, series.history, series.gap_limit)
   claim every column in series.columns.items() { draws(result, column) }
   claim traces(result, series.columns.items()) and runs_left_to_right(result)
+  claim result.size <= 4 * series.columns.size
 
   var segments = List<Segment>()
   for at, column in series.columns {
@@ -128,7 +131,7 @@ fn column_segments(column: Column, view: View, series: Series) -> List<Segment> 
   claim is_line(result, view, series.history, series.gap_limit)
   claim draws(result, column) and ends_at(result, column.last)
   claim identical(result[0].from, column.lead_in else column.first)
-  claim has_segments_for(column, result)
+  claim has_segments_for(column, result) and result.size <= 4
   claim every segment in result { calls_for(column, segment.from.number, segment.to.number) }
 
   var segments = List<Segment>()
@@ -162,7 +165,7 @@ fn changed_columns(
   scrolled: Size,
   newest_drawn: Int,
 ) -> List<Int> {
-  claim are_positions(result, count)
+  claim are_positions(result, count) and result.size <= count
   claim every x in 0..count {
     result.has(x) == (x >= count - scrolled or has_new_line(segments, x, newest_drawn))
   }

@@ -183,6 +183,10 @@ pub fn Chart.next_frame(edit self) -> Frame {
   claim every column in result.columns { draws(result.segments, column) }
   claim traces(result.segments, result.columns) and runs_left_to_right(result.segments)
 
+  // Whatever the settings and the series, a frame is small enough to fit in memory.
+  claim result.columns.size <= 65_536 and result.changed.size <= 65_536
+  claim result.segments.size <= 4 * 65_536
+
   // No line hides a stretch in which the source was quiet.
   claim every segment in result.segments {
     if segment.to_x - segment.from_x > 1 {
