@@ -36,12 +36,12 @@ Times are Ints in any unit, up to 4 × 10^18 either side of 0, so nanoseconds si
 
 | Setting | What it is |
 |-|-|
-| `column_count` | Usually the plot's width in pixels. At least 2. |
+| `column_count` | Usually the plot's width in pixels. From 2 to 65,536. |
 | `column_width` | The time that a column covers at first. At least 1. |
 | `gap_limit` | The longest silence that isn't a break. At least 0, or `no_gap_limit`. |
 | `when_full` | `:scroll` keeps the latest time at the right edge. `:double_width` keeps the first point at the left edge, and doubles the width whenever the series outgrows the chart. |
 
-A setting that's out of range panics, so check one from outside with `ColumnCount.of(n)`, `Width.of(n)` or `GapLimit.of(n)`. Put your own upper limit on a `column_count` from outside, since `ColumnCount.of` accepts more columns than fit in memory.
+A setting that's out of range panics, so check one from outside with `ColumnCount.of(n)`, `Width.of(n)` or `GapLimit.of(n)`.
 
 ## Calls
 | Call | What it does |
@@ -56,7 +56,7 @@ A setting that's out of range panics, so check one from outside with `ColumnCoun
 | `frame.segments_at(x)` | The segments that it takes to repaint one column. |
 | `frame.value_range()` | The lowest and highest value in view, if there are any points. A line that comes in from the left edge may be outside that range. |
 
-[bench/main.stet](bench/main.stet) runs 100 million points through 800 columns, in under 1 MB. It took about 6 ns a point, or 30 ns if each starts a new column, and 50 µs a frame.
+[bench/main.stet](bench/main.stet) runs 100 million points through 800 columns, in under 1 MB. It took about 6 ns a point, or 30 ns if each starts a new column, and 50 µs a frame. At the limit of 65,536 columns, a full chart and two of its frames took about 80 MB, measured as the peak of [test/widest.stet](test/widest.stet).
 
 ## What's proved
 These hold for any settings and any series of calls.
@@ -70,15 +70,16 @@ These hold for any settings and any series of calls.
 - `x(time)` is that time's column. If that's too far off to count, it's the lowest or the highest Int, on the same side of the chart.
 - `segments_at` gives just the segments that start in, end in or cross its column.
 - `value_range` is the lowest of the columns' lows and the highest of their highs, and is none only if there are no columns.
-- A frame, and the chart between calls, has at most `column_count` columns.
+- A frame, and the chart between calls, has at most `column_count` columns. Whatever the settings, a frame has at most 65,536 columns, as many in `changed`, and four times as many segments.
 - A call is refused only for the reasons above, with a `Refusal` that's true of it, and then it changes nothing.
 - No call panics or loops forever, so a program that says `must not panic` or `must terminate` can use the package. [test/never_panics.stet](test/never_panics.stet) is one, and makes every call with unchecked numbers.
 
 ## What's only tested
 - The text of each `Refusal`.
+- That `ColumnCount.of` accepts 2 and 65,536, and that it and `Settings` refuse the counts just outside those.
 - That the limit on times is 4 × 10^18, and that `no_gap_limit` never breaks the line. The proofs take both constants as they find them.
 - That a separate project which says `must not panic` and `must terminate` passes its own proofs. [test/import.sh](test/import.sh) builds one.
 
-The tests also compare charts of 2 to 1000 columns with a plain one that keeps every point. Speed and memory are only measured, by the benchmark.
+The tests also compare charts of 2 to 1000 columns with a plain one that keeps every point. Speed and memory are only measured.
 
-The proofs don't cover running out of memory, which a huge `column_count` can cause. A setting's range is checked in your own code, where you build the `Settings`.
+The proofs bound the size of a frame, but don't cover a machine that's too short of memory even for that. A setting's range is checked in your own code, where you build the `Settings`.

@@ -1,3 +1,5 @@
+import sim
+import tasks { StopReport }
 import ./model { Model }
 import ./series { renumber_newest }
 
@@ -32,6 +34,12 @@ const doubling = Settings { ..scrolling, when_full: :double_width }
 test "a column count is from 2 to 65,536" {
   expect ColumnCount.of(each(2, 65_536)) is not none
   expect ColumnCount.of(each(1, 65_537, 1_000_000_000_000)) is none
+}
+
+test "settings with too many columns panic, as do those with too few" {
+  sim.allow_panics(1)
+  column_count: Int = each(1, 65_537)
+  expect tasks.isolated(() => Settings { ..scrolling, column_count }) fails StopReport { .. }
 }
 
 test "the widest chart's first frame lists every column as changed" {

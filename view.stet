@@ -7,8 +7,8 @@ import ./rules { x_at }
 pub type Width = Int where it >= 1
 
 // A single column couldn't always be widened to hold a whole series, since time 0 is always an edge
-// between two columns.
-pub type ColumnCount = Size where it >= 2
+// between two columns. The upper limit is wider than any screen, and keeps a chart within memory.
+pub type ColumnCount = Size where 2 <= it <= 65_536
 
 // Columns start at multiples of their width, so that charts of the same width line up, and
 // doubling the width joins whole columns. Column 0 starts at time 0.
