@@ -37,17 +37,24 @@ pub type WhenFull = scroll | double_width
 // The gap limit for a line that never breaks.
 pub const no_gap_limit: GapLimit = Int.max_value()
 
+// The furthest that one point may move a chart's time on.
+pub type JumpLimit = Int where it >= 0
+
+// The jump limit for a chart that believes every point. No two times are this far apart.
+pub const no_jump_limit: JumpLimit = Int.max_value()
+
 // column_width is the time that each column covers at first.
 pub data Settings {
   column_count: ColumnCount,
   column_width: Width,
   gap_limit: GapLimit,
   when_full: WhenFull,
+  jump_limit: JumpLimit = no_jump_limit,
 }
 
 // Why a call changed nothing. too_many_points means that every Int from 0 up has been used to
 // number a point, which takes 292 years at a billion points a second.
-pub type Refusal = time_out_of_range | out_of_order | not_finite | too_many_points
+pub type Refusal = time_out_of_range | out_of_order | not_finite | too_many_points | time_jump
 
 Refusal is Shown {
   fn text(self) -> Text {
@@ -56,6 +63,7 @@ Refusal is Shown {
       :out_of_order => "the point is older than the one before it"
       :not_finite => "the value is infinite or not a number"
       :too_many_points => "the chart has run out of numbers for its points"
+      :time_jump => "the point is more than the jump limit after the chart's latest time"
     }
   }
 }
