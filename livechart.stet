@@ -127,12 +127,16 @@ pub fn Chart.add(edit self, time: Int, value: F64) fails Refusal {
     == (-max_time <= time <= max_time
       and value.is_finite()
       and (old self).history().size < 1 << 63
+      and time - (old @now else time) <= @settings.jump_limit
       and every point in (old self).history() { point.time <= time })
   claim if succeeds {
     is_extended((old self).history(), @history(), time, value)
   } else {
     identical(self, old self)
   }
+
+  // No point moves the chart's time on by more than the jump limit.
+  claim if old @now is some(before) { @now is some(now) and now - before <= @settings.jump_limit }
 
   // The reason that it gives is true.
   claim if fails :time_out_of_range { not (-max_time <= time <= max_time) }
@@ -142,6 +146,15 @@ pub fn Chart.add(edit self, time: Int, value: F64) fails Refusal {
   }
 
   claim if fails :too_many_points { @history().size == 1 << 63 }
+  claim if fails :time_jump { @now is some(now) and time - now > @settings.jump_limit }
+
+  // A jump is the reason only if no other applies.
+  claim if fails :time_jump {
+    -max_time <= time <= max_time
+      and value.is_finite()
+      and @history().size < 1 << 63
+      and every point in @history() { point.time <= time }
+  }
 
   if time < -max_time or time > max_time { fail :time_out_of_range }
   if not value.is_finite() { fail :not_finite }

@@ -411,6 +411,11 @@ fn Trial.take_step(edit self, step: Step) {
     }
   }
 
+  if @model.is_jump(@time + pause) {
+    expect @chart.add(@time + pause, F64(level)) fails :time_jump
+    return
+  }
+
   @time += pause
   @chart.add(@time, F64(level))
   @model.add(@time, F64(level))
@@ -433,6 +438,14 @@ test "it agrees with a chart that keeps every point" (setup: Setup, steps: List<
 
 test "a wide chart agrees with one that keeps every point" (setup: WideSetup, steps: List<Step>) {
   expect_agreement(setup.trial(), steps)
+}
+
+test "a chart with a jump limit agrees with one that's never sent the jumps" (
+  setup: Setup,
+  jump_limit: Pause,
+  steps: List<Step>,
+) {
+  expect_agreement(Trial.new(Settings { ..setup.settings(), jump_limit }, setup.head_start), steps)
 }
 
 // What a column looks like. The segments are cut down to their points, since scrolling moves them.

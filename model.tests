@@ -9,8 +9,12 @@ pub fn Model.add(edit self, time: Int, value: F64) {
   @points.push(Point { number: @points.size, time, value })
 }
 
+pub fn Model.is_jump(self, time: Int) -> Bool {
+  @latest_time() is some(latest) and time - latest > @settings.jump_limit
+}
+
 pub fn Model.view(self) -> View {
-  now = (@clock_times + @points.map(point => Int(point.time))).max() else 0
+  now = @latest_time() else 0
   column_count = @settings.column_count
   var column_width = @settings.column_width
   if @settings.when_full is :scroll {
@@ -76,6 +80,8 @@ pub fn Model.value_range(self) -> (F64, F64)? {
   values = @points.filter(point => x_in(view, point) >= 0).map(point => F64(point.value))
   (try values.min(), try values.max())
 }
+
+fn Model.latest_time(self) -> Int? { (@clock_times + @points.map(point => Int(point.time))).max() }
 
 fn Model.follows_break(self, point: Point) -> Bool {
   point.number > 0 and point.time - @points[point.number - 1].time > @settings.gap_limit
