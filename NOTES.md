@@ -3,7 +3,6 @@
 ## Open questions about the spec
 - **Does a long silence break the line when it leaves no column empty?** The spec only rules out crossing an empty column. Here the line also breaks between neighboring columns, since the source was quiet there too. Inside one column it stays whole, so that a spike keeps its full height, and the column counts the break.
 - **What happens to a point that's older than the one before it?** The spec promises time order and doesn't say who keeps it. Here such a point is refused, because four points per column aren't enough to tell whether it would have closed a gap.
-- **Should a chart recover from one wrong time far in the future?** Here it doesn't, since its time never moves back and it can't tell a wrong time from a long silence. Given to `add`, such a time has every later point refused. Given to `advance_to`, it causes no error at all: a chart that scrolls accepts the later points and stays blank, and one that doubles squeezes them all into one column. The caller has to screen its times, or start a new chart. The alternative is a setting for the longest jump that's believed.
 - **Should `value_range` cover the line that comes in from the left edge?** Here it covers only the points in view, so a spike stops setting the scale once it has scrolled away. The line from that spike may then run off the top or the bottom of the plot.
 - **Is "any length" allowed to end at 2^63 points?** Each point has an Int for its number, so something has to happen when those run out. Here `add` refuses with `:too_many_points`, and the chart can still be drawn.
 
@@ -14,8 +13,9 @@
 4. No line crosses an empty column when the silence was longer than my gap limit, and no shorter silence breaks the line.
 5. If I repaint only the columns that are said to have changed, I get the same picture as if I'd repainted them all.
 6. The chart never holds more columns than I asked for, however long the series runs.
-7. A point that's refused changes nothing.
+7. After a refused point, the chart goes on exactly as if I had never sent it.
 8. With any settings that the package accepts, no call panics or hangs, whatever I give it and however long the chart has run.
+9. No point moves my chart's time on by more than my jump limit, once it has a time, and no point within the limit is refused as a jump.
 
 ## Other rules
 - Columns start at multiples of their width, counted from time 0, so two charts of the same width line up. A chart that doubles may therefore start with a partly filled column.

@@ -40,14 +40,15 @@ Times are Ints in any unit, up to 4 × 10^18 either side of 0, so nanoseconds si
 | `column_width` | The time that a column covers at first. At least 1. |
 | `gap_limit` | The longest silence that isn't a break. At least 0, or `no_gap_limit`. |
 | `when_full` | `:scroll` keeps the latest time at the right edge. `:double_width` keeps the first point at the left edge, and doubles the width whenever the series outgrows the chart. |
+| `jump_limit` | How far a point may be after the chart's latest time. At least 0. Left out, it's `no_jump_limit`, and no jump is refused. See [Wrong times](#wrong-times). |
 
-A setting that's out of range panics, so check one from outside with `ColumnCount.of(n)`, `Width.of(n)` or `GapLimit.of(n)`.
+A setting that's out of range panics, so check one from outside with `ColumnCount.of(n)`, `Width.of(n)`, `GapLimit.of(n)` or `JumpLimit.of(n)`.
 
 ## Calls
 | Call | What it does |
 |-|-|
-| `chart.add(time, value)` | Adds a point. It fails with a `Refusal` if the time is out of range or before the last point's, or the value is NaN or infinite. It also fails once the chart has taken 2^63 points, which is 292 years at a billion a second. |
-| `chart.advance_to(time)` | Moves the chart on while the source is quiet. Call it with your clock before each frame. Points from before that time are still accepted. The latest time never goes back, so one wrong time far ahead leaves the chart blank if it scrolls, or too coarse to read if it doubles. |
+| `chart.add(time, value)` | Adds a point. It fails with a `Refusal` if the time is out of range, before the last point's or beyond the jump limit, or the value is NaN or infinite. It also fails once the chart has taken 2^63 points, which is 292 years at a billion a second. |
+| `chart.advance_to(time)` | Moves the chart on while the source is quiet. Call it with your clock before each frame. Points from before that time are still accepted. It fails only if the time is out of range. |
 | `chart.next_frame()` | Returns a `Frame`. |
 | `chart.view()`, `frame.view` | Has the current `column_width`, and `x(time)`, the column that a time falls in. It takes any Int, even a time that `add` would refuse. |
 | `frame.segments` | The whole picture, in time order. Clip it, since the first may come in from a negative x. |
@@ -57,6 +58,15 @@ A setting that's out of range panics, so check one from outside with `ColumnCoun
 | `frame.value_range()` | The lowest and highest value in view, if there are any points. A line that comes in from the left edge may be outside that range. |
 
 [bench/main.stet](bench/main.stet) runs 100 million points through 800 columns, in under 1 MB. It took about 6 ns a point, or 30 ns if each starts a new column, and 50 µs a frame. At the limit of 65,536 columns, a full chart and two of its frames took about 80 MB, measured as the peak of [test/widest.stet](test/widest.stet).
+
+## Wrong times
+A chart's latest time is the latest that `add` or `advance_to` has accepted. It never goes back, so one wrong time far ahead would scroll the picture away, or squeeze it into one column, for good. Set a `jump_limit`, and `add` refuses a point that's more than that after the latest time, with `:time_jump`. Exactly the limit is accepted. If there's another reason to refuse the point, that one is given.
+
+A chart can't tell a wrong time from a long silence, so this leaves some things open:
+- **If you set a limit, you must call `advance_to`,** or one silence that's longer than the limit shuts out all that follows.
+- A wrong first time still spoils a chart, since one that has no time yet believes its first.
+- So does a wrong clock, since `advance_to` is always believed.
+- A wrong time within the limit is accepted, and then points are refused as out of order until they catch up with it.
 
 ## What's proved
 These hold for any settings and any series of calls.
@@ -71,13 +81,14 @@ These hold for any settings and any series of calls.
 - `segments_at` gives just the segments that start in, end in or cross its column.
 - `value_range` is the lowest of the columns' lows and the highest of their highs, and is none only if there are no columns.
 - A frame, and the chart between calls, has at most `column_count` columns. Whatever the settings, a frame has at most 65,536 columns, as many in `changed`, and four times as many segments.
+- Once a chart has a time, no point moves it on by more than the jump limit. A point is refused as a jump only if it's more than the limit after the latest time, and no other reason applies.
 - A call is refused only for the reasons above, with a `Refusal` that's true of it, and then it changes nothing.
 - No call panics or loops forever, so a program that says `must not panic` or `must terminate` can use the package. [test/never_panics.stet](test/never_panics.stet) is one, and makes every call with unchecked numbers.
 
 ## What's only tested
 - The text of each `Refusal`.
 - That `ColumnCount.of` accepts 2 and 65,536, and that it and `Settings` refuse the counts just outside those.
-- That the limit on times is 4 × 10^18, and that `no_gap_limit` never breaks the line. The proofs take both constants as they find them.
+- That the limit on times is 4 × 10^18, that `no_gap_limit` never breaks the line, and that a jump limit that's left out refuses nothing. The proofs take those constants as they find them.
 - That a separate project which says `must not panic` and `must terminate` passes its own proofs. [test/import.sh](test/import.sh) builds one.
 
 The tests also compare charts of 2 to 1000 columns with a plain one that keeps every point. Speed and memory are only measured.

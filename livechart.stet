@@ -74,7 +74,7 @@ pub type Chart {
   // It holds just the columns that are in view.
   series: Series,
 
-  // The latest time that add or advance_to has been given.
+  // The latest time that add or advance_to has accepted.
   now: Time? = none,
   drawn: Drawn? = none,
 }
@@ -119,7 +119,8 @@ pub fn Chart.new(settings: Settings) -> Chart {
   Chart { settings, series: Series.new(settings.column_width, settings.gap_limit) }
 }
 
-// Adds a point, which may have the same time as the one before it, but not an earlier one.
+// Adds a point, which may have the same time as the one before it, but not an earlier one. Once
+// the chart has a time, the point may be at most the jump limit after it.
 pub fn Chart.add(edit self, time: Int, value: F64) fails Refusal {
   claim @settings == old @settings and identical(@last_frame(), (old self).last_frame())
   claim if succeeds { @now is some(now) and now == max(old @now else time, time) }
@@ -163,13 +164,16 @@ pub fn Chart.add(edit self, time: Int, value: F64) fails Refusal {
     if before.number == Int.max_value() { fail :too_many_points }
   }
 
+  if @now is some(latest) and time - latest > @settings.jump_limit { fail :time_jump }
+
   now = max(@now else time, time)
   @now = now
   if @series.add(time, value) { make_room(edit @series, @settings, now) }
 }
 
 // Scrolls or widens the chart until it reaches a time, so that it keeps moving while the source is
-// quiet. It never moves back, and points from before that time can still be added.
+// quiet. It never moves back, and points from before that time can still be added. The jump limit
+// doesn't apply, so this is how a chart gets past a longer silence.
 pub fn Chart.advance_to(edit self, time: Int) fails Refusal {
   claim @settings == old @settings and identical(@last_frame(), (old self).last_frame())
   claim if succeeds { @now is some(now) and now == max(old @now else time, time) }
