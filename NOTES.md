@@ -1,10 +1,7 @@
 # Notes
 
 ## Open questions about the spec
-- **Does a long silence break the line when it leaves no column empty?** The spec only rules out crossing an empty column. Here the line also breaks between neighboring columns, since the source was quiet there too. Inside one column it stays whole, so that a spike keeps its full height, and the column counts the break.
-- **What happens to a point that's older than the one before it?** The spec promises time order and doesn't say who keeps it. Here such a point is refused, because four points per column aren't enough to tell whether it would have closed a gap.
-- **Should `value_range` cover the line that comes in from the left edge?** Here it covers only the points in view, so a spike stops setting the scale once it has scrolled away. The line from that spike may then run off the top or the bottom of the plot.
-- **Is "any length" allowed to end at 2^63 points?** Each point has an Int for its number, so something has to happen when those run out. Here `add` refuses with `:too_many_points`, and the chart can still be drawn.
+None.
 
 ## Rules that must always hold
 1. Every point that I'm given to draw is one that I put in, and they come in time order.
@@ -26,3 +23,7 @@
 - A point that arrives after its column has scrolled away is accepted and not shown, though the next line may start from it.
 - A chart that hasn't been given any time shows time 0.
 - Every column is listed as changed, and `scrolled` is 0, in the first frame, after a doubling, and when the view has moved back or by the whole chart or more. It can only move back up to the first point.
+- A silence longer than the gap limit breaks the line between neighboring columns too. Inside one column the line stays whole, so that a spike keeps its full height, and the break is only counted.
+- A point that's older than the one before it is refused, because four points per column aren't enough to tell whether it would have closed a gap.
+- `value_range` covers only the points in view, and not the line from the left edge, which may therefore run off the plot.
+- Points end at 2^63. After that `add` refuses with `:too_many_points`, and the chart can still be drawn.
