@@ -5,14 +5,16 @@ None.
 
 ## Rules that must always hold
 1. Every point that I'm given to draw is one that I put in, and they come in time order.
-2. No spike is lost: each column in view has its true first, last, lowest and highest point, and they're all drawn.
+2. No spike is lost: each column in view that isn't forgotten has its true first, last, lowest and highest point, and they're all drawn.
 3. A chart that doubled its column width is the same as one that started at that width.
-4. No line crosses an empty column when the silence was longer than my gap limit, and no shorter silence breaks the line.
-5. If I repaint only the columns that are said to have changed, I get the same picture as if I'd repainted them all.
+4. No line crosses an empty column when the silence was longer than my gap limit, and no shorter silence breaks the line, even at a window's edge, unless the line would end in a forgotten column.
+5. If I repaint only the columns that are said to have changed, I get the same picture as if I'd repainted them all, however I change the window.
 6. The chart never holds more columns than I asked for, however long the series runs.
 7. After a refused point, the chart goes on exactly as if I had never sent it.
-8. With any settings that the package accepts, no call panics or hangs, whatever I give it and however long the chart has run.
+8. With any settings that the package accepts, no call panics or hangs, whatever I give it, however I change the window and however long the chart has run.
 9. No point moves my chart's time on by more than my jump limit, once it has a time, and no point within the limit is refused as a jump.
+10. Each column of a window that isn't forgotten has just the points, breaks and lines that it would have in a chart that started at that width and forgot nothing.
+11. Looking changes nothing: my chart accepts, refuses and keeps the same points, whatever windows I've used.
 
 ## Other rules
 - Columns start at multiples of their width, counted from time 0, so two charts of the same width line up. A chart that doubles may therefore start with a partly filled column.
@@ -20,10 +22,13 @@ None.
 - Where points tie for a column's lowest or highest, the earliest is kept.
 - A break is counted in the column of the point that ends it. A silence that's still going on isn't counted yet.
 - A column's `lead_in` is the point just before its first, unless there's a break between them.
-- A point that arrives after its column has scrolled away is accepted and not shown, though the next line may start from it.
-- A chart that hasn't been given any time shows time 0.
-- Every column is listed as changed, and `scrolled` is 0, in the first frame, after a doubling, and when the view has moved back or by the whole chart or more. It can only move back up to the first point.
+- A point that arrives after its column has scrolled off the chart is accepted and forgotten at once, though the next line may start from it.
+- A chart that hasn't been given any time shows time 0, and so does a live window on it.
+- Every column is listed as changed, and `scrolled` is 0, in the first frame, when the view's column count or width differs from the last frame's, and when it has moved back or by its whole count or more. With no window, it can only move back up to the first point.
 - A silence longer than the gap limit breaks the line between neighboring columns too. Inside one column the line stays whole, so that a spike keeps its full height, and the break is only counted.
 - A point that's older than the one before it is refused, because four points per column aren't enough to tell whether it would have closed a gap.
-- `value_range` covers only the points in view, and not the line from the left edge, which may therefore run off the plot.
+- `value_range` covers only the points in view, and not a line's end that's beyond an edge or in a forgotten column, so such a line may run off the plot.
 - Points end at 2^63. After that `add` refuses with `:too_many_points`, and the chart can still be drawn.
+- A line that leaves a window by the right edge is drawn until the chart forgets the point that it ends at.
+- A column that was already forgotten is listed as changed when a line that starts in it appears or goes.
+- A window that's out of range in several ways is refused for its column count first, then its least width, and then its end time.
