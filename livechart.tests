@@ -128,6 +128,15 @@ test "a column that's too far off to count stays on its own side of the chart" {
   expect chart_of(settings, [(max_time, 0)]).view().x(Int.min_value()) == Int.min_value()
 }
 
+test "some of a chart's columns can be joined at any multiple of their width" {
+  points = [(0, 0), (10, 9), (20, 2), (30, 3), (40, 1), (70, 5), (80, 0)]
+  series = chart_of(Settings { ..doubling, column_count: 9 }, points).series
+  wide = chart_of(Settings { ..doubling, column_width: 30 }, points).series
+  expect series.joined_columns(0, 7, 30) == wide.columns.into_list()
+  expect series.joined_columns(3, 5, 30) == [wide.columns[1]]
+  expect series.joined_columns(3, 3, 30) == []
+}
+
 test "one spike in a long series survives every doubling" {
   var chart = Chart.new(doubling)
   for time in 0..100_000 {

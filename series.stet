@@ -3,7 +3,7 @@
 part proofs/series
 
 import ./column { Column, GapLimit, Point, Time, Value }
-import ./rules { index_at, is_cut_at, is_extended, is_in_order, summarizes }
+import ./rules { has_same_ends, index_at, is_cut_at, is_extended, is_in_order, summarizes }
 import ./view { Width, column_end, column_index }
 
 pub type Series {
@@ -84,29 +84,38 @@ pub fn Series.double_width(edit self) {
   claim @dropped_count() == (old self).dropped_count()
 
   width = 2 * @width
-  var wider = Deque<Column>()
-  for at, column in @columns {
-    invariant every done in wider.items() { summarizes(done, @history, @gap_limit) }
-    invariant is_cut_at(width, wider.items())
-    invariant (wider.size == 0) == (at == 0)
-    invariant if at > 0 {
-      identical(wider.items()[0].first, @columns.items()[0].first)
-        and identical(wider.items()[wider.size - 1].last, @columns.items()[at - 1].last)
-    }
+  @columns = Deque.of(@joined_columns(0, @columns.size, width))
+  @width = width
+  if @newest is some(point) { @last_column_end = column_end(point.time, width) }
+}
 
-    proof doubling_halves_the_index(column.first.time, @width)
-    proof doubling_halves_the_index(column.last.time, @width)
+// Returns the columns from start up to end, joined into columns of a multiple of their width.
+pub fn Series.joined_columns(self, start: Size, end: Size, width: Width) -> List<Column> {
+  require start <= end <= @columns.size
+  proved require width % @width == 0
+
+  claim every column in result { summarizes(column, @history, @gap_limit) }
+  claim is_cut_at(width, result) and has_same_ends(result, @columns.items()[start..end])
+
+  var joined = List<Column>(), last_index = 0
+  for at in start..end {
+    invariant every done in joined { summarizes(done, @history, @gap_limit) }
+    invariant is_cut_at(width, joined) and has_same_ends(joined, @columns.items()[start..at])
+    invariant if joined.last() is some(last) { last_index == index_at(last.last.time, width) }
+
+    column = @columns[at]
+    proof a_column_is_never_split(column.first.time, column.last.time, @width, width)
     index = column_index(column.first.time, width)
-    if edit wider.last() is some(last) and column_index(last.last.time, width) == index {
+    if index == last_index and edit joined.last() is some(last) {
       spec left = last
       last.absorb(column)
       proof absorbing_summarizes(left, column, last, @history, @gap_limit)
     } else {
-      wider.push_back(column)
+      joined.push(column)
     }
+
+    last_index = index
   }
 
-  @columns = wider
-  @width = width
-  if @newest is some(point) { @last_column_end = column_end(point.time, width) }
+  joined
 }

@@ -1,8 +1,18 @@
 part of series
 
-proof fn doubling_halves_the_index(time: Int, width: Int) {
-  require width > 0
-  claim index_at(time, 2 * width) == index_at(time, width).floor_div(2)
+proof fn widening_divides_the_index(time: Int, width: Int, factor: Int) {
+  require width > 0, factor > 0
+  claim index_at(time, factor * width) == index_at(time, width).floor_div(factor)
+}
+
+// Two times that share a column also share one at any multiple of its width.
+proof fn a_column_is_never_split(first: Int, last: Int, width: Int, multiple: Int) {
+  require width > 0, multiple > 0, multiple % width == 0
+  require index_at(first, width) == index_at(last, width)
+  claim index_at(first, multiple) == index_at(last, multiple)
+
+  widening_divides_the_index(first, width, multiple / width)
+  widening_divides_the_index(last, width, multiple / width)
 }
 
 proof fn index_is_below(time: Int, width: Int, index: Int) {
