@@ -2,8 +2,8 @@
 
 import ./column { Column, Point }
 import ./rules {
-  are_positions, calls_for, draws, ends_at, has_new_line, has_segments_for, is_line, overlaps,
-  runs_left_to_right, summarizes, touches, traces, x_at,
+  are_positions, calls_for, draws, ends_at, has_new_line, has_segments_for, is_cut_at, is_line,
+  overlaps, runs_left_to_right, summarizes, touches, traces, x_at,
 }
 import ./series { Series }
 import ./view { View }
@@ -27,7 +27,7 @@ pub data Frame {
   scrolled: Int,
 
   // The columns, from left to right, that have come into view, or that a new point or a line to one
-  // has touched. That's all of them in the first frame, and after the width has doubled.
+  // has touched. That's all of them in the first frame, and after the count or width changes.
   changed: List<Int>,
 }
 
@@ -42,7 +42,7 @@ pub data Drawn {
 }
 
 pub fn build_frame(view: View, series: Series, drawn: Drawn?) -> Frame {
-  proved require view.column_width == series.width
+  proved require view.column_width % series.width == 0
 
   claim result.view == view and identical(result.columns, series.columns.items())
   claim is_line(result.segments, view, series.history, series.gap_limit)
@@ -62,8 +62,10 @@ pub fn build_frame(view: View, series: Series, drawn: Drawn?) -> Frame {
     result.scrolled == 0 and every x in 0..view.column_count { result.changed.has(x) }
   }
 
-  columns = series.columns.into_list()
-  segments = segments_of(series, view)
+  start = series.count_left_of(0, view)
+  end = series.count_left_of(view.column_count, view)
+  columns = series.joined_columns(start, end, view.column_width)
+  segments = segments_of(columns, view, series)
   if drawn is some(before) and scrolled_since(before.view, view) is some(scrolled) {
     changed = changed_columns(segments, view.column_count, scrolled, before.newest_number)
     return Frame { view, columns, segments, scrolled, changed }
@@ -100,21 +102,18 @@ pub fn Frame.value_range(self) -> (F64, F64)? {
   (lowest.low.value, highest.high.value)
 }
 
-fn segments_of(series: Series, view: View) -> List<Segment> {
-  proved require view.column_width == series.width
+fn segments_of(columns: [Column], view: View, series: Series) -> List<Segment> {
+  proved require every column in columns { summarizes(column, series.history, series.gap_limit) }
+  proved require is_cut_at(view.column_width, columns)
 
   claim is_line(result, view, series.history, series.gap_limit)
-  claim every column in series.columns.items() { draws(result, column) }
-  claim traces(result, series.columns.items()) and runs_left_to_right(result)
-  claim result.size <= 4 * series.columns.size
+  claim every column in columns { draws(result, column) }
+  claim traces(result, columns) and runs_left_to_right(result)
+  claim result.size <= 4 * columns.size
 
   var segments = List<Segment>()
-  for at, column in series.columns {
-    invariant if at == 0 {
-      segments.size == 0
-    } else {
-      ends_at(segments, series.columns.items()[at - 1].last)
-    }
+  for at, column in columns {
+    invariant if at == 0 { segments.size == 0 } else { ends_at(segments, columns[at - 1].last) }
 
     segments.extend(column_segments(column, view, series))
   }
@@ -152,7 +151,10 @@ fn column_segments(column: Column, view: View, series: Series) -> List<Segment> 
 
 // Returns none if the old picture is of no use.
 fn scrolled_since(before: View, view: View) -> Size? {
-  if view.column_width != before.column_width { return none }
+  if view.column_count != before.column_count or view.column_width != before.column_width {
+    return none
+  }
+
   scrolled = view.first_index - before.first_index
   if 0 <= scrolled < view.column_count { scrolled } else { none }
 }

@@ -18,6 +18,7 @@ import ./rules {
 }
 import ./series { Series }
 import ./view
+import ./window { Window }
 
 pub type Column = column.Column
 pub type GapLimit = column.GapLimit
@@ -29,6 +30,7 @@ pub type Segment = frame.Segment
 pub type ColumnCount = view.ColumnCount
 pub type View = view.View
 pub type Width = view.Width
+pub type WindowRefusal = window.WindowRefusal
 
 // A chart that scrolls keeps its newest column at the right edge, and forgets what passes the left.
 // One that doubles its width keeps its first point at the left edge, and shows the whole series.
@@ -71,11 +73,12 @@ Refusal is Shown {
 pub type Chart {
   settings: Settings,
 
-  // It holds just the columns that are in view.
+  // It holds just the columns that would be in view with no window.
   series: Series,
 
   // The latest time that add or advance_to has accepted.
   now: Time? = none,
+  window: Window? = none,
   drawn: Drawn? = none,
 }
   claim @series.gap_limit == @settings.gap_limit
@@ -188,11 +191,32 @@ pub fn Chart.advance_to(edit self, time: Int) fails Refusal {
   make_room(edit @series, @settings, now)
 }
 
-// Returns the stretch of time that the chart shows. Until it's given a time, it shows time 0.
-pub fn Chart.view(self) -> View { view_of(@series, @settings, @now else 0) }
+// Shows the chart through a window, in place of any other. Its columns get the smallest multiple of
+// the chart's width that's at least least_width. With an end time it stays still, with that time in
+// its rightmost column. With none it's live, and scrolls or doubles as the chart does.
+pub fn Chart.set_window(edit self, column_count: Int, least_width: Int, end_time: Int? = none)
+    fails WindowRefusal {
+  @window = Window.new(column_count, least_width, end_time)
+}
+
+// Goes back to the chart's own view.
+pub fn Chart.remove_window(edit self) { @window = none }
+
+// Returns the stretch of time that the chart shows, which is the window's while there is one. Until
+// the chart is given a time, its latest time counts as 0.
+pub fn Chart.view(self) -> View {
+  now = @now else 0
+  window = @window else return view_of(@series, @settings, now)
+  width = window.width_over(@series.width)
+  if window.end_time is some(end) { return View.ending_at(end, window.column_count, width) }
+  match @settings.when_full {
+    :scroll => View.ending_at(now, window.column_count, width)
+    :double_width => View.spanning(start_of(@series, now), now, window.column_count, width)
+  }
+}
 
 // Returns what to draw, and what has changed since the last call. Its cost depends on the number of
-// columns, and not on the number of points.
+// columns in view and of the chart's columns under them, and not on the number of points.
 pub fn Chart.next_frame(edit self) -> Frame {
   claim identical(self, Chart { ..old self, drawn: @drawn })
   claim result.view == @view() and identical(result.columns, @series.columns.items())
@@ -297,15 +321,16 @@ pub fn Chart.next_frame(edit self) -> Frame {
   frame
 }
 
+// Returns the chart's own view, which decides what it keeps.
 fn view_of(series: Series, settings: Settings, now: Time) -> View {
   match settings.when_full {
     :scroll => View.ending_at(now, settings.column_count, series.width)
-    :double_width => {
-      start = series.columns.first()?.first.time else now
-      View.starting_at(start, settings.column_count, series.width)
-    }
+    :double_width => View.starting_at(start_of(series, now), settings.column_count, series.width)
   }
 }
+
+// Returns the time that a chart which doubles has at its left edge.
+fn start_of(series: Series, now: Time) -> Time { series.columns.first()?.first.time else now }
 
 fn make_room(edit series: Series, settings: Settings, now: Time) {
   proved require has_dropped_none_in_view(series, settings, now)

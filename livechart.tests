@@ -515,3 +515,89 @@ test "doubling matches having started at that width" (setup: Setup, steps: List<
   started_wide = Settings { ..settings, column_width: doubled.view.column_width }
   expect doubled == frame_of(started_wide, points)
 }
+
+const sample_settings = Settings { ..scrolling, column_count: 8 }
+
+fn sample(settings: Settings = sample_settings) -> Chart {
+  chart_of(settings, [(0, 1), (10, 9), (20, 2), (30, 3), (60, 4), (70, -5), (75, 6)])
+}
+
+fn Chart.frame_through(edit self, count: Int, least_width: Int, end_time: Int? = none) -> Frame {
+  @set_window(count, least_width, end_time)
+  @next_frame()
+}
+
+fn is_all_changed(frame: Frame) -> Bool {
+  frame.scrolled == 0 and frame.changed == List.filled_by(frame.view.column_count, x => x)
+}
+
+test "a narrow window hides a spike, and a wider one brings it back" {
+  var chart = sample()
+  narrow = chart.frame_through(3, 10)
+  expect lines(narrow) == "60@1-60@1 60@1-70@2 70@2-75@2"
+  expect narrow.value_range() == (-5.0, 6.0)
+
+  wide = chart.frame_through(10, 10)
+  expect wide.view.column_count == 10 and wide.view == chart.view() and is_all_changed(wide)
+  expect wide.columns[1].high == Point { number: 1, time: 10, value: 9.0 }
+  expect wide.view.x(10) == 3
+}
+
+test "a window's width is rounded up to a multiple of the chart's" {
+  var chart = sample()
+  frame = chart.frame_through(4, 25)
+  expect frame.view.column_width == 30
+  expect frame.columns.map(column => frame.view.x(column.first.time)) == [1, 2, 3]
+  column = frame.columns[0]
+  expect [column.first.time, column.low.time, column.high.time, column.last.time] == [0, 0, 10, 20]
+  expect frame.columns.map(each => each.breaks) == [0, 0, 1]
+  expect lines(frame) == "0@1-10@1 10@1-20@1 20@1-30@2 60@3-70@3 70@3-75@3"
+}
+
+test "a live window on a chart that doubles is like a chart of that many columns" {
+  var chart = sample(Settings { ..sample_settings, when_full: :double_width })
+  var narrow = sample(doubling)
+  frame = chart.frame_through(3, 10)
+  expect frame.view.column_width == 40 and frame == narrow.next_frame()
+}
+
+test "a live window shows time 0, and then the latest time, until there's a point" {
+  (settings, x) = each((scrolling, 4), (doubling, 0))
+  var chart = Chart.new(settings)
+  chart.set_window(5, 20)
+  expect chart.view().x(0) == x
+  chart.advance_to(1000)
+  expect chart.view().x(1000) == x and chart.view().column_width == 20
+}
+
+test "a window that's out of range is refused, and the one before it stays" {
+  var chart = sample(Settings { ..sample_settings, jump_limit: 100 })
+  if each(false, true) { chart.set_window(3, 20, 50) }
+  _ = chart.next_frame()
+  end = 4_000_000_000_000_000_000
+  expect chart.set_window(each(1, 65_537), 10) fails :column_count_out_of_range
+  expect chart.set_window(4, each(0, end + 1)) fails :width_out_of_range
+  expect chart.set_window(4, 10, each(end + 1, -end - 1)) fails :end_time_out_of_range
+  expect chart.set_window(1, 0, end + 1) fails :column_count_out_of_range
+  expect chart.set_window(4, 0, end + 1) fails :width_out_of_range
+  expect chart.next_frame().changed == []
+}
+
+test "a window far ahead shows nothing, and doesn't move the chart's time on" {
+  var chart = sample(Settings { ..sample_settings, jump_limit: 100 })
+  first = chart.next_frame()
+  ahead = chart.frame_through(4, 10, 1_000_000)
+  expect ahead.columns == [] and ahead.segments == []
+  expect chart.add(1_000_000, 0.0) fails :time_jump
+  chart.remove_window()
+  expect chart.next_frame() == first
+}
+
+test "each window refusal's text gives its own reason" {
+  refusal = each(WindowRefusal.all)
+  expect "{refusal}" == match refusal {
+    :column_count_out_of_range => "the window's column count isn't from 2 to 65536"
+    :width_out_of_range => "the window's least width isn't from 1 to 4000000000000000000"
+    :end_time_out_of_range => "the window's end time is more than 4000000000000000000 away from 0"
+  }
+}

@@ -4,7 +4,7 @@ part proofs/series
 
 import ./column { Column, GapLimit, Point, Time, Value }
 import ./rules { has_same_ends, index_at, is_cut_at, is_extended, is_in_order, summarizes }
-import ./view { Width, column_end, column_index }
+import ./view { View, Width, column_end, column_index }
 
 pub type Series {
   pub readonly gap_limit: GapLimit,
@@ -87,6 +87,11 @@ pub fn Series.double_width(edit self) {
   @columns = Deque.of(@joined_columns(0, @columns.size, width))
   @width = width
   if @newest is some(point) { @last_column_end = column_end(point.time, width) }
+}
+
+// Returns how many of the columns are to the left of a view's column x.
+pub fn Series.count_left_of(self, x: Int, view: View) -> Size {
+  @columns.size.partition_point(at => view.x(@columns[at].first.time) < x)
 }
 
 // Returns the columns from start up to end, joined into columns of a multiple of their width.

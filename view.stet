@@ -42,3 +42,18 @@ internal fn View.ending_at(time: Time, column_count: ColumnCount, column_width: 
 internal fn View.starting_at(time: Time, column_count: ColumnCount, column_width: Width) -> View {
   View { first_index: column_index(time, column_width), column_count, column_width }
 }
+
+// Returns the view that starts at one time and reaches another, with its width doubled as few times
+// as that takes.
+internal fn View.spanning(start: Time, end: Time, column_count: ColumnCount, width: Width) -> View {
+  var view = View.starting_at(start, column_count, width)
+
+  // At a width above max_time, every time falls in one of two columns.
+  while view.column_width <= max_time and view.x(end) >= column_count {
+    decreases Int.max_value() - view.column_width
+
+    view = View.starting_at(start, column_count, 2 * view.column_width)
+  }
+
+  view
+}
