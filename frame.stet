@@ -9,8 +9,9 @@ import ./series { Series }
 import ./view { View }
 
 // A straight line between two points, which are in the columns from_x and to_x. from_x is negative
-// if the line comes in from beyond the left edge. A point that no line leads to, and that's alone
-// in its column, gets a segment from itself to itself, so that it still shows as a dot.
+// if the line comes in from beyond the left edge, and to_x is the column count or more if it leaves
+// by a window's right edge. A point that no line leads to, and that's alone in its column, gets a
+// segment from itself to itself, so that it still shows as a dot.
 pub data Segment { from: Point, to: Point, from_x: Int, to_x: Int }
 
 pub data Frame {
@@ -65,7 +66,11 @@ pub fn build_frame(view: View, series: Series, drawn: Drawn?) -> Frame {
   start = series.count_left_of(0, view)
   end = series.count_left_of(view.column_count, view)
   columns = series.joined_columns(start, end, view.column_width)
-  segments = segments_of(columns, view, series)
+  var segments = segments_of(columns, view, series)
+  if series.columns.get(end) is some(next) and line_out_to(next, view) is some(line) {
+    segments.push(line)
+  }
+
   if drawn is some(before) and scrolled_since(before.view, view) is some(scrolled) {
     changed = changed_columns(segments, view.column_count, scrolled, before.newest_number)
     return Frame { view, columns, segments, scrolled, changed }
@@ -147,6 +152,14 @@ fn column_segments(column: Column, view: View, series: Series) -> List<Segment> 
   }
 
   segments
+}
+
+// Returns the line that leaves by the right edge, given the first column that's beyond it.
+fn line_out_to(next: Column, view: View) -> Segment? {
+  from = try next.lead_in
+  from_x = view.x(from.time)
+  if from_x >= view.column_count { return none }
+  Segment { from, to: next.first, from_x, to_x: view.x(next.first.time) }
 }
 
 // Returns none if the old picture is of no use.

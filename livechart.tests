@@ -601,3 +601,40 @@ test "each window refusal's text gives its own reason" {
     :end_time_out_of_range => "the window's end time is more than 4000000000000000000 away from 0"
   }
 }
+
+test "a window with an end time stays still, and has the lines that pass both its edges" {
+  var chart = sample()
+  paused = chart.frame_through(2, 10, 25)
+  expect lines(paused) == "0@-1-10@0 10@0-20@1 20@1-30@2"
+  expect paused.value_range() == (2.0, 9.0)
+  chart.add(78, 50.0)
+  expect chart.next_frame().changed == []
+
+  later = chart.frame_through(2, 10, 35)
+  expect later.scrolled == 1 and later.changed == [1]
+  expect lines(later) == "10@-1-20@0 20@0-30@1"
+  expect is_all_changed(chart.frame_through(2, 10, 25))
+}
+
+test "a line that crosses the whole window is drawn, unless the silence is a break" {
+  (gap_limit, crossing, changed) = each((70, "0@-2-70@5", List.filled_by(2, x => x)), (69, "", []))
+  var chart = chart_of(Settings { ..sample_settings, gap_limit }, [(0, 1)])
+  expect chart.frame_through(2, 10, 39).segments == []
+  chart.add(70, 8.0)
+  frame = chart.next_frame()
+  expect lines(frame) == crossing and frame.changed == changed
+  expect frame.columns == [] and frame.value_range() is none
+}
+
+test "a window's width is worked out again when the chart doubles" {
+  var chart = sample(Settings { ..sample_settings, when_full: :double_width })
+  expect chart.frame_through(2, 30, 75).view.column_width == 30
+  chart.add(80, 0.0)
+  frame = chart.next_frame()
+  expect frame.view.column_width == 40 and frame.changed == [0, 1]
+  expect lines(frame) == "0@0-10@0 10@0-30@0 60@1-70@1 70@1-75@1 75@1-80@2"
+
+  chart.remove_window()
+  whole = chart.next_frame()
+  expect whole.view.column_count == 8 and whole.view.column_width == 20 and is_all_changed(whole)
+}
