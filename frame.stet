@@ -17,7 +17,7 @@ pub data Segment { from: Point, to: Point, from_x: Int, to_x: Int }
 pub data Frame {
   view: View,
 
-  // The columns in view that have points, from left to right.
+  // The columns in view that have points and aren't forgotten, from left to right.
   columns: List<Column>,
 
   // The whole picture, in time order.
@@ -27,15 +27,21 @@ pub data Frame {
   // in changed. It's 0 if none of that picture can be kept.
   scrolled: Int,
 
-  // The columns, from left to right, that have come into view, or that a new point or a line to one
-  // has touched. That's all of them in the first frame, and after the count or width changes.
+  // The columns, from left to right, that have come into view or become forgotten, or whose points
+  // or lines differ. That's all of them if none of the last picture can be kept.
   changed: List<Int>,
+
+  // How many columns, from the left, are forgotten, because a point that has scrolled off the chart
+  // falls in them or to their right. It's 0 with no window.
+  forgotten: Size = 0,
 }
 
 // What a chart remembers of its last frame. Points numbered above newest_number weren't in it.
 pub data Drawn {
   view: View,
   newest_number: Int,
+  forgotten: Size,
+  first_segment: Segment?,
 
   // The frame itself, and the points that had been added by then.
   frame: ProofOnly<Frame>,
@@ -63,7 +69,8 @@ pub fn build_frame(view: View, series: Series, drawn: Drawn?) -> Frame {
     result.scrolled == 0 and every x in 0..view.column_count { result.changed.has(x) }
   }
 
-  start = series.count_left_of(0, view)
+  forgotten = forgotten_count(view, series)
+  start = series.count_left_of(forgotten, view)
   end = series.count_left_of(view.column_count, view)
   columns = series.joined_columns(start, end, view.column_width)
   var segments = segments_of(columns, view, series)
@@ -72,11 +79,14 @@ pub fn build_frame(view: View, series: Series, drawn: Drawn?) -> Frame {
   }
 
   if drawn is some(before) and scrolled_since(before.view, view) is some(scrolled) {
-    changed = changed_columns(segments, view.column_count, scrolled, before.newest_number)
-    return Frame { view, columns, segments, scrolled, changed }
+    faded = first_faded(before, scrolled, view, series)
+    changed =
+      changed_columns(segments, view.column_count, scrolled, faded, forgotten, before.newest_number)
+    return Frame { view, columns, segments, scrolled, changed, forgotten }
   }
 
-  Frame { view, columns, segments, scrolled: 0, changed: List.filled_by(view.column_count, x => x) }
+  changed = List.filled_by(view.column_count, x => x)
+  Frame { view, columns, segments, scrolled: 0, changed, forgotten }
 }
 
 // Returns the segments that start in, end in or cross a column, which are all that it takes to
@@ -105,6 +115,11 @@ pub fn Frame.value_range(self) -> (F64, F64)? {
   lowest = try @columns.min_by(column => column.low.value)
   highest = try @columns.max_by(column => column.high.value)
   (lowest.low.value, highest.high.value)
+}
+
+fn forgotten_count(view: View, series: Series) -> Size {
+  time = series.last_dropped else return 0
+  (view.x(time) + 1).clamp(0, view.column_count)
 }
 
 fn segments_of(columns: [Column], view: View, series: Series) -> List<Segment> {
@@ -172,23 +187,40 @@ fn scrolled_since(before: View, view: View) -> Size? {
   if 0 <= scrolled < view.column_count { scrolled } else { none }
 }
 
-// A new point always becomes its column's last, so every change shows up as a segment that ends at
-// a new point. That spares each add from marking anything.
+// Returns the x from which the forgotten columns differ from the last frame's. One that was already
+// forgotten can still lose the line that starts in it, which was that frame's first segment.
+fn first_faded(before: Drawn, scrolled: Size, view: View, series: Series) -> Int {
+  newly_forgotten = before.forgotten - scrolled
+  line = before.first_segment else return newly_forgotten
+  is_lost = series.last_dropped is some(time) and view.x(line.to.time) <= view.x(time)
+  if is_lost { min(view.x(line.from.time), newly_forgotten) } else { newly_forgotten }
+}
+
+// A new point always becomes its column's last, so every change that it makes shows up as a segment
+// that ends at a new point. That spares each add from marking anything.
 fn changed_columns(
   segments: [Segment],
   count: Size,
   scrolled: Size,
+  faded: Int,
+  forgotten: Size,
   newest_drawn: Int,
 ) -> List<Int> {
   claim are_positions(result, count) and result.size <= count
   claim every x in 0..count {
-    result.has(x) == (x >= count - scrolled or has_new_line(segments, x, newest_drawn))
+    result.has(x)
+      == (x >= count - scrolled
+        or faded <= x < forgotten
+        or has_new_line(segments, x, newest_drawn))
   }
 
-  var is_changed = List.filled_by(count, x => x >= count - scrolled)
+  var is_changed = List.filled_by(count, x => x >= count - scrolled or faded <= x < forgotten)
   for at, segment in segments {
     invariant every x in 0..count {
-      is_changed[x] == (x >= count - scrolled or has_new_line(segments[..at], x, newest_drawn))
+      is_changed[x]
+        == (x >= count - scrolled
+          or faded <= x < forgotten
+          or has_new_line(segments[..at], x, newest_drawn))
     }
 
     if segment.to.number <= newest_drawn { continue }

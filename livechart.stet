@@ -314,6 +314,8 @@ pub fn Chart.next_frame(edit self) -> Frame {
   @drawn = Drawn {
     view,
     newest_number: @series.newest?.number else -1,
+    forgotten: frame.forgotten,
+    first_segment: frame.segments.first(),
     frame: proof_only(frame),
     history: proof_only(@history()),
   }

@@ -540,7 +540,7 @@ test "a narrow window hides a spike, and a wider one brings it back" {
   wide = chart.frame_through(10, 10)
   expect wide.view.column_count == 10 and wide.view == chart.view() and is_all_changed(wide)
   expect wide.columns[1].high == Point { number: 1, time: 10, value: 9.0 }
-  expect wide.view.x(10) == 3
+  expect wide.view.x(10) == 3 and wide.forgotten == 0
 }
 
 test "a window's width is rounded up to a multiple of the chart's" {
@@ -637,4 +637,61 @@ test "a window's width is worked out again when the chart doubles" {
   chart.remove_window()
   whole = chart.next_frame()
   expect whole.view.column_count == 8 and whole.view.column_width == 20 and is_all_changed(whole)
+}
+
+test "a paused window's columns are forgotten as the chart scrolls past their points" {
+  var chart = sample()
+  expect chart.frame_through(4, 20, 79).forgotten == 0
+
+  chart.advance_to(80)
+  one = chart.next_frame()
+  expect one.forgotten == 1 and one.scrolled == 0 and one.changed == [0]
+  expect one.value_range() == (-5.0, 6.0)
+  expect lines(one) == "10@0-20@1 20@1-30@1 60@3-70@3 70@3-75@3"
+
+  chart.advance_to(90)
+  same = chart.next_frame()
+  expect same.forgotten == 1 and same.scrolled == 0 and same.changed == []
+
+  chart.advance_to(100)
+  two = chart.next_frame()
+  expect two.forgotten == 2 and two.scrolled == 0 and two.changed == [0, 1]
+  expect lines(two) == "60@3-70@3 70@3-75@3"
+
+  chart.advance_to(1000)
+  all = chart.next_frame()
+  expect all.forgotten == 4 and all.scrolled == 0 and all.changed == [2, 3]
+  expect all.segments == [] and all.value_range() is none
+}
+
+test "a line that leaves a forgotten window goes when its end is forgotten" {
+  var chart = sample()
+  chart.advance_to(90)
+  frame = chart.frame_through(2, 10, 15)
+  expect frame.forgotten == 2 and lines(frame) == "10@1-20@2"
+  chart.advance_to(100)
+  next = chart.next_frame()
+  expect next.segments == [] and next.changed == [1]
+}
+
+test "a point that comes too late for the chart is forgotten in a window too" {
+  var chart = Chart.new(scrolling)
+  chart.advance_to(50)
+  expect chart.frame_through(6, 10).forgotten == 0
+  chart.add(15, 0.0)
+  frame = chart.next_frame()
+  expect frame.forgotten == 2 and frame.changed == [0, 1] and frame.segments == []
+}
+
+test "a window can span every time, or be as far from a line's end as times allow" {
+  end = 4_000_000_000_000_000_000
+  settings = Settings { ..sample_settings, column_width: 3, gap_limit: no_gap_limit }
+  var chart = chart_of(settings, [(-end, 1), (end, 2)])
+  whole = chart.frame_through(2, end)
+  expect whole.view.column_width == end + 2 and whole.forgotten == 1
+  expect lines(whole) == "{-end}@0-{end}@1"
+
+  earliest = chart.frame_through(65_536, 1, -end)
+  expect earliest.view.column_width == 3 and earliest.forgotten == 65_536
+  expect lines(earliest) == "{-end}@65535-{end}@2666666666666732202"
 }

@@ -14,6 +14,9 @@ pub type Series {
   // The columns that have points and haven't been dropped, from left to right.
   pub readonly columns: Deque<Column> = Deque(),
 
+  // The time of the newest point whose column has been dropped.
+  pub readonly last_dropped: Time? = none,
+
   // Where the last column ends, if there is one. Most points fall in it, and this spares them a
   // division.
   last_column_end: Int = 0,
@@ -23,6 +26,7 @@ pub type Series {
   claim identical(@newest, @history.last())
   claim every column in @columns.items() { summarizes(column, @history, @gap_limit) }
   claim is_cut_at(@width, @columns.items())
+  claim @last_dropped == @history.get(@dropped_count() - 1)?.time
   claim if @columns.items().last() is some(last) {
     last.last.number == @history.size - 1
       and @last_column_end == (index_at(last.last.time, @width) + 1) * @width
@@ -73,6 +77,7 @@ pub fn Series.drop_columns_before(edit self, index: Int) {
     or index_at(@history[@dropped_count() - 1].time, @width) < index
 
   while @columns.first() is some(oldest) and column_index(oldest.first.time, @width) < index {
+    @last_dropped = oldest.last.time
     @columns.pop_front()
   }
 }
