@@ -1,6 +1,6 @@
 import sim
 import tasks { StopReport }
-import ./model { Model }
+import ./model { Model, ModelWindow }
 import ./series { renumber_newest }
 
 fn chart_of(settings: Settings, points: [(Int, Int)]) -> Chart {
@@ -430,14 +430,18 @@ fn Trial.take_step(edit self, step: Step) {
   @model.add(@time, F64(level))
 }
 
+fn Model.expect_frame(self, frame: Frame) {
+  expect frame.view == @view()
+  expect frame.forgotten == @forgotten()
+  expect frame.columns == @columns()
+  expect frame.segments == @segments()
+  expect frame.value_range() == @value_range()
+}
+
 fn expect_agreement(take trial: Trial, steps: [Step]) {
   for step in steps {
     trial.take_step(step)
-    frame = trial.chart.next_frame()
-    expect frame.view == trial.model.view()
-    expect frame.columns == trial.model.columns()
-    expect frame.segments == trial.model.segments()
-    expect frame.value_range() == trial.model.value_range()
+    trial.model.expect_frame(trial.chart.next_frame())
   }
 }
 
@@ -458,34 +462,49 @@ test "a chart with a jump limit agrees with one that's never sent the jumps" (
 }
 
 // What a column looks like. The segments are cut down to their points, since scrolling moves them.
-data Strip { column: Column? = none, lines: List<(Point, Point)> = [] }
+data Strip { column: Column? = none, lines: List<(Point, Point)> = [], is_forgotten: Bool }
 
 fn strip_at(frame: Frame, x: Int) -> Strip {
   touching = frame.segments.filter(segment => segment.from_x <= x <= segment.to_x)
   expect frame.segments_at(x) == touching
   column = frame.columns.first_where(column => frame.view.x(column.first.time) == x)
-  Strip { column, lines: touching.map(segment => (segment.from, segment.to)) }
+  Strip {
+    column,
+    lines: touching.map(segment => (segment.from, segment.to)),
+    is_forgotten: x < frame.forgotten,
+  }
+}
+
+// A picture that's only ever scrolled and repainted as the frames say.
+type Screen { strips: List<Strip?> = [], view: View? = none }
+
+fn Screen.expect_exact_update(edit self, frame: Frame) {
+  view = frame.view
+  distance = view.first_index - (@view?.first_index else 0)
+  is_reusable = @view is some(last)
+    and last.column_count == view.column_count
+    and last.column_width == view.column_width
+    and 0 <= distance < view.column_count
+  expect frame.scrolled == if is_reusable { distance } else { 0 }
+
+  var repainted = List<Strip?>(), changed = List<Int>()
+  for x in 0..view.column_count {
+    kept: Strip? = @strips.get(x + frame.scrolled) else none
+    repainted.push(if frame.changed.has(x) { strip_at(frame, x) } else { kept })
+    expect repainted[x] == strip_at(frame, x)
+    if not is_reusable or kept != repainted[x] { changed.push(x) }
+  }
+
+  expect frame.changed == changed
+  @strips = repainted
+  @view = view
 }
 
 fn expect_exact_repainting(take trial: Trial, steps_by_frame: [List<Step>]) {
-  var screen = List<Strip?>(), last_view = trial.chart.view()
+  var screen = Screen {}
   for steps in steps_by_frame {
     for step in steps.first_items(3) { trial.take_step(step) }
-    frame = trial.chart.next_frame()
-    is_reusable = frame.view.column_width == last_view.column_width
-      and frame.view.first_index - last_view.first_index == frame.scrolled
-
-    var repainted = List<Strip?>(), changed = List<Int>()
-    for x in 0..frame.view.column_count {
-      kept: Strip? = screen.get(x + frame.scrolled) else none
-      repainted.push(if frame.changed.has(x) { strip_at(frame, x) } else { kept })
-      expect repainted[x] == strip_at(frame, x)
-      if not is_reusable or kept != repainted[x] { changed.push(x) }
-    }
-
-    expect frame.changed == changed
-    screen = repainted
-    last_view = frame.view
+    screen.expect_exact_update(trial.chart.next_frame())
   }
 }
 
@@ -694,4 +713,89 @@ test "a window can span every time, or be as far from a line's end as times allo
   earliest = chart.frame_through(65_536, 1, -end)
   expect earliest.view.column_width == 3 and earliest.forgotten == 65_536
   expect lines(earliest) == "{-end}@65535-{end}@2666666666666732202"
+}
+
+// A change of window. All but resize keep its size, so that most frames can reuse the last picture.
+type Look = stay | resize(Few, Few) | pause(Pause) | pan(Few) | go_live | look_away
+
+// What happens between two frames.
+data Turn { look: Look, steps: List<Step> }
+
+fn Trial.take_look(edit self, look: Look) {
+  settings = @model.settings
+  var window = @model.window
+    else ModelWindow { column_count: settings.column_count, least_width: 1, end_time: none }
+  match look {
+    :stay => return
+    :resize(columns, width) => {
+      window.column_count = 2 + columns * settings.column_count
+      window.least_width = 1 + width * width
+    }
+    :pause(offset) => window.end_time = @time + (offset / 2 - 10) * @stride
+    :pan(distance) =>
+      window.end_time = (window.end_time else @time) + (distance - 1) * window.least_width
+    :go_live => window.end_time = none
+    :look_away => {
+      @chart.remove_window()
+      @model.window = none
+      return
+    }
+  }
+
+  @chart.set_window(window.column_count, window.least_width, window.end_time)
+  @model.window = window
+}
+
+fn expect_true_windows(take trial: Trial, turns: [Turn]) {
+  var screen = Screen {}, unwatched = copy trial
+  for turn in turns {
+    trial.take_look(turn.look)
+    for step in turn.steps.first_items(3) {
+      trial.take_step(step)
+      unwatched.take_step(step)
+    }
+
+    frame = trial.chart.next_frame()
+    trial.model.expect_frame(frame)
+    screen.expect_exact_update(frame)
+  }
+
+  trial.chart.remove_window()
+  expect trial.chart.view() == unwatched.chart.view()
+  expect trial.chart.series.columns == unwatched.chart.series.columns
+}
+
+test "any windows agree with the model, are repainted exactly, and leave the chart as it was" (
+  setup: Setup,
+  jump_limit: Pause?,
+  turns: List<Turn>,
+) {
+  settings = Settings { ..setup.settings(), jump_limit: jump_limit else no_jump_limit }
+  expect_true_windows(Trial.new(settings, setup.head_start), turns)
+}
+
+test "so do windows on a wide chart" (setup: WideSetup, turns: List<Turn>) {
+  expect_true_windows(setup.trial(), turns)
+}
+
+test "a window can be drawn at the most extreme times and widths" {
+  column_width = each(1, 3, max_time - 1, max_time, max_time + 1, Int.max_value())
+  settings = Settings {
+    column_count: 2,
+    column_width,
+    gap_limit: no_gap_limit,
+    when_full: each(WhenFull.all),
+  }
+
+  end_time: Int? = each(none, -max_time, max_time)
+  window = ModelWindow { column_count: 2, least_width: each(1, max_time), end_time }
+  var chart = Chart.new(settings), model = Model { settings, window }, screen = Screen {}
+  chart.set_window(window.column_count, window.least_width, end_time)
+  for time in [-max_time, max_time] {
+    chart.add(time, 1.0)
+    model.add(time, 1.0)
+    frame = chart.next_frame()
+    model.expect_frame(frame)
+    screen.expect_exact_update(frame)
+  }
 }

@@ -3,7 +3,14 @@
 
 import ./livechart { Column, Point, Segment, Settings, View }
 
-pub data Model { settings: Settings, points: List<Point> = [], clock_times: List<Int> = [] }
+pub data ModelWindow { column_count: Int, least_width: Int, end_time: Int? }
+
+pub data Model {
+  settings: Settings,
+  points: List<Point> = [],
+  clock_times: List<Int> = [],
+  window: ModelWindow? = none,
+}
 
 pub fn Model.add(edit self, time: Int, value: F64) {
   @points.push(Point { number: @points.size, time, value })
@@ -14,38 +21,20 @@ pub fn Model.is_jump(self, time: Int) -> Bool {
 }
 
 pub fn Model.view(self) -> View {
-  now = @latest_time() else 0
-  column_count = @settings.column_count
-  var column_width = @settings.column_width
-  if @settings.when_full is :scroll {
-    first_index = now.floor_div(column_width) - column_count + 1
-    return View { first_index, column_count, column_width }
-  }
-
-  start = @points.first()?.time else now
-  while now.floor_div(column_width) - start.floor_div(column_width) >= column_count {
-    column_width *= 2
-  }
-
-  View { first_index: start.floor_div(column_width), column_count, column_width }
+  own = @own_view()
+  window = @window else return own
+  width = window.least_width.ceil_div(own.column_width) * own.column_width
+  if window.end_time is some(end) { return view_ending_at(end, window.column_count, width) }
+  @live_view(window.column_count, width)
 }
+
+pub fn Model.forgotten(self) -> Int { min(@first_known_x(), @view().column_count) }
 
 pub fn Model.columns(self) -> List<Column> {
   view = @view()
   var columns = List<Column>()
-  for x in 0..view.column_count {
-    inside = @points.filter(point => x_in(view, point) == x)
-    first = inside.first() else continue
-    lowest_first = inside.sorted_by(point => point.value)
-    highest_first = inside.sorted_by(point => -point.value)
-    columns.push(Column {
-      first,
-      last: inside[inside.size - 1],
-      low: lowest_first[0],
-      high: highest_first[0],
-      lead_in: if @follows_break(first) { none } else { @points.get(first.number - 1) },
-      breaks: inside.count(point => @follows_break(point)),
-    })
+  for x in @forgotten()..view.column_count {
+    if @column_at(x, view) is some(column) { columns.push(column) }
   }
 
   columns
@@ -53,8 +42,12 @@ pub fn Model.columns(self) -> List<Column> {
 
 pub fn Model.segments(self) -> List<Segment> {
   view = @view()
-  columns = @columns()
-  is_kept = @points.map(point => columns.any(c => [c.first, c.last, c.low, c.high].has(point)))
+  known = @first_known_x()
+  is_kept = @points.map(point => {
+    x = x_in(view, point)
+    x >= known and @column_at(x, view) is some(c) and [c.first, c.last, c.low, c.high].has(point)
+  })
+
   var segments = List<Segment>()
   for to in @points.filter(point => is_kept[point.number]) {
     to_x = x_in(view, to)
@@ -72,19 +65,67 @@ pub fn Model.segments(self) -> List<Segment> {
     segments.push(Segment { from, to, from_x: x_in(view, from), to_x })
   }
 
-  segments
+  segments.filter(segment => segment.from_x < view.column_count)
 }
 
 pub fn Model.value_range(self) -> (F64, F64)? {
   view = @view()
-  values = @points.filter(point => x_in(view, point) >= 0).map(point => F64(point.value))
+  forgotten = @forgotten()
+  shown = @points.filter(point => forgotten <= x_in(view, point) < view.column_count)
+  values = shown.map(point => F64(point.value))
   (try values.min(), try values.max())
+}
+
+fn Model.own_view(self) -> View { @live_view(@settings.column_count, @settings.column_width) }
+
+fn Model.live_view(self, column_count: Int, first_width: Int) -> View {
+  now = @latest_time() else 0
+  if @settings.when_full is :scroll { return view_ending_at(now, column_count, first_width) }
+
+  start = @points.first()?.time else now
+  var column_width = first_width
+  while now.floor_div(column_width) - start.floor_div(column_width) >= column_count {
+    column_width *= 2
+  }
+
+  View { first_index: start.floor_div(column_width), column_count, column_width }
+}
+
+// Returns the first x from 0 that has no forgotten point in it or to its right. It may be beyond
+// the view.
+fn Model.first_known_x(self) -> Int {
+  (own, view) = (@own_view(), @view())
+  var known = 0
+  for point in @points {
+    if x_in(own, point) < 0 { known = max(known, x_in(view, point) + 1) }
+  }
+
+  known
+}
+
+fn Model.column_at(self, x: Int, view: View) -> Column? {
+  inside = @points.filter(point => x_in(view, point) == x)
+  first = try inside.first()
+  lowest_first = inside.sorted_by(point => point.value)
+  highest_first = inside.sorted_by(point => -point.value)
+  Column {
+    first,
+    last: inside[inside.size - 1],
+    low: lowest_first[0],
+    high: highest_first[0],
+    lead_in: if @follows_break(first) { none } else { @points.get(first.number - 1) },
+    breaks: inside.count(point => @follows_break(point)),
+  }
 }
 
 fn Model.latest_time(self) -> Int? { (@clock_times + @points.map(point => Int(point.time))).max() }
 
 fn Model.follows_break(self, point: Point) -> Bool {
   point.number > 0 and point.time - @points[point.number - 1].time > @settings.gap_limit
+}
+
+fn view_ending_at(time: Int, column_count: Int, column_width: Int) -> View {
+  View { first_index: time.floor_div(column_width) - column_count + 1, column_count, column_width }
 }
 
 fn x_in(view: View, point: Point) -> Int {
