@@ -106,6 +106,12 @@ pub fn Series.joined_columns(self, start: Size, end: Size, width: Width) -> List
 
   claim every column in result { summarizes(column, @history, @gap_limit) }
   claim is_cut_at(width, result) and has_same_ends(result, @columns.items()[start..end])
+  claim if width == @width { identical(result, @columns.items()[start..end]) }
+
+  // This spares a chart with no window a division for each column.
+  if width == @width {
+    return List.filled_by(end - start, at => @columns[start + at])
+  }
 
   var joined = List<Column>(), last_index = 0
   for at in start..end {
