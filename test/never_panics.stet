@@ -47,16 +47,24 @@ fn plot(when_full: WhenFull) {
 
 // Makes every call that the package has, with numbers that nothing has checked. A ranged type or a
 // `require` on any of them would leave a guard here, where the package's own proofs can't see it.
-pub fn call_with_anything(settings: Settings, number: Int, value: F64) {
+pub fn call_with_anything(
+  settings: Settings,
+  number: Int,
+  value: F64,
+  least_width: Int,
+  end_time: Int?,
+) {
   var chart = Chart.new(settings)
   chart.add(number, value) catch _ {}
   chart.advance_to(number) catch _ {}
+  chart.set_window(number, least_width, end_time) catch _ {}
   _ = chart.view().x(number)
 
   frame = chart.next_frame()
   _ = frame.segments_at(number)
   _ = frame.value_range()
   for column in frame.columns { _ = column.points() }
+  chart.remove_window()
 }
 
 fn main() {

@@ -24,6 +24,22 @@ fn is_full(frame: Frame) -> Bool {
     and frame.segments.size == 4 * column_count - Int(frame.columns[0].lead_in is none)
 }
 
+// The widest window has half of the chart and the line on to the rest, then all of it in a quarter
+// of its columns, and then all of it in full.
+fn look_back(edit chart: Chart) {
+  view = chart.view()
+  half = column_count / 2
+  chart.set_window(column_count, 1, (view.first_index + half - 1) * view.column_width)
+  paused = chart.next_frame()
+  if paused.columns.size != half or paused.segments.last()?.to_x != column_count { fail NotFull {} }
+
+  chart.set_window(column_count, 4 * view.column_width)
+  if chart.next_frame().columns.size != column_count / 4 { fail NotFull {} }
+
+  chart.set_window(column_count, 1)
+  if not is_full(chart.next_frame()) { fail NotFull {} }
+}
+
 fn main() {
   for when_full in WhenFull.all {
     var chart = Chart.new(Settings { column_count, column_width, gap_limit: 1, when_full })
@@ -32,5 +48,6 @@ fn main() {
     // This scrolls the whole chart, or doubles its width.
     second = fill(edit chart, column_count * column_width)
     if not is_full(first) or not is_full(second) { fail NotFull {} }
+    look_back(edit chart)
   }
 }
