@@ -1,8 +1,12 @@
 // Turns a chart's columns into what the caller draws.
 
-import ./column { Column, Point }
+part proofs/frame
+
+import ./column { Column, Point, Time }
 import ./rules {
   are_positions, calls_for, draws, ends_at, has_new_line, has_segments_for, is_cut_at, is_line,
+  are_true_columns, are_true_segments, counts_forgotten, covers, follows_break, has_same_ends,
+  index_at, is_crossing, is_forgotten, is_honest, is_in_order, is_input, is_visible, joins, shows,
   overlaps, runs_left_to_right, summarizes, touches, traces, x_at,
 }
 import ./series { Series }
@@ -43,19 +47,27 @@ pub data Drawn {
   forgotten: Size,
   first_segment: Segment?,
 
-  // The frame itself, and the points that had been added by then.
+  // The frame itself, and what had been added and dropped by then.
   frame: ProofOnly<Frame>,
   history: ProofOnly<List<Point>>,
+  last_dropped: ProofOnly<Time?>,
 }
 
 pub fn build_frame(view: View, series: Series, drawn: Drawn?) -> Frame {
   proved require view.column_width % series.width == 0
 
-  claim result.view == view and identical(result.columns, series.columns.items())
-  claim is_line(result.segments, view, series.history, series.gap_limit)
+  claim result.view == view and shows(result, series.history, series.gap_limit, series.last_dropped)
   claim every column in result.columns { draws(result.segments, column) }
-  claim traces(result.segments, result.columns) and runs_left_to_right(result.segments)
-  claim result.segments.size <= 4 * result.columns.size
+  claim result.columns.size <= series.columns.size
+    and result.segments.size <= 4 * series.columns.size
+  claim if view.column_width == series.width
+      and result.forgotten == 0
+      and every column in series.columns.items() {
+        0 <= x_at(column.first.time, view) < view.column_count
+      } {
+    identical(result.columns, series.columns.items())
+  }
+
   claim are_positions(result.changed, view.column_count)
     and result.changed.size <= view.column_count
   claim if drawn is some(before) and overlaps(before.view, view) {
@@ -63,6 +75,7 @@ pub fn build_frame(view: View, series: Series, drawn: Drawn?) -> Frame {
       and every x in 0..view.column_count {
         result.changed.has(x)
           == (x >= view.column_count - result.scrolled
+            or first_faded(before, result.scrolled, view, series) <= x < result.forgotten
             or has_new_line(result.segments, x, before.newest_number))
       }
   } else {
@@ -70,13 +83,18 @@ pub fn build_frame(view: View, series: Series, drawn: Drawn?) -> Frame {
   }
 
   forgotten = forgotten_count(view, series)
-  start = series.count_left_of(forgotten, view)
-  end = series.count_left_of(view.column_count, view)
+  (start, end) = series.columns_under(view, forgotten)
   columns = series.joined_columns(start, end, view.column_width)
+  proof joined_columns_are_true(columns, start, end, forgotten, view, series)
+
   var segments = segments_of(columns, view, series)
-  if series.columns.get(end) is some(next) and line_out_to(next, view) is some(line) {
-    segments.push(line)
-  }
+  spec inner = segments
+  line_out = line_out_of(view, series, end)
+  if line_out is some(line) { segments.push(line) }
+  proof segments_are_true(
+    segments, inner, line_out, columns, forgotten, view, series.history, series.gap_limit,
+    series.last_dropped,
+  )
 
   if drawn is some(before) and scrolled_since(before.view, view) is some(scrolled) {
     faded = first_faded(before, scrolled, view, series)
@@ -118,6 +136,8 @@ pub fn Frame.value_range(self) -> (F64, F64)? {
 }
 
 fn forgotten_count(view: View, series: Series) -> Size {
+  claim counts_forgotten(result, view, series.last_dropped)
+
   time = series.last_dropped else return 0
   (view.x(time) + 1).clamp(0, view.column_count)
 }
@@ -130,6 +150,7 @@ fn segments_of(columns: [Column], view: View, series: Series) -> List<Segment> {
   claim every column in columns { draws(result, column) }
   claim traces(result, columns) and runs_left_to_right(result)
   claim result.size <= 4 * columns.size
+  claim if columns.last() is some(last) { ends_at(result, last.last) }
 
   var segments = List<Segment>()
   for at, column in columns {
@@ -169,8 +190,13 @@ fn column_segments(column: Column, view: View, series: Series) -> List<Segment> 
   segments
 }
 
-// Returns the line that leaves by the right edge, given the first column that's beyond it.
-fn line_out_to(next: Column, view: View) -> Segment? {
+// Returns the line that leaves by the right edge, given where the series' columns pass that edge.
+fn line_out_of(view: View, series: Series, end: Size) -> Segment? {
+  proved require series.is_split_at(end, view.column_count, view)
+
+  claim is_line_out(result, view, series.history, series.gap_limit, series.last_dropped)
+
+  next = try series.columns.get(end)
   from = try next.lead_in
   from_x = view.x(from.time)
   if from_x >= view.column_count { return none }
@@ -189,7 +215,7 @@ fn scrolled_since(before: View, view: View) -> Size? {
 
 // Returns the x from which the forgotten columns differ from the last frame's. One that was already
 // forgotten can still lose the line that starts in it, which was that frame's first segment.
-fn first_faded(before: Drawn, scrolled: Size, view: View, series: Series) -> Int {
+internal fn first_faded(before: Drawn, scrolled: Size, view: View, series: Series) -> Int {
   newly_forgotten = before.forgotten - scrolled
   line = before.first_segment else return newly_forgotten
   is_lost = series.last_dropped is some(time) and view.x(line.to.time) <= view.x(time)

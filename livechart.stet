@@ -10,11 +10,12 @@ must terminate
 part proofs/livechart, proofs/repainting
 
 import ./column { max_time }
-import ./frame { Drawn, build_frame }
+import ./frame { Drawn, build_frame, ends_in_its_column, first_faded }
 import ./rules {
   are_positions, calls_for, covers, draws, has_new_line, index_at, is_cut_at, is_doubled_from,
   is_extended, is_found_in, is_honest, is_in_order, is_input, is_line, is_moved, is_unchanged,
-  joins, outgrows, overlaps, runs_left_to_right, shows, summarizes, touches, traces, x_at,
+  has_dropped_no_less, has_lost_line, is_crossing, is_forgotten, joins, outgrows, overlaps,
+  runs_left_to_right, shows, summarizes, touches, traces, x_at,
 }
 import ./series { Series }
 import ./view
@@ -86,7 +87,9 @@ pub type Chart {
   claim if @now is some(now) { is_fitted(@series, @settings, now) }
   claim has_reason_for_width(@series, @settings, @now else 0)
   claim if @drawn is some(drawn) {
-    remembers(drawn, @settings) and drawn.history.is_prefix_of(@series.history)
+    remembers(drawn, @settings)
+      and drawn.history.is_prefix_of(@series.history)
+      and has_dropped_no_less(drawn.last_dropped, @series.last_dropped)
   }
 
 // All the points that the chart has accepted. Only proofs can read it.
@@ -97,13 +100,55 @@ pub spec fn Chart.last_frame(self) -> Frame? {
   if @drawn is some(drawn) { drawn.frame } else { none }
 }
 
+// The frame has the chart's true columns and lines for its view, but for the forgotten columns.
+pub spec fn Chart.is_shown_by(self, frame: Frame) -> Bool {
+  shows(frame, @history(), @settings.gap_limit, @series.last_dropped)
+}
+
+// A point that has passed the chart's own left edge falls in a view's column x, or to its right.
+pub spec fn Chart.has_forgotten(self, x: Int, view: View) -> Bool {
+  any point in @history() {
+    index_at(point.time, @series.width) < left_edge(@series, @settings, @now else 0)
+      and x_at(point.time, view) >= x
+  }
+}
+
+// The time of the last point to be dropped is enough to tell which columns are forgotten.
+pub proof fn forgetting_is_exact(chart: Chart, x: Int, view: View) {
+  claim is_forgotten(x, view, chart.series.last_dropped) == chart.has_forgotten(x, view)
+}
+
+// A column that isn't forgotten has just the points, breaks and lines that it has in any other
+// chart of the same points at that width, such as one that started at it and forgot nothing.
+pub proof fn a_window_matches(
+  chart: Chart,
+  frame: Frame,
+  x: Int,
+  plain: Chart,
+  plain_frame: Frame,
+) {
+  spec plain_x = x + frame.view.first_index - plain_frame.view.first_index
+
+  require chart.is_shown_by(frame), plain.is_shown_by(plain_frame)
+  require identical(plain.history(), chart.history()),
+    plain.settings.gap_limit == chart.settings.gap_limit
+  require plain_frame.view.column_width == frame.view.column_width
+  require frame.forgotten <= x < frame.view.column_count
+  require plain_frame.forgotten <= plain_x < plain_frame.view.column_count
+
+  claim is_found_in(plain_frame, plain_x, frame, x) and is_found_in(frame, x, plain_frame, plain_x)
+
+  nothing_is_gained(snapshot(plain_frame, plain.series), snapshot(frame, chart.series), x)
+  nothing_is_lost(snapshot(plain_frame, plain.series), snapshot(frame, chart.series), x)
+}
+
 // Doubling the width matches having started at that width.
 pub proof fn doubling_matches(doubled: Chart, wide: Chart) {
   require doubled.settings.when_full is :double_width
   require wide.settings == Settings { ..doubled.settings, column_width: doubled.series.width }
   require identical(wide.history(), doubled.history()), wide.now == doubled.now
 
-  claim wide.view() == doubled.view()
+  claim if wide.window == doubled.window { wide.view() == doubled.view() }
   claim identical(wide.series.columns.items(), doubled.series.columns.items())
 
   a_history_has_one_cut(
@@ -117,7 +162,7 @@ pub proof fn doubling_matches(doubled: Chart, wide: Chart) {
 
 pub fn Chart.new(settings: Settings) -> Chart {
   claim result.settings == settings and result.history().size == 0 and result.now is none
-  claim result.last_frame() is none
+  claim result.last_frame() is none and result.window is none
 
   Chart { settings, series: Series.new(settings.column_width, settings.gap_limit) }
 }
@@ -126,6 +171,7 @@ pub fn Chart.new(settings: Settings) -> Chart {
 // the chart has a time, the point may be at most the jump limit after it.
 pub fn Chart.add(edit self, time: Int, value: F64) fails Refusal {
   claim @settings == old @settings and identical(@last_frame(), (old self).last_frame())
+  claim @window == old @window
   claim if succeeds { @now is some(now) and now == max(old @now else time, time) }
   claim succeeds
     == (-max_time <= time <= max_time
@@ -179,6 +225,7 @@ pub fn Chart.add(edit self, time: Int, value: F64) fails Refusal {
 // doesn't apply, so this is how a chart gets past a longer silence.
 pub fn Chart.advance_to(edit self, time: Int) fails Refusal {
   claim @settings == old @settings and identical(@last_frame(), (old self).last_frame())
+  claim @window == old @window
   claim if succeeds { @now is some(now) and now == max(old @now else time, time) }
   claim succeeds == (-max_time <= time <= max_time)
   claim identical(@history(), (old self).history())
@@ -196,22 +243,60 @@ pub fn Chart.advance_to(edit self, time: Int) fails Refusal {
 // its rightmost column. With none it's live, and scrolls or doubles as the chart does.
 pub fn Chart.set_window(edit self, column_count: Int, least_width: Int, end_time: Int? = none)
     fails WindowRefusal {
+  claim identical(self, Chart { ..old self, window: @window })
+  claim succeeds
+    == (2 <= column_count <= 65_536
+      and 1 <= least_width <= max_time
+      and -max_time <= (end_time else 0) <= max_time)
+  claim if succeeds {
+    @window is some(window)
+      and window.column_count == column_count
+      and window.least_width == least_width
+      and window.end_time == end_time
+  } else {
+    identical(self, old self)
+  }
+
+  // The reason that it gives is true.
+  claim if fails :column_count_out_of_range { not (2 <= column_count <= 65_536) }
+  claim if fails :width_out_of_range { not (1 <= least_width <= max_time) }
+  claim if fails :end_time_out_of_range {
+    end_time is some(end) and not (-max_time <= end <= max_time)
+  }
+
   @window = Window.new(column_count, least_width, end_time)
 }
 
 // Goes back to the chart's own view.
-pub fn Chart.remove_window(edit self) { @window = none }
+pub fn Chart.remove_window(edit self) {
+  claim identical(self, Chart { ..old self, window: none })
+
+  @window = none
+}
 
 // Returns the stretch of time that the chart shows, which is the window's while there is one. Until
 // the chart is given a time, its latest time counts as 0.
 pub fn Chart.view(self) -> View {
+  claim result.column_width % @series.width == 0
+  claim if @window is some(window) {
+    is_view_through(window, result, @series, @settings, @now else 0)
+  } else {
+    result.column_count == @settings.column_count
+      and result.column_width == @series.width
+      and result.first_index == left_edge(@series, @settings, @now else 0)
+  }
+
   now = @now else 0
   window = @window else return view_of(@series, @settings, now)
   width = window.width_over(@series.width)
   if window.end_time is some(end) { return View.ending_at(end, window.column_count, width) }
   match @settings.when_full {
     :scroll => View.ending_at(now, window.column_count, width)
-    :double_width => View.spanning(start_of(@series, now), now, window.column_count, width)
+    :double_width => {
+      view = View.spanning(start_of(@series, now), now, window.column_count, width)
+      proof doubling_keeps_a_multiple(@series.width, width, view.column_width)
+      view
+    }
   }
 }
 
@@ -219,18 +304,31 @@ pub fn Chart.view(self) -> View {
 // columns in view and of the chart's columns under them, and not on the number of points.
 pub fn Chart.next_frame(edit self) -> Frame {
   claim identical(self, Chart { ..old self, drawn: @drawn })
-  claim result.view == @view() and identical(result.columns, @series.columns.items())
-  claim result.view.column_count == @settings.column_count
-  claim result.columns.size <= @settings.column_count
+  claim result.view == @view() and @is_shown_by(result)
+  claim result.view.column_count == (@window?.column_count else @settings.column_count)
+  claim result.columns.size <= min(result.view.column_count, @settings.column_count)
   claim is_cut_at(result.view.column_width, result.columns)
   claim every column in result.columns {
     summarizes(column, @history(), @settings.gap_limit)
-      and 0 <= x_at(column.first.time, result.view) < @settings.column_count
+      and result.forgotten <= x_at(column.first.time, result.view) < result.view.column_count
   }
 
   claim is_line(result.segments, result.view, @history(), @settings.gap_limit)
   claim every column in result.columns { draws(result.segments, column) }
-  claim traces(result.segments, result.columns) and runs_left_to_right(result.segments)
+  claim runs_left_to_right(result.segments)
+
+  // With no window, the frame has all that the chart keeps, and no line leaves by the right edge.
+  claim if @window is none {
+    result.forgotten == 0
+      and identical(result.columns, @series.columns.items())
+      and traces(result.segments, result.columns)
+  }
+
+  // A column is forgotten just if a point that has scrolled off the chart is in it or to its right.
+  claim 0 <= result.forgotten <= result.view.column_count
+  claim every x in 0..result.view.column_count {
+    (x < result.forgotten) == @has_forgotten(x, result.view)
+  }
 
   // Whatever the settings and the series, a frame is small enough to fit in memory.
   claim result.columns.size <= 65_536 and result.changed.size <= 65_536
@@ -243,35 +341,45 @@ pub fn Chart.next_frame(edit self) -> Frame {
     }
   }
 
-  // No spike is lost, unless it has scrolled away.
+  // No spike is lost, unless it's out of view or in a forgotten column.
   claim every point in @history() {
-    if @settings.when_full is :double_width or x_at(point.time, result.view) >= 0 {
+    if result.forgotten <= x_at(point.time, result.view) < result.view.column_count {
       any column in result.columns { covers(column, point, result.view) }
     }
   }
 
+  // With no window, none is out of view unless it has scrolled away.
+  claim if @window is none {
+    every point in @history() {
+      if @settings.when_full is :double_width or x_at(point.time, result.view) >= 0 {
+        any column in result.columns { covers(column, point, result.view) }
+      }
+    }
+  }
+
   // A chart that scrolls has gone no further than the latest time that it was given.
-  claim if @settings.when_full is :scroll {
+  claim if @window is none and @settings.when_full is :scroll {
     x_at(@now else 0, result.view) == @settings.column_count - 1
   }
 
   // A chart that doubles starts at its first point and reaches the latest time.
-  claim if @settings.when_full is :double_width {
+  claim if @window is none and @settings.when_full is :double_width {
     x_at(@history().first()?.time else @now else 0, result.view) == 0
       and x_at(@now else 0, result.view) < @settings.column_count
   }
 
   // No detail is given up for nothing: a chart that has doubled wouldn't fit at half its width.
-  claim is_doubled_from(@settings.column_width, result.view.column_width)
-  claim if result.view.column_width != @settings.column_width {
+  claim if @window is none { result.view.column_width == @series.width }
+  claim is_doubled_from(@settings.column_width, @series.width)
+  claim if @series.width != @settings.column_width {
     @settings.when_full is :double_width
       and @history().first() is some(start)
-      and outgrows(start.time, @now else 0, result.view.column_width / 2, @settings.column_count)
+      and outgrows(start.time, @now else 0, @series.width / 2, @settings.column_count)
   }
 
   // Repainting the changed columns gives the whole picture.
-  claim identical(@last_frame(), result) and are_positions(result.changed, @settings.column_count)
-  claim every x in 0..@settings.column_count {
+  claim identical(@last_frame(), result) and are_positions(result.changed, result.view.column_count)
+  claim every x in 0..result.view.column_count {
     result.changed.has(x)
       or ((old self).last_frame() is some(last) and is_unchanged(last, result, x))
   }
@@ -281,34 +389,14 @@ pub fn Chart.next_frame(edit self) -> Frame {
     result.scrolled == result.view.first_index - last.view.first_index
       and every x in result.changed { not is_unchanged(last, result, x) }
   } else {
-    result.scrolled == 0 and every x in 0..@settings.column_count { result.changed.has(x) }
+    result.scrolled == 0 and every x in 0..result.view.column_count { result.changed.has(x) }
   }
 
   view = @view()
-  spec columns = @series.columns.items()
-  prove if @now is some(now) { view.first_index == left_edge(@series, @settings, now) }
-  if @series.columns.size > 0 {
-    proof columns_need_room(columns, @series.width, columns.size - 1)
-  }
-
-  prove every point in @history() {
-    if point.number >= @series.dropped_count() {
-      any column in columns { covers(column, point, view) }
-    }
-  } by {
-    point_is_covered(point, @series, view)
-  }
-
   frame = build_frame(view, @series, @drawn)
-  prove shows(frame, @history(), @settings.gap_limit)
+  proof a_frame_has_the_right_columns(self, frame)
   if @drawn is some(drawn) {
-    proof only_new_lines_change_a_column(
-      drawn.frame,
-      drawn.history,
-      frame,
-      @history(),
-      @settings.gap_limit,
-    )
+    proof a_frame_is_repainted_exactly(drawn, frame, @settings, @series)
   }
 
   @drawn = Drawn {
@@ -318,6 +406,7 @@ pub fn Chart.next_frame(edit self) -> Frame {
     first_segment: frame.segments.first(),
     frame: proof_only(frame),
     history: proof_only(@history()),
+    last_dropped: proof_only(@series.last_dropped),
   }
 
   frame
@@ -339,6 +428,7 @@ fn make_room(edit series: Series, settings: Settings, now: Time) {
   proved require has_reason_for_width(series, settings, now)
 
   claim is_fitted(series, settings, now) and has_reason_for_width(series, settings, now)
+  claim has_dropped_no_less(old series.last_dropped, series.last_dropped)
   claim identical(series.history, old series.history) and series.gap_limit == old series.gap_limit
 
   match settings.when_full {
@@ -392,11 +482,34 @@ spec fn has_reason_for_width(series: Series, settings: Settings, now: Int) -> Bo
       and outgrows(start.time, now, series.width / 2, settings.column_count))
 }
 
+// The view is the window's, for a chart whose latest time is now.
+spec fn is_view_through(
+  window: Window,
+  view: View,
+  series: Series,
+  settings: Settings,
+  now: Int,
+) -> Bool {
+  (count, width) = (view.column_count, view.column_width)
+  least_multiple = (index_at(window.least_width - 1, series.width) + 1) * series.width
+  start = series.history.first()?.time else now
+  count == window.column_count
+    and if window.end_time is none and settings.when_full is :double_width {
+      x_at(start, view) == 0
+        and x_at(now, view) < count
+        and is_doubled_from(least_multiple, width)
+        and (width == least_multiple or outgrows(start, now, width / 2, count))
+    } else {
+      width == least_multiple and x_at(window.end_time else now, view) == count - 1
+    }
+}
+
 // What's kept of the last frame agrees with that frame, which was right for the points so far.
 spec fn remembers(drawn: Drawn, settings: Settings) -> Bool {
   opaque
   drawn.view == drawn.frame.view
-    and drawn.view.column_count == settings.column_count
+    and drawn.forgotten == drawn.frame.forgotten
+    and identical(drawn.first_segment, drawn.frame.segments.first())
     and drawn.newest_number == drawn.history.size - 1
-    and shows(drawn.frame, drawn.history, settings.gap_limit)
+    and shows(drawn.frame, drawn.history, settings.gap_limit, drawn.last_dropped)
 }

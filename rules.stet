@@ -1,7 +1,7 @@
 // The terms that the claims are written in. None of this is compiled. A history is the list of all
 // the points that were ever added, which only the proofs keep.
 
-import ./column { Column, Point }
+import ./column { Column, Point, Time }
 import ./frame { Frame, Segment }
 import ./view { View }
 
@@ -238,21 +238,106 @@ pub spec fn are_positions(xs: [Int], column_count: Int) -> Bool {
   (every x in xs { 0 <= x < column_count }) and every at in 1..xs.size { xs[at - 1] < xs[at] }
 }
 
-// The frame has the true columns of all the points that are in its view, and the line through them.
-pub spec fn shows(frame: Frame, history: [Point], gap_limit: Int) -> Bool {
-  is_in_order(history)
-    and is_cut_at(frame.view.column_width, frame.columns)
-    and (every column in frame.columns {
+// A point that has been dropped falls in column x or to its right.
+pub spec fn is_forgotten(x: Int, view: View, last_dropped: Time?) -> Bool {
+  last_dropped is some(time) and x <= x_at(time, view)
+}
+
+// The view's forgotten columns are this many, from the left.
+pub spec fn counts_forgotten(count: Int, view: View, last_dropped: Time?) -> Bool {
+  count
+    == if last_dropped is some(time) {
+      max(0, min(x_at(time, view) + 1, view.column_count))
+    } else {
+      0
+    }
+}
+
+// What's been dropped stays dropped.
+pub spec fn has_dropped_no_less(before: Time?, after: Time?) -> Bool {
+  if before is some(time) { after is some(later) and time <= later }
+}
+
+// These are the true columns of all the points from column first_x to the view's right edge.
+pub spec fn are_true_columns(
+  columns: [Column],
+  first_x: Int,
+  view: View,
+  history: [Point],
+  gap_limit: Int,
+) -> Bool {
+  is_cut_at(view.column_width, columns)
+    and (every column in columns {
       summarizes(column, history, gap_limit)
-        and 0 <= x_at(column.first.time, frame.view) < frame.view.column_count
+        and first_x <= x_at(column.first.time, view) < view.column_count
     })
-    and (every point in history {
-      if x_at(point.time, frame.view) >= 0 {
-        any column in frame.columns { covers(column, point, frame.view) }
+    and every point in history {
+      if first_x <= x_at(point.time, view) < view.column_count {
+        any column in columns { covers(column, point, view) }
       }
+    }
+}
+
+// A line between these columns touches the view, and doesn't end in a forgotten column.
+pub spec fn is_visible(from_x: Int, to_x: Int, view: View, last_dropped: Time?) -> Bool {
+  from_x < view.column_count and to_x >= 0 and not is_forgotten(to_x, view, last_dropped)
+}
+
+// An unbroken line comes to the point with this number from an earlier column, and is visible.
+pub spec fn is_crossing(
+  number: Int,
+  view: View,
+  history: [Point],
+  gap_limit: Int,
+  last_dropped: Time?,
+) -> Bool {
+  if number <= 0 or number >= history.size { return false }
+  from_x = x_at(history[number - 1].time, view)
+  to_x = x_at(history[number].time, view)
+  from_x < to_x
+    and not follows_break(number, history, gap_limit)
+    and is_visible(from_x, to_x, view, last_dropped)
+}
+
+// The segments are those that the columns call for and the one that leaves by the right edge, if
+// there is one. No visible line from one column to another is left out.
+pub spec fn are_true_segments(
+  segments: [Segment],
+  columns: [Column],
+  view: View,
+  history: [Point],
+  gap_limit: Int,
+  last_dropped: Time?,
+) -> Bool {
+  is_line(segments, view, history, gap_limit)
+    and (every column in columns { has_segments_for(column, segments) })
+    and (every segment in segments { is_visible(segment.from_x, segment.to_x, view, last_dropped) })
+    and (every segment in segments {
+      segment.to_x >= view.column_count
+        or any column in columns { calls_for(column, segment.from.number, segment.to.number) }
     })
-    and is_line(frame.segments, frame.view, history, gap_limit)
-    and traces(frame.segments, frame.columns)
+    and every n in 1..history.size {
+      if is_crossing(n, view, history, gap_limit, last_dropped) { joins(segments, n - 1, n) }
+    }
+}
+
+// The frame has the true columns of all the points that are in its view, but for the forgotten
+// columns, and the line through them.
+pub spec fn shows(frame: Frame, history: [Point], gap_limit: Int, last_dropped: Time?) -> Bool {
+  is_in_order(history)
+    and counts_forgotten(frame.forgotten, frame.view, last_dropped)
+    and are_true_columns(frame.columns, frame.forgotten, frame.view, history, gap_limit)
+    and are_true_segments(
+      frame.segments, frame.columns, frame.view, history, gap_limit, last_dropped,
+    )
+    and runs_left_to_right(frame.segments)
+}
+
+// One of the frame's segments touches column x, and ends in a column that's forgotten by now.
+pub spec fn has_lost_line(frame: Frame, x: Int, last_dropped: Time?) -> Bool {
+  any segment in frame.segments {
+    touches(segment, x) and is_forgotten(segment.to_x, frame.view, last_dropped)
+  }
 }
 
 // The two segments join the same points, and the second is this many columns further right.
@@ -283,13 +368,15 @@ pub spec fn is_found_in(other: Frame, other_x: Int, frame: Frame, x: Int) -> Boo
 pub spec fn is_unchanged(last: Frame, frame: Frame, x: Int) -> Bool {
   last_x = x + frame.scrolled
   0 <= last_x < last.view.column_count
+    and (x < frame.forgotten) == (last_x < last.forgotten)
     and is_found_in(last, last_x, frame, x)
     and is_found_in(frame, x, last, last_x)
 }
 
-// The view has the same columns as before, and has moved on by less than the whole chart, if at
+// The view has the same columns as before, and has moved on by less than its whole count, if at
 // all.
 pub spec fn overlaps(before: View, view: View) -> Bool {
-  view.column_width == before.column_width
+  view.column_count == before.column_count
+    and view.column_width == before.column_width
     and 0 <= view.first_index - before.first_index < view.column_count
 }

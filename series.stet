@@ -3,7 +3,10 @@
 part proofs/series
 
 import ./column { Column, GapLimit, Point, Time, Value }
-import ./rules { has_same_ends, index_at, is_cut_at, is_extended, is_in_order, summarizes }
+import ./rules {
+  has_same_ends, index_at, is_cut_at, is_extended, is_in_order, summarizes, x_at,
+  has_dropped_no_less,
+}
 import ./view { View, Width, column_end, column_index }
 
 pub type Series {
@@ -35,6 +38,19 @@ pub type Series {
 // The points numbered below this are those whose columns have been dropped.
 pub spec fn Series.dropped_count(self) -> Int {
   if @columns.size == 0 { @history.size } else { @columns.items()[0].first.number }
+}
+
+// The number of the first point that's in this column or a later one.
+pub spec fn Series.first_number(self, at: Int) -> Int {
+  @columns.items().get(at)?.first.number else @history.size
+}
+
+// Of the points that haven't been dropped, those before this column are those left of a view's x.
+pub spec fn Series.is_split_at(self, at: Int, x: Int, view: View) -> Bool {
+  @dropped_count() <= @first_number(at) <= @history.size
+    and every n in @dropped_count()..@history.size {
+      (n < @first_number(at)) == (x_at(@history[n].time, view) < x)
+    }
 }
 
 pub fn Series.new(width: Width, gap_limit: GapLimit) -> Series { Series { gap_limit, width } }
@@ -75,6 +91,7 @@ pub fn Series.drop_columns_before(edit self, index: Int) {
   claim @columns.size == 0 or index_at(@history[@dropped_count()].time, @width) >= index
   claim @dropped_count() == (old self).dropped_count()
     or index_at(@history[@dropped_count() - 1].time, @width) < index
+  claim has_dropped_no_less(old @last_dropped, @last_dropped)
 
   while @columns.first() is some(oldest) and column_index(oldest.first.time, @width) < index {
     @last_dropped = oldest.last.time
@@ -94,9 +111,18 @@ pub fn Series.double_width(edit self) {
   if @newest is some(point) { @last_column_end = column_end(point.time, width) }
 }
 
-// Returns how many of the columns are to the left of a view's column x.
-pub fn Series.count_left_of(self, x: Int, view: View) -> Size {
-  @columns.size.partition_point(at => view.x(@columns[at].first.time) < x)
+// Returns the start and end of the columns that lie under a view, from its column first_x on.
+pub fn Series.columns_under(self, view: View, first_x: Size) -> (Size, Size) {
+  proved require view.column_width % @width == 0 and first_x <= view.column_count
+
+  claim result.0 <= result.1 <= @columns.size
+  claim @is_split_at(result.0, first_x, view) and @is_split_at(result.1, view.column_count, view)
+
+  end = @columns.size.partition_point(at => view.x(@columns[at].first.time) < view.column_count)
+  start = end.partition_point(at => view.x(@columns[at].first.time) < first_x)
+  proof a_split_of_columns_splits_their_points(self, start, first_x, view)
+  proof a_split_of_columns_splits_their_points(self, end, view.column_count, view)
+  (start, end)
 }
 
 // Returns the columns from start up to end, joined into columns of a multiple of their width.
@@ -106,6 +132,7 @@ pub fn Series.joined_columns(self, start: Size, end: Size, width: Width) -> List
 
   claim every column in result { summarizes(column, @history, @gap_limit) }
   claim is_cut_at(width, result) and has_same_ends(result, @columns.items()[start..end])
+  claim result.size <= end - start
   claim if width == @width { identical(result, @columns.items()[start..end]) }
 
   // This spares a chart with no window a division for each column.

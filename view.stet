@@ -1,7 +1,7 @@
 // Which stretch of time a chart shows, and how that's cut into columns.
 
 import ./column { Time, max_time }
-import ./rules { x_at }
+import ./rules { is_doubled_from, outgrows, x_at }
 
 // The time that one column covers.
 pub type Width = Int where it >= 1
@@ -46,10 +46,18 @@ internal fn View.starting_at(time: Time, column_count: ColumnCount, column_width
 // Returns the view that starts at one time and reaches another, with its width doubled as few times
 // as that takes.
 internal fn View.spanning(start: Time, end: Time, column_count: ColumnCount, width: Width) -> View {
+  claim result.column_count == column_count and is_doubled_from(width, result.column_width)
+  claim x_at(start, result) == 0 and x_at(end, result) < column_count
+  claim result.column_width == width or outgrows(start, end, result.column_width / 2, column_count)
+
   var view = View.starting_at(start, column_count, width)
 
   // At a width above max_time, every time falls in one of two columns.
   while view.column_width <= max_time and view.x(end) >= column_count {
+    invariant view.column_count == column_count and is_doubled_from(width, view.column_width)
+    invariant x_at(start, view) == 0
+    invariant view.column_width == width
+      or outgrows(start, end, view.column_width / 2, column_count)
     decreases Int.max_value() - view.column_width
 
     view = View.starting_at(start, column_count, 2 * view.column_width)

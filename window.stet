@@ -1,6 +1,7 @@
 // A way to look at a chart, with columns of its own.
 
 import ./column { Time, max_time }
+import ./rules { index_at }
 import ./view { ColumnCount, Width }
 
 // With this limit, a window's width still fits in an Int when it's rounded up or doubled.
@@ -37,5 +38,8 @@ internal fn Window.new(column_count: Int, least_width: Int, end_time: Int?) -> W
 
 // A window's columns are made of whole columns of the chart, since no finer ones are kept.
 internal fn Window.width_over(self, chart_width: Width) -> Width {
+  claim result % chart_width == 0
+  claim result == (index_at(@least_width - 1, chart_width) + 1) * chart_width
+
   @least_width.round_up(chart_width)
 }

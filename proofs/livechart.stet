@@ -8,15 +8,47 @@ proof fn columns_need_room(columns: [Column], width: Int, at: Int) {
   if at > 0 { columns_need_room(columns, width, at - 1) }
 }
 
-proof fn point_is_covered(point: Point, series: Series, view: View) {
-  require view.column_width == series.width
-  require is_input(point, series.history), point.number >= series.dropped_count()
-  claim any column in series.columns.items() { covers(column, point, view) }
+proof fn doubling_keeps_a_multiple(factor: Int, width: Int, doubled: Int) {
+  require factor > 0, width % factor == 0, is_doubled_from(width, doubled)
+  decreases max(doubled, 0)
+  claim doubled % factor == 0
 
-  columns = series.columns.items()
-  prove every column in columns {
-    if column.first.number <= point.number <= column.last.number { covers(column, point, view) }
+  if doubled != width { doubling_keeps_a_multiple(factor, width, doubled / 2) }
+}
+
+proof fn a_frame_has_the_right_columns(chart: Chart, frame: Frame) {
+  spec (view, series) = (frame.view, chart.series)
+
+  require chart.is_shown_by(frame)
+
+  claim frame.columns.size <= view.column_count
+    and series.columns.size <= chart.settings.column_count
+  claim every x in 0..view.column_count {
+    (x < frame.forgotten) == chart.has_forgotten(x, view)
+  } by {
+    forgetting_is_exact(chart, x, view)
   }
+
+  claim if view.column_count == chart.settings.column_count
+      and view.column_width == series.width
+      and view.first_index == left_edge(series, chart.settings, chart.now else 0) {
+    frame.forgotten == 0
+      and traces(frame.segments, frame.columns)
+      and (every point in series.history { x_at(point.time, view) < view.column_count })
+      and every column in series.columns.items() {
+        0 <= x_at(column.first.time, view) < view.column_count
+      }
+  }
+
+  if frame.columns.size > 0 {
+    columns_need_room(frame.columns, view.column_width, frame.columns.size - 1)
+  }
+
+  if series.columns.size > 0 {
+    columns_need_room(series.columns.items(), series.width, series.columns.size - 1)
+  }
+
+  slots_ascend(series.columns.items(), series.width, series.columns.size)
 }
 
 // The columns summarize the whole history, from its first point to its last.

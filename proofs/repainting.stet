@@ -1,141 +1,233 @@
 part of livechart
 
-// Why a column that no new line touches looks as it did in the last frame. In these lemmas, `past`
-// is the history as it was at that frame.
+// Why two frames of the same width look the same in a column that no new line or forgetting has
+// touched. They may be of one chart at two moments, or of two charts with the same points.
 
-proof fn only_new_lines_change_a_column(
-  last: Frame,
-  past: [Point],
+// A frame, and what its chart had been given and had dropped when it was taken.
+spec data Snapshot { frame: Frame, history: List<Point>, gap_limit: Int, last_dropped: Time? }
+
+spec fn snapshot(frame: Frame, series: Series) -> Snapshot {
+  Snapshot {
+    frame,
+    history: series.history,
+    gap_limit: series.gap_limit,
+    last_dropped: series.last_dropped,
+  }
+}
+
+spec fn is_true(shot: Snapshot) -> Bool {
+  shows(shot.frame, shot.history, shot.gap_limit, shot.last_dropped)
+}
+
+// Both are true, at the same width, and the second has all the points of the first.
+spec fn are_comparable(past: Snapshot, shot: Snapshot) -> Bool {
+  is_true(past)
+    and is_true(shot)
+    and past.history.is_prefix_of(shot.history)
+    and past.gap_limit == shot.gap_limit
+    and past.frame.view.column_width == shot.frame.view.column_width
+}
+
+// How much further right a time is in the first frame than in the second.
+spec fn shift(past: Snapshot, shot: Snapshot) -> Int {
+  shot.frame.view.first_index - past.frame.view.first_index
+}
+
+// Column x is in both views, is forgotten in both or in neither, and has no new line.
+spec fn is_untouched(past: Snapshot, shot: Snapshot, x: Int) -> Bool {
+  past_x = x + shift(past, shot)
+  0 <= x < shot.frame.view.column_count
+    and 0 <= past_x < past.frame.view.column_count
+    and (x < shot.frame.forgotten) == (past_x < past.frame.forgotten)
+    and not has_new_line(shot.frame.segments, x, past.history.size - 1)
+}
+
+proof fn a_frame_is_repainted_exactly(
+  drawn: Drawn,
   frame: Frame,
-  history: [Point],
-  gap_limit: Int,
+  settings: Settings,
+  series: Series,
 ) {
-  require shows(last, past, gap_limit), shows(frame, history, gap_limit), past.is_prefix_of(history)
-  claim if is_scrolled(last, frame) {
+  spec last = drawn.frame
+
+  require remembers(drawn, settings), series.gap_limit == settings.gap_limit
+  require drawn.history.is_prefix_of(series.history),
+    has_dropped_no_less(drawn.last_dropped, series.last_dropped)
+  require shows(frame, series.history, series.gap_limit, series.last_dropped)
+
+  claim drawn.view == last.view
+  claim if overlaps(last.view, frame.view)
+      and frame.scrolled == frame.view.first_index - last.view.first_index {
     every x in 0..last.view.column_count - frame.scrolled {
-      is_unchanged(last, frame, x) == not has_new_line(frame.segments, x, past.size - 1)
+      is_unchanged(last, frame, x)
+        == not (first_faded(drawn, frame.scrolled, frame.view, series) <= x < frame.forgotten
+          or has_new_line(frame.segments, x, drawn.newest_number))
     }
   }
 
-  if not is_scrolled(last, frame) { return }
+  past = Snapshot {
+    frame: last,
+    history: drawn.history,
+    gap_limit: series.gap_limit,
+    last_dropped: drawn.last_dropped,
+  }
 
-  prove every x in 0..last.view.column_count - frame.scrolled {
-    if not has_new_line(frame.segments, x, past.size - 1) { is_unchanged(last, frame, x) }
-  } by {
-    nothing_is_gained(last, past, frame, history, gap_limit, x)
-    nothing_is_lost(last, past, frame, history, gap_limit, x)
+  shot = snapshot(frame, series)
+  if overlaps(last.view, frame.view) and frame.scrolled == shift(past, shot) {
+    only_new_lines_and_forgetting_change_a_column(
+      past,
+      shot,
+      first_faded(drawn, frame.scrolled, frame.view, series),
+    )
   }
 }
 
-spec fn is_scrolled(last: Frame, frame: Frame) -> Bool {
-  overlaps(last.view, frame.view)
-    and frame.scrolled == frame.view.first_index - last.view.first_index
-}
+proof fn only_new_lines_and_forgetting_change_a_column(past: Snapshot, shot: Snapshot, faded: Int) {
+  spec (last, frame) = (past.frame, shot.frame)
 
-proof fn nothing_is_gained(
-  last: Frame,
-  past: [Point],
-  frame: Frame,
-  history: [Point],
-  gap_limit: Int,
-  x: Int,
-) {
-  require shows(last, past, gap_limit), shows(frame, history, gap_limit), past.is_prefix_of(history)
-  require is_scrolled(last, frame), x >= 0, not has_new_line(frame.segments, x, past.size - 1)
-  claim is_found_in(last, x + frame.scrolled, frame, x)
+  require are_comparable(past, shot), has_dropped_no_less(past.last_dropped, shot.last_dropped)
+  require overlaps(last.view, frame.view), frame.scrolled == shift(past, shot)
+  require is_first_faded(faded, past, shot)
 
-  has_no_new_point(frame, history, gap_limit, x, past.size)
-  prove every column in frame.columns {
-    if column.first.number < past.size {
-      any earlier in last.columns { grew_from(earlier, column, past.size) }
+  claim every x in 0..last.view.column_count - frame.scrolled {
+    is_unchanged(last, frame, x)
+      == not (faded <= x < frame.forgotten
+        or has_new_line(frame.segments, x, past.history.size - 1))
+  } by {
+    fading_is_exact(past, shot, faded, x)
+    if faded <= x < frame.forgotten or has_new_line(frame.segments, x, past.history.size - 1) {
+      a_change_shows(past, shot, x)
+    } else {
+      nothing_is_gained(past, shot, x)
+      nothing_is_lost(past, shot, x)
     }
-  } by {
-    column_was_there(column, last, past, frame, history, gap_limit)
+  }
+}
+
+spec fn is_first_faded(faded: Int, past: Snapshot, shot: Snapshot) -> Bool {
+  last = past.frame
+  faded + shift(past, shot)
+    == if last.segments.first() is some(line)
+        and is_forgotten(line.to_x, last.view, shot.last_dropped) {
+          min(line.from_x, last.forgotten)
+        } else {
+          last.forgotten
+        }
+}
+
+// Only a frame's first segment can start in a forgotten column.
+proof fn fading_is_exact(past: Snapshot, shot: Snapshot, faded: Int, x: Int) {
+  spec past_x = x + shift(past, shot)
+
+  require are_comparable(past, shot), has_dropped_no_less(past.last_dropped, shot.last_dropped)
+  require is_first_faded(faded, past, shot)
+  require 0 <= x < shot.frame.view.column_count, 0 <= past_x < past.frame.view.column_count
+
+  claim (faded <= x < shot.frame.forgotten)
+    == ((x < shot.frame.forgotten) != (past_x < past.frame.forgotten)
+      or has_lost_line(past.frame, past_x, shot.last_dropped))
+  claim not has_lost_line(shot.frame, x, past.last_dropped)
+
+  segments = past.frame.segments
+  prove if past_x < past.frame.forgotten { x < shot.frame.forgotten }
+  prove every at in 1..segments.size { segments[at - 1].to_x <= segments[at].from_x }
+  prove every at in 1..segments.size { past.frame.forgotten <= segments[at].from_x }
+}
+
+proof fn a_change_shows(past: Snapshot, shot: Snapshot, x: Int) {
+  spec past_x = x + shift(past, shot)
+
+  require are_comparable(past, shot)
+
+  claim if has_new_line(shot.frame.segments, x, past.history.size - 1) {
+    not is_found_in(past.frame, past_x, shot.frame, x)
   }
 
-  prove every segment in frame.segments {
+  claim if has_lost_line(past.frame, past_x, shot.last_dropped) {
+    not is_found_in(shot.frame, x, past.frame, past_x)
+  }
+}
+
+proof fn nothing_is_gained(past: Snapshot, shot: Snapshot, x: Int) {
+  require are_comparable(past, shot), is_untouched(past, shot, x)
+  require not has_lost_line(shot.frame, x, past.last_dropped)
+  claim is_found_in(past.frame, x + shift(past, shot), shot.frame, x)
+
+  has_no_new_point(shot, x, past.history.size)
+  prove every column in shot.frame.columns {
+    if x_at(column.first.time, shot.frame.view) == x { has_column(past.frame, column) }
+  } by {
+    column_was_there(column, past, shot)
+  }
+
+  prove every segment in shot.frame.segments {
     if touches(segment, x) {
-      any moved in last.segments { is_moved(segment, moved, frame.scrolled) }
+      any moved in past.frame.segments { is_moved(segment, moved, shift(past, shot)) }
     }
   } by {
-    // It's either a line to a column's first point, or lies within x, which has no new point.
-    ends_in_its_column(segment, frame, history, gap_limit)
-    prove any earlier in last.columns { calls_for(earlier, segment.from.number, segment.to.number) }
-    segment_is_found(segment, frame.view, history, last, past, gap_limit)
+    segment_is_found(segment, x, shot, past)
   }
 }
 
-proof fn nothing_is_lost(
-  last: Frame,
-  past: [Point],
-  frame: Frame,
-  history: [Point],
-  gap_limit: Int,
-  x: Int,
-) {
-  require shows(last, past, gap_limit), shows(frame, history, gap_limit), past.is_prefix_of(history)
-  require is_scrolled(last, frame), x >= 0, not has_new_line(frame.segments, x, past.size - 1)
-  claim is_found_in(frame, x, last, x + frame.scrolled)
+proof fn nothing_is_lost(past: Snapshot, shot: Snapshot, x: Int) {
+  spec past_x = x + shift(past, shot)
 
-  has_no_new_point(frame, history, gap_limit, x, past.size)
-  prove every earlier in last.columns {
-    if x_at(earlier.first.time, frame.view) >= 0 {
-      any column in frame.columns { grew_from(earlier, column, past.size) }
-    }
+  require are_comparable(past, shot), is_untouched(past, shot, x)
+  require not has_lost_line(past.frame, past_x, shot.last_dropped)
+
+  claim is_found_in(shot.frame, x, past.frame, past_x)
+
+  has_no_new_point(shot, x, past.history.size)
+  prove every earlier in past.frame.columns {
+    if x_at(earlier.first.time, past.frame.view) == past_x { has_column(shot.frame, earlier) }
   } by {
-    column_is_still_there(earlier, last, past, frame, history, gap_limit)
+    column_is_still_there(earlier, past, shot)
   }
 
-  prove every segment in last.segments {
-    if touches(segment, x + frame.scrolled) {
-      any moved in frame.segments { is_moved(segment, moved, -frame.scrolled) }
+  prove every segment in past.frame.segments {
+    if touches(segment, past_x) {
+      any moved in shot.frame.segments { is_moved(segment, moved, shift(shot, past)) }
     }
   } by {
-    // It's either a line to a column's first point, or lies within x, which has no new point.
-    ends_in_its_column(segment, last, past, gap_limit)
-    segment_is_found(segment, last.view, past, frame, history, gap_limit)
+    segment_is_found(segment, past_x, past, shot)
   }
 }
 
-// A segment ends in the column that calls for it, and only one to its first point comes from
-// outside.
-proof fn ends_in_its_column(segment: Segment, frame: Frame, history: [Point], gap_limit: Int) {
-  require shows(frame, history, gap_limit), is_honest(segment, frame.view, history, gap_limit)
-  claim every column in frame.columns {
-    if calls_for(column, segment.from.number, segment.to.number) {
-      segment.to_x == x_at(column.first.time, frame.view)
-        and column.first.number <= segment.to.number
-        and (segment.to.number == column.first.number or segment.from_x == segment.to_x)
-    }
-  }
-}
-
-// A segment that another frame's columns call for is in that frame too.
-proof fn segment_is_found(
-  segment: Segment,
-  view: View,
-  history: [Point],
-  other: Frame,
-  other_history: [Point],
-  gap_limit: Int,
-) {
-  require is_honest(segment, view, history, gap_limit), shows(other, other_history, gap_limit)
-  require history.is_prefix_of(other_history) or other_history.is_prefix_of(history)
-  require other.view.column_width == view.column_width
-  require any column in other.columns { calls_for(column, segment.from.number, segment.to.number) }
-  claim any moved in other.segments {
-    is_moved(segment, moved, view.first_index - other.view.first_index)
+// A segment either goes from one column to another, and depends only on its two points, or lies
+// within x, whose column the other frame has too.
+proof fn segment_is_found(segment: Segment, x: Int, shot: Snapshot, other: Snapshot) {
+  require are_comparable(shot, other) or are_comparable(other, shot)
+  require (any same in shot.frame.segments { identical(same, segment) }), touches(segment, x)
+  require segment.to.number < other.history.size,
+    not is_forgotten(segment.to_x, shot.frame.view, other.last_dropped)
+  require 0 <= x + shift(other, shot) < other.frame.view.column_count
+  require every column in shot.frame.columns {
+    if x_at(column.first.time, shot.frame.view) == x { has_column(other.frame, column) }
   }
 
-  prove joins(other.segments, segment.from.number, segment.to.number)
+  claim any moved in other.frame.segments { is_moved(segment, moved, shift(other, shot)) }
+
+  (frame, from, to) = (shot.frame, segment.from.number, segment.to.number)
+  prove is_honest(segment, frame.view, shot.history, shot.gap_limit)
+  prove identical(other.history[from], segment.from) and identical(other.history[to], segment.to)
+  if segment.from_x == segment.to_x {
+    ends_in_its_column(
+      segment, frame.columns, frame.forgotten, frame.view, shot.history, shot.gap_limit,
+    )
+    prove any column in other.frame.columns { calls_for(column, from, to) }
+  } else {
+    prove is_crossing(to, other.frame.view, other.history, other.gap_limit, other.last_dropped)
+  }
+
+  prove joins(other.frame.segments, from, to)
 }
 
-proof fn has_no_new_point(frame: Frame, history: [Point], gap_limit: Int, x: Int, past_size: Int) {
-  require shows(frame, history, gap_limit), not has_new_line(frame.segments, x, past_size - 1)
-  claim every column in frame.columns {
-    if x_at(column.first.time, frame.view) == x { column.last.number < past_size }
+proof fn has_no_new_point(shot: Snapshot, x: Int, past_size: Int) {
+  require is_true(shot), not has_new_line(shot.frame.segments, x, past_size - 1)
+  claim every column in shot.frame.columns {
+    if x_at(column.first.time, shot.frame.view) == x { column.last.number < past_size }
   } by {
-    last_point_is_reached(column, frame, history, gap_limit)
+    last_point_is_reached(column, shot)
   }
 }
 
@@ -143,16 +235,20 @@ spec fn has_column(frame: Frame, column: Column) -> Bool {
   any same in frame.columns { identical(same, column) }
 }
 
-proof fn last_point_is_reached(column: Column, frame: Frame, history: [Point], gap_limit: Int) {
-  require shows(frame, history, gap_limit), has_column(frame, column)
-  claim has_new_line(frame.segments, x_at(column.first.time, frame.view), column.last.number - 1)
+proof fn last_point_is_reached(column: Column, shot: Snapshot) {
+  require is_true(shot), has_column(shot.frame, column)
+  claim has_new_line(
+    shot.frame.segments,
+    x_at(column.first.time, shot.frame.view),
+    column.last.number - 1,
+  )
 
   to = column.last.number
   low = if column.low.number < to { column.low.number } else { column.first.number }
   high = if column.high.number < to { column.high.number } else { column.first.number }
   from = if to == column.first.number { column.lead_in?.number else to } else { max(low, high) }
   prove calls_for(column, from, to)
-  prove joins(frame.segments, from, to)
+  prove joins(shot.frame.segments, from, to)
 }
 
 // The column starts as the earlier one did, and is the same unless it has gained a point.
@@ -162,53 +258,47 @@ spec fn grew_from(earlier: Column, column: Column, past_size: Int) -> Bool {
     and (column.last.number >= past_size or identical(column, earlier))
 }
 
-proof fn column_was_there(
-  column: Column,
-  last: Frame,
-  past: [Point],
-  frame: Frame,
-  history: [Point],
-  gap_limit: Int,
-) {
-  require shows(last, past, gap_limit), shows(frame, history, gap_limit), past.is_prefix_of(history)
-  require is_scrolled(last, frame), has_column(frame, column), column.first.number < past.size
-  claim any earlier in last.columns { grew_from(earlier, column, past.size) }
+// The column's time is in the frame's view, and isn't forgotten there.
+spec fn has_place_for(frame: Frame, column: Column) -> Bool {
+  frame.forgotten <= x_at(column.first.time, frame.view) < frame.view.column_count
+}
 
-  width = frame.view.column_width
-  columns_fill_their_slots(last, past, gap_limit)
-  columns_fill_their_slots(frame, history, gap_limit)
-  prove every earlier in last.columns {
-    if covers(earlier, past[column.first.number], last.view) {
-      grew_from(earlier, column, past.size)
+proof fn column_was_there(column: Column, past: Snapshot, shot: Snapshot) {
+  require are_comparable(past, shot),
+    has_column(shot.frame, column),
+    has_place_for(past.frame, column)
+  require column.last.number < past.history.size
+  claim has_column(past.frame, column)
+
+  width = shot.frame.view.column_width
+  columns_fill_their_slots(past)
+  columns_fill_their_slots(shot)
+  prove identical(past.history[column.first.number], column.first)
+  prove every earlier in past.frame.columns {
+    if covers(earlier, past.history[column.first.number], past.frame.view) {
+      grew_from(earlier, column, past.history.size)
     }
   } by {
-    a_slot_only_grows(earlier, past, column, history, width, gap_limit)
+    a_slot_only_grows(earlier, past.history, column, shot.history, width, shot.gap_limit)
   }
 }
 
-proof fn column_is_still_there(
-  earlier: Column,
-  last: Frame,
-  past: [Point],
-  frame: Frame,
-  history: [Point],
-  gap_limit: Int,
-) {
-  require shows(last, past, gap_limit), shows(frame, history, gap_limit), past.is_prefix_of(history)
-  require is_scrolled(last, frame),
-    has_column(last, earlier),
-    x_at(earlier.first.time, frame.view) >= 0
-  claim any column in frame.columns { grew_from(earlier, column, past.size) }
+proof fn column_is_still_there(earlier: Column, past: Snapshot, shot: Snapshot) {
+  require are_comparable(past, shot),
+    has_column(past.frame, earlier),
+    has_place_for(shot.frame, earlier)
+  claim any column in shot.frame.columns { grew_from(earlier, column, past.history.size) }
 
-  width = frame.view.column_width
-  columns_fill_their_slots(last, past, gap_limit)
-  columns_fill_their_slots(frame, history, gap_limit)
-  prove every column in frame.columns {
-    if covers(column, history[earlier.first.number], frame.view) {
-      grew_from(earlier, column, past.size)
+  width = shot.frame.view.column_width
+  columns_fill_their_slots(past)
+  columns_fill_their_slots(shot)
+  prove identical(shot.history[earlier.first.number], earlier.first)
+  prove every column in shot.frame.columns {
+    if covers(column, shot.history[earlier.first.number], shot.frame.view) {
+      grew_from(earlier, column, past.history.size)
     }
   } by {
-    a_slot_only_grows(earlier, past, column, history, width, gap_limit)
+    a_slot_only_grows(earlier, past.history, column, shot.history, width, shot.gap_limit)
   }
 }
 
@@ -220,9 +310,12 @@ spec fn fills_slot(column: Column, history: [Point], width: Int) -> Bool {
   }
 }
 
-proof fn columns_fill_their_slots(frame: Frame, history: [Point], gap_limit: Int) {
-  require shows(frame, history, gap_limit)
-  claim every column in frame.columns { fills_slot(column, history, frame.view.column_width) }
+proof fn columns_fill_their_slots(shot: Snapshot) {
+  spec frame = shot.frame
+
+  require is_true(shot)
+
+  claim every column in frame.columns { fills_slot(column, shot.history, frame.view.column_width) }
 
   slots_ascend(frame.columns, frame.view.column_width, frame.columns.size)
 }

@@ -44,3 +44,20 @@ spec fn is_join(both: Column, left: Column, right: Column) -> Bool {
       if right.high.value > left.high.value { right.high } else { left.high },
     )
 }
+
+proof fn a_split_of_columns_splits_their_points(series: Series, at: Int, x: Int, view: View) {
+  spec columns = series.columns.items()
+
+  require view.column_width % series.width == 0, 0 <= at <= columns.size
+  require at == 0 or x_at(columns[at - 1].first.time, view) < x
+  require at == columns.size or x_at(columns[at].first.time, view) >= x
+
+  claim series.is_split_at(at, x, view)
+
+  if at > 0 {
+    before = columns[at - 1]
+    a_column_is_never_split(before.first.time, before.last.time, series.width, view.column_width)
+    prove before.last.number == series.first_number(at) - 1
+    prove every i in 0..columns.size { columns[0].first.number <= columns[i].first.number }
+  }
+}

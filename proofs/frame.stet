@@ -1,0 +1,197 @@
+part of frame
+
+proof fn joined_columns_are_true(
+  columns: [Column],
+  start: Int,
+  end: Int,
+  forgotten: Int,
+  view: View,
+  series: Series,
+) {
+  require 0 <= start <= end <= series.columns.size,
+    counts_forgotten(forgotten, view, series.last_dropped)
+  require series.is_split_at(start, forgotten, view),
+    series.is_split_at(end, view.column_count, view)
+  require every column in columns { summarizes(column, series.history, series.gap_limit) }
+  require is_cut_at(view.column_width, columns),
+    has_same_ends(columns, series.columns.items()[start..end])
+  claim are_true_columns(columns, forgotten, view, series.history, series.gap_limit)
+
+  history = series.history
+  (first, after) = (series.first_number(start), series.first_number(end))
+  prove is_run(columns, first, after)
+  a_run_covers_its_points(columns, first, after, view, history, series.gap_limit)
+  prove every n in 0..history.size {
+    (first <= n < after) == (forgotten <= x_at(history[n].time, view) < view.column_count)
+  }
+}
+
+// The columns start at the point numbered first, and end just before the one numbered after.
+spec fn is_run(columns: [Column], first: Int, after: Int) -> Bool {
+  if columns.size == 0 {
+    first == after
+  } else {
+    columns[0].first.number == first and columns[columns.size - 1].last.number == after - 1
+  }
+}
+
+proof fn a_run_covers_its_points(
+  columns: [Column],
+  first: Int,
+  after: Int,
+  view: View,
+  history: [Point],
+  gap_limit: Int,
+) {
+  require is_in_order(history), is_cut_at(view.column_width, columns), is_run(columns, first, after)
+  require every column in columns { summarizes(column, history, gap_limit) }
+  claim every column in columns { first <= column.first.number < after }
+  claim every point in history {
+    if first <= point.number < after {
+      any column in columns { covers(column, point, view) }
+    }
+  }
+
+  last = columns.last() else return
+  a_run_covers_its_points(
+    columns[..columns.size - 1],
+    first,
+    last.first.number,
+    view,
+    history,
+    gap_limit,
+  )
+  prove every point in history {
+    if last.first.number <= point.number < after { covers(last, point, view) }
+  }
+}
+
+// This is the one line that leaves by the right edge, or none if there isn't one.
+spec fn is_line_out(
+  line_out: Segment?,
+  view: View,
+  history: [Point],
+  gap_limit: Int,
+  last_dropped: Time?,
+) -> Bool {
+  (if line_out is some(line) {
+    is_honest(line, view, history, gap_limit)
+      and is_visible(line.from_x, line.to_x, view, last_dropped)
+      and line.to_x >= view.column_count
+  })
+    and every n in 1..history.size {
+      if is_crossing(n, view, history, gap_limit, last_dropped)
+          and x_at(history[n].time, view) >= view.column_count {
+        line_out is some(line) and line.to.number == n
+      }
+    }
+}
+
+proof fn segments_are_true(
+  segments: [Segment],
+  inner: [Segment],
+  line_out: Segment?,
+  columns: [Column],
+  forgotten: Int,
+  view: View,
+  history: [Point],
+  gap_limit: Int,
+  last_dropped: Time?,
+) {
+  require is_in_order(history), counts_forgotten(forgotten, view, last_dropped)
+  require are_true_columns(columns, forgotten, view, history, gap_limit)
+  require is_line(inner, view, history, gap_limit),
+    traces(inner, columns),
+    runs_left_to_right(inner)
+  require if columns.last() is some(last) { ends_at(inner, last.last) }
+  require every column in columns { draws(inner, column) }
+  require is_line_out(line_out, view, history, gap_limit, last_dropped)
+  require identical(segments, if line_out is some(line) { inner + [line] } else { inner })
+  claim are_true_segments(segments, columns, view, history, gap_limit, last_dropped)
+  claim runs_left_to_right(segments)
+  claim every column in columns { draws(segments, column) }
+
+  prove every segment in inner {
+    forgotten <= segment.to_x < view.column_count and segment.from_x <= segment.to_x
+  } by {
+    ends_in_its_column(segment, columns, forgotten, view, history, gap_limit)
+  }
+
+  prove every n in 1..history.size {
+    if is_crossing(n, view, history, gap_limit, last_dropped)
+        and x_at(history[n].time, view) < view.column_count {
+      joins(inner, n - 1, n)
+    }
+  } by {
+    crossing_is_called_for(n, columns, forgotten, view, history, gap_limit)
+  }
+
+  line = line_out else return
+  prove if columns.last() is some(last) { last.last.number == line.from.number } by {
+    line_out_starts_at_the_last_point(line, columns, forgotten, view, history, gap_limit)
+  }
+
+  prove every from: Int {
+    every to: Int {
+      if joins(inner, from, to) { joins(segments, from, to) }
+    }
+  }
+}
+
+// A segment ends in the column that calls for it, and only one to its first point comes from
+// outside.
+pub proof fn ends_in_its_column(
+  segment: Segment,
+  columns: [Column],
+  first_x: Int,
+  view: View,
+  history: [Point],
+  gap_limit: Int,
+) {
+  require is_in_order(history), are_true_columns(columns, first_x, view, history, gap_limit)
+  require is_honest(segment, view, history, gap_limit)
+  claim every column in columns {
+    if calls_for(column, segment.from.number, segment.to.number) {
+      segment.to_x == x_at(column.first.time, view)
+        and column.first.number <= segment.to.number
+        and (segment.to.number == column.first.number or segment.from_x == segment.to_x)
+    }
+  }
+}
+
+proof fn crossing_is_called_for(
+  n: Int,
+  columns: [Column],
+  first_x: Int,
+  view: View,
+  history: [Point],
+  gap_limit: Int,
+) {
+  require is_in_order(history), are_true_columns(columns, first_x, view, history, gap_limit)
+  require 0 < n < history.size, not follows_break(n, history, gap_limit)
+  require x_at(history[n - 1].time, view) < x_at(history[n].time, view)
+  require first_x <= x_at(history[n].time, view) < view.column_count
+  claim any column in columns { calls_for(column, n - 1, n) }
+
+  prove every column in columns {
+    if covers(column, history[n], view) { column.first.number == n and calls_for(column, n - 1, n) }
+  }
+}
+
+proof fn line_out_starts_at_the_last_point(
+  line: Segment,
+  columns: [Column],
+  first_x: Int,
+  view: View,
+  history: [Point],
+  gap_limit: Int,
+) {
+  require is_in_order(history), are_true_columns(columns, first_x, view, history, gap_limit)
+  require is_honest(line, view, history, gap_limit), line.from_x < view.column_count <= line.to_x
+  claim if columns.last() is some(last) { last.last.number == line.from.number }
+
+  last = columns.last() else return
+  prove last.last.number <= line.from.number
+  prove every at in reverse 0..columns.size { columns[at].last.number <= last.last.number }
+  prove any column in columns { covers(column, line.from, view) }
+}
