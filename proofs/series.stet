@@ -3,6 +3,14 @@ part of series
 proof fn widening_divides_the_index(time: Int, width: Int, factor: Int) {
   require width > 0, factor > 0
   claim index_at(time, factor * width) == index_at(time, width).floor_div(factor)
+
+  index = index_at(time, width)
+  wide_index = index.floor_div(factor)
+  prove wide_index * factor <= index < (wide_index + 1) * factor
+  index_is_below(time, width, wide_index * factor)
+  index_is_below(time, width, (wide_index + 1) * factor)
+  index_is_below(time, factor * width, wide_index)
+  index_is_below(time, factor * width, wide_index + 1)
 }
 
 // Two times that share a column also share one at any multiple of its width.
