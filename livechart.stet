@@ -7,7 +7,7 @@ pub module
 must not panic
 must terminate
 
-part proofs/livechart, proofs/repainting
+part proofs/livechart, proofs/looking, proofs/repainting
 
 import ./column { max_time }
 import ./frame { Drawn, build_frame, ends_in_its_column, first_faded }
