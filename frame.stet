@@ -4,10 +4,10 @@ part proofs/frame
 
 import ./column { Column, Point, Time }
 import ./rules {
-  are_positions, calls_for, draws, ends_at, has_new_line, has_segments_for, is_cut_at, is_line,
-  are_true_columns, are_true_segments, counts_forgotten, covers, follows_break, has_same_ends,
-  index_at, is_crossing, is_forgotten, is_honest, is_in_order, is_input, is_visible, joins, shows,
-  overlaps, runs_left_to_right, summarizes, touches, traces, x_at,
+  are_positions, are_true_columns, are_true_segments, calls_for, counts_forgotten, covers, draws,
+  ends_at, follows_break, has_new_line, has_same_ends, has_segments_for, is_crossing, is_cut_at,
+  is_honest, is_in_order, is_line, is_visible, joins, overlaps, runs_left_to_right, shows,
+  summarizes, touches, traces, x_at,
 }
 import ./series { Series }
 import ./view { View }

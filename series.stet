@@ -4,8 +4,8 @@ part proofs/series
 
 import ./column { Column, GapLimit, Point, Time, Value }
 import ./rules {
-  has_same_ends, index_at, is_cut_at, is_extended, is_in_order, summarizes, x_at,
-  has_dropped_no_less,
+  has_dropped_no_less, has_same_ends, index_at, is_cut_at, is_extended, is_in_order, summarizes,
+  x_at,
 }
 import ./view { View, Width, column_end, column_index }
 
@@ -120,6 +120,8 @@ pub fn Series.columns_under(self, view: View, first_x: Size) -> (Size, Size) {
 
   end = @columns.size.partition_point(at => view.x(@columns[at].first.time) < view.column_count)
   start = end.partition_point(at => view.x(@columns[at].first.time) < first_x)
+
+  // The search compares only each column's first point, but the rest are on the same side.
   proof a_split_of_columns_splits_their_points(self, start, first_x, view)
   proof a_split_of_columns_splits_their_points(self, end, view.column_count, view)
   (start, end)

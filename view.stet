@@ -54,10 +54,6 @@ internal fn View.spanning(start: Time, end: Time, column_count: ColumnCount, wid
 
   // At a width above max_time, every time falls in one of two columns.
   while view.column_width <= max_time and view.x(end) >= column_count {
-    invariant view.column_count == column_count and is_doubled_from(width, view.column_width)
-    invariant x_at(start, view) == 0
-    invariant view.column_width == width
-      or outgrows(start, end, view.column_width / 2, column_count)
     decreases Int.max_value() - view.column_width
 
     view = View.starting_at(start, column_count, 2 * view.column_width)

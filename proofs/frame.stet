@@ -19,11 +19,7 @@ proof fn joined_columns_are_true(
 
   history = series.history
   (first, after) = (series.first_number(start), series.first_number(end))
-  prove is_run(columns, first, after)
   a_run_covers_its_points(columns, first, after, view, history, series.gap_limit)
-  prove every n in 0..history.size {
-    (first <= n < after) == (forgotten <= x_at(history[n].time, view) < view.column_count)
-  }
 }
 
 // The columns start at the point numbered first, and end just before the one numbered after.
@@ -61,9 +57,6 @@ proof fn a_run_covers_its_points(
     history,
     gap_limit,
   )
-  prove every point in history {
-    if last.first.number <= point.number < after { covers(last, point, view) }
-  }
 }
 
 // This is the one line that leaves by the right edge, or none if there isn't one.
@@ -130,12 +123,6 @@ proof fn segments_are_true(
   prove if columns.last() is some(last) { last.last.number == line.from.number } by {
     line_out_starts_at_the_last_point(line, columns, forgotten, view, history, gap_limit)
   }
-
-  prove every from: Int {
-    every to: Int {
-      if joins(inner, from, to) { joins(segments, from, to) }
-    }
-  }
 }
 
 // A segment ends in the column that calls for it, and only one to its first point comes from
@@ -172,10 +159,6 @@ proof fn crossing_is_called_for(
   require x_at(history[n - 1].time, view) < x_at(history[n].time, view)
   require first_x <= x_at(history[n].time, view) < view.column_count
   claim any column in columns { calls_for(column, n - 1, n) }
-
-  prove every column in columns {
-    if covers(column, history[n], view) { column.first.number == n and calls_for(column, n - 1, n) }
-  }
 }
 
 proof fn line_out_starts_at_the_last_point(
@@ -189,9 +172,4 @@ proof fn line_out_starts_at_the_last_point(
   require is_in_order(history), are_true_columns(columns, first_x, view, history, gap_limit)
   require is_honest(line, view, history, gap_limit), line.from_x < view.column_count <= line.to_x
   claim if columns.last() is some(last) { last.last.number == line.from.number }
-
-  last = columns.last() else return
-  prove last.last.number <= line.from.number
-  prove every at in reverse 0..columns.size { columns[at].last.number <= last.last.number }
-  prove any column in columns { covers(column, line.from, view) }
 }

@@ -95,9 +95,7 @@ proof fn only_new_lines_and_forgetting_change_a_column(past: Snapshot, shot: Sna
         or has_new_line(frame.segments, x, past.history.size - 1))
   } by {
     fading_is_exact(past, shot, faded, x)
-    if faded <= x < frame.forgotten or has_new_line(frame.segments, x, past.history.size - 1) {
-      a_change_shows(past, shot, x)
-    } else {
+    if is_untouched(past, shot, x) and not (faded <= x < frame.forgotten) {
       nothing_is_gained(past, shot, x)
       nothing_is_lost(past, shot, x)
     }
@@ -127,25 +125,6 @@ proof fn fading_is_exact(past: Snapshot, shot: Snapshot, faded: Int, x: Int) {
     == ((x < shot.frame.forgotten) != (past_x < past.frame.forgotten)
       or has_lost_line(past.frame, past_x, shot.last_dropped))
   claim not has_lost_line(shot.frame, x, past.last_dropped)
-
-  segments = past.frame.segments
-  prove if past_x < past.frame.forgotten { x < shot.frame.forgotten }
-  prove every at in 1..segments.size { segments[at - 1].to_x <= segments[at].from_x }
-  prove every at in 1..segments.size { past.frame.forgotten <= segments[at].from_x }
-}
-
-proof fn a_change_shows(past: Snapshot, shot: Snapshot, x: Int) {
-  spec past_x = x + shift(past, shot)
-
-  require are_comparable(past, shot)
-
-  claim if has_new_line(shot.frame.segments, x, past.history.size - 1) {
-    not is_found_in(past.frame, past_x, shot.frame, x)
-  }
-
-  claim if has_lost_line(past.frame, past_x, shot.last_dropped) {
-    not is_found_in(shot.frame, x, past.frame, past_x)
-  }
 }
 
 proof fn nothing_is_gained(past: Snapshot, shot: Snapshot, x: Int) {
@@ -215,8 +194,6 @@ proof fn segment_is_found(segment: Segment, x: Int, shot: Snapshot, other: Snaps
       segment, frame.columns, frame.forgotten, frame.view, shot.history, shot.gap_limit,
     )
     prove any column in other.frame.columns { calls_for(column, from, to) }
-  } else {
-    prove is_crossing(to, other.frame.view, other.history, other.gap_limit, other.last_dropped)
   }
 
   prove joins(other.frame.segments, from, to)

@@ -6,9 +6,6 @@ proof fn widening_divides_the_index(time: Int, width: Int, factor: Int) {
 
   index = index_at(time, width)
   wide_index = index.floor_div(factor)
-  prove wide_index * factor <= index < (wide_index + 1) * factor
-  index_is_below(time, width, wide_index * factor)
-  index_is_below(time, width, (wide_index + 1) * factor)
   index_is_below(time, factor * width, wide_index)
   index_is_below(time, factor * width, wide_index + 1)
 }
