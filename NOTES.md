@@ -1,7 +1,7 @@
 # Notes
 
 ## Open questions about the spec
-None.
+- A program that sets no window should build as before, and each frame has to say how many columns are forgotten. So `Frame` has a new field, `forgotten`, with a default. Code that reads or builds a `Frame` is unaffected, but a pattern that lists all its fields with no `..` has to add this one. Is that acceptable?
 
 ## Rules that must always hold
 1. Every point that I'm given to draw is one that I put in, and they come in time order.
