@@ -9,7 +9,6 @@ must terminate
 
 part proofs/livechart, proofs/looking, proofs/repainting
 
-import hint
 import ./column { max_time }
 import ./frame { Drawn, build_frame, ends_in_its_column, first_faded }
 import ./rules {
@@ -432,8 +431,6 @@ fn make_room(edit series: Series, settings: Settings, now: Time) {
   claim has_dropped_no_less(old series.last_dropped, series.last_dropped)
   claim identical(series.history, old series.history) and series.gap_limit == old series.gap_limit
 
-  // Most points don't come here, and inlining this into add slows them down.
-  hint.no_inline()
   match settings.when_full {
     :scroll => series.drop_columns_before(view_of(series, settings, now).first_index)
 
