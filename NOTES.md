@@ -1,20 +1,21 @@
 # Notes
 
 ## Open questions about the spec
-- A program that sets no window should build as before, and each frame has to say how many columns are forgotten. So `Frame` has a new field, `forgotten`, with a default. Code that reads or builds a `Frame` is unaffected, but a pattern that lists all its fields with no `..` has to add this one. Is that acceptable?
+None.
 
 ## Rules that must always hold
-1. Every point that I'm given to draw is one that I put in, and they come in time order.
+1. Every point that I'm given to draw is one that I put in, with the value that I last gave it, and they come in time order.
 2. No spike is lost: each column in view that isn't forgotten has its true first, last, lowest and highest point, and they're all drawn.
 3. A chart that doubled its column width is the same as one that started at that width.
 4. No line crosses an empty column when the silence was longer than my gap limit, and no shorter silence breaks the line, even at a window's edge, unless the line would end in a forgotten column.
-5. If I repaint only the columns that are said to have changed, I get the same picture as if I'd repainted them all, however I change the window.
+5. If I repaint only the columns that are said to have changed, I get the same picture as if I'd repainted them all, however I change the window or revise.
 6. The chart never holds more columns than I asked for, however long the series runs.
-7. After a refused point, the chart goes on exactly as if I had never sent it.
+7. After a refused point or revision, the chart goes on exactly as if I had never sent it.
 8. With any settings that the package accepts, no call panics or hangs, whatever I give it, however I change the window and however long the chart has run.
 9. No point moves my chart's time on by more than my jump limit, once it has a time, and no point within the limit is refused as a jump.
 10. Each column of a window that isn't forgotten has just the points, breaks and lines that it would have in a chart that started at that width and forgot nothing.
 11. Looking changes nothing: my chart accepts, refuses and keeps the same points, whatever windows I've used.
+12. Revising moves nothing in time: the view, the breaks, the forgotten columns and which points are accepted later are the same as if I hadn't revised.
 
 ## Other rules
 - Columns start at multiples of their width, counted from time 0, so two charts of the same width line up. A chart that doubles may therefore start with a partly filled column.
@@ -32,3 +33,7 @@
 - A line that leaves a window by the right edge is drawn until the chart forgets the point that it ends at.
 - A column that was already forgotten is listed as changed when a line that starts in it appears or goes.
 - A window that's out of range in several ways is refused for its column count first, then its least width, and then its end time.
+- A pattern that lists all of a `Frame`'s fields, with no `..`, has to include `forgotten`. The owner has accepted that.
+- A revised point counts as if it had been added with its new value, so an old value is no longer its column's lowest or highest, and an earlier point wins a tie with it.
+- A revision changes a column only if the point's value differs from the one that it had at the last frame, so revising it and then putting it back changes none. 0 and -0 count as different values.
+- A chart with no point and a time that isn't the newest point's are two different reasons to refuse a revision.
