@@ -42,12 +42,55 @@ internal fn Column.absorb(edit self, next: Column) {
   proved require Int.min_value() <= @breaks + next.breaks <= Int.max_value()
 
   @last = next.last
+  @add_breaks(next.breaks)
+  if next.low.value < @low.value { @low = next.low }
+  if next.high.value > @high.value { @high = next.high }
+}
+
+internal fn Column.add_breaks(edit self, count: Int) {
+  proved require Int.min_value() <= @breaks + count <= Int.max_value()
 
   // This never wraps, as each caller proves. A plain sum would keep a guard, which a program that
   // says `must not panic` can't accept.
-  @breaks = @breaks +% next.breaks
-  if next.low.value < @low.value { @low = next.low }
-  if next.high.value > @high.value { @high = next.high }
+  @breaks = @breaks +% count
+}
+
+// Makes a point the last of a run that has others. If it takes over as the low or the high, the
+// point that was there becomes displaced.
+internal fn Column.end_with(edit self, point: Point, edit displaced: Point?) {
+  @last = point
+  if point.value < @low.value {
+    displaced = @low
+    @low = point
+  } else if point.value > @high.value {
+    displaced = @high
+    @high = point
+  }
+}
+
+// Puts a point in the last one's place, given the low or high that the last one displaced.
+internal fn Column.replace_last(edit self, point: Point, edit displaced: Point?) {
+  if @first.number == @last.number {
+    self = Column { ..self, first: point, last: point, low: point, high: point }
+    return
+  }
+
+  if displaced is some(earlier) {
+    if @low.number == @last.number { @low = earlier }
+    if @high.number == @last.number { @high = earlier }
+  }
+
+  @end_with(point, edit displaced)
+}
+
+// Returns what the next run's last point displaces once this run absorbs that one, given what it
+// displaced in its own.
+internal fn Column.displaced_by(self, next: Column, displaced: Point?) -> Point {
+  if next.last.value < @low.value {
+    if displaced is some(low) and low.value < @low.value { low } else { @low }
+  } else {
+    if displaced is some(high) and high.value > @high.value { high } else { @high }
+  }
 }
 
 // Returns the kept points in the order that they arrived, each one once.

@@ -71,6 +71,19 @@ Refusal is Shown {
   }
 }
 
+// Why a revision changed nothing.
+pub type RevisionRefusal = no_point | not_newest_time | value_not_finite
+
+RevisionRefusal is Shown {
+  fn text(self) -> Text {
+    match self {
+      :no_point => "the chart has no point to revise"
+      :not_newest_time => "the time isn't that of the chart's newest point"
+      :value_not_finite => "the new value is infinite or not a number"
+    }
+  }
+}
+
 pub type Chart {
   settings: Settings,
 
@@ -218,6 +231,16 @@ pub fn Chart.add(edit self, time: Int, value: F64) fails Refusal {
   now = max(@now else time, time)
   @now = now
   if @series.add(time, value) { make_room(edit @series, @settings, now) }
+}
+
+// Gives a new value to the newest point, which is the last that add accepted, even if it has
+// scrolled away. The time has to be that point's. It keeps its time and its number.
+pub fn Chart.revise(edit self, time: Int, value: F64) fails RevisionRefusal {
+  newest = @series.newest else fail :no_point
+  if time != newest.time { fail :not_newest_time }
+  if not value.is_finite() { fail :value_not_finite }
+
+  @series.revise(value)
 }
 
 // Scrolls or widens the chart until it reaches a time, so that it keeps moving while the source is

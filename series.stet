@@ -23,6 +23,11 @@ pub type Series {
   // Where the last column ends, if there is one. Most points fall in it, and this spares them a
   // division.
   last_column_end: Int = 0,
+
+  // If the newest point is its column's low or high, this is the point that it took over from,
+  // which a revision may bring back. Most points take over from none, so this rarely costs them a
+  // write.
+  displaced: Point? = none,
   pub readonly history: ProofOnly<List<Point>> = proof_only([]),
 }
   claim is_in_order(@history)
@@ -77,14 +82,27 @@ pub fn Series.add(edit self, time: Time, value: Value) -> Bool {
   @history = proof_only(@history + [point])
   if time < @last_column_end and edit @columns.last() is some(last) {
     spec left = last
-    last.absorb(next)
+    last.add_breaks(next.breaks)
+    last.end_with(point, edit @displaced)
     proof absorbing_summarizes(left, next, last, @history, @gap_limit)
     return false
   }
 
   @columns.push_back(next)
   @last_column_end = column_end(time, @width)
+  @displaced = none
   true
+}
+
+// Gives the newest point another value, if there is one.
+pub fn Series.revise(edit self, value: Value) {
+  newest = @newest else return
+  point = Point { ..newest, value }
+  @newest = point
+  @history = proof_only(@history[..point.number] + [point])
+
+  // If the point's column has been dropped, then so have all the others.
+  if edit @columns.last() is some(last) { last.replace_last(point, edit @displaced) }
 }
 
 pub fn Series.drop_columns_before(edit self, index: Int) {
@@ -106,7 +124,20 @@ pub fn Series.double_width(edit self) {
   claim @dropped_count() == (old self).dropped_count()
 
   width = 2 * @width
-  @columns = Deque.of(@joined_columns(0, @columns.size, width))
+  if @columns.last() is some(last) {
+    // The last column is joined on its own, since that can change what the newest point displaced.
+    var joined = @joined_columns(0, @columns.size - 1, width)
+    if edit joined.last() is some(before)
+        and column_index(before.last.time, width) == column_index(last.first.time, width) {
+      @displaced = before.displaced_by(last, @displaced)
+      before.absorb(last)
+    } else {
+      joined.push(last)
+    }
+
+    @columns = Deque.of(joined)
+  }
+
   @width = width
   if @newest is some(point) { @last_column_end = column_end(point.time, width) }
 }
