@@ -6,7 +6,7 @@ import ./column { Column, Point, Time }
 import ./rules {
   are_positions, are_true_columns, are_true_segments, calls_for, counts_forgotten, covers, draws,
   ends_at, follows_break, has_new_line, has_same_ends, has_segments_for, is_crossing, is_cut_at,
-  is_honest, is_in_order, is_line, is_visible, joins, overlaps, runs_left_to_right, shows,
+  is_honest, is_in_order, is_line, is_new, is_visible, joins, overlaps, runs_left_to_right, shows,
   summarizes, touches, traces, x_at,
 }
 import ./series { Series }
@@ -40,10 +40,10 @@ pub data Frame {
   forgotten: Size = 0,
 }
 
-// What a chart remembers of its last frame. Points numbered above newest_number weren't in it.
+// What a chart remembers of its last frame. newest is the chart's newest point as it was then.
 pub data Drawn {
   view: View,
-  newest_number: Int,
+  newest: Point?,
   forgotten: Size,
   first_segment: Segment?,
 
@@ -76,7 +76,7 @@ pub fn build_frame(view: View, series: Series, drawn: Drawn?) -> Frame {
         result.changed.has(x)
           == (x >= view.column_count - result.scrolled
             or first_faded(before, result.scrolled, view, series) <= x < result.forgotten
-            or has_new_line(result.segments, x, before.newest_number))
+            or has_new_line(result.segments, x, before.newest))
       }
   } else {
     result.scrolled == 0 and every x in 0..view.column_count { result.changed.has(x) }
@@ -99,7 +99,7 @@ pub fn build_frame(view: View, series: Series, drawn: Drawn?) -> Frame {
   if drawn is some(before) and scrolled_since(before.view, view) is some(scrolled) {
     faded = first_faded(before, scrolled, view, series)
     changed =
-      changed_columns(segments, view.column_count, scrolled, faded, forgotten, before.newest_number)
+      changed_columns(segments, view.column_count, scrolled, faded, forgotten, before.newest)
     return Frame { view, columns, segments, scrolled, changed, forgotten }
   }
 
@@ -222,15 +222,15 @@ internal fn first_faded(before: Drawn, scrolled: Size, view: View, series: Serie
   if is_lost { min(view.x(line.from.time), newly_forgotten) } else { newly_forgotten }
 }
 
-// A new point always becomes its column's last, so every change that it makes shows up as a segment
-// that ends at a new point. That spares each add from marking anything.
+// A point that's added or revised is then its column's last, so every change that it makes shows up
+// as a segment that ends at a new point. That spares add and revise from marking anything.
 fn changed_columns(
   segments: [Segment],
   count: Size,
   scrolled: Size,
   faded: Int,
   forgotten: Size,
-  newest_drawn: Int,
+  newest_drawn: Point?,
 ) -> List<Int> {
   claim are_positions(result, count) and result.size <= count
   claim every x in 0..count {
@@ -249,7 +249,7 @@ fn changed_columns(
           or has_new_line(segments[..at], x, newest_drawn))
     }
 
-    if segment.to.number <= newest_drawn { continue }
+    if was_drawn(segment.to, newest_drawn) { continue }
     for x in max(segment.from_x, 0)..min(segment.to_x, count - 1) + 1 { is_changed[x] = true }
   }
 
@@ -259,4 +259,13 @@ fn changed_columns(
   }
 
   changed
+}
+
+// Of the points that the last frame knew, only the newest can have been revised since.
+fn was_drawn(point: Point, newest_drawn: Point?) -> Bool {
+  claim result == not is_new(point, newest_drawn)
+
+  newest = newest_drawn else return false
+  point.number < newest.number
+    or (point.number == newest.number and point.value.bits() == newest.value.bits())
 }

@@ -14,7 +14,7 @@ import ./frame { Drawn, build_frame, ends_in_its_column, first_faded }
 import ./rules {
   are_positions, calls_for, covers, draws, has_dropped_no_less, has_lost_line, has_new_line,
   index_at, is_cut_at, is_doubled_from, is_extended, is_forgotten, is_found_in, is_honest,
-  is_in_order, is_input, is_line, is_moved, is_unchanged, joins, outgrows, overlaps,
+  is_in_order, is_input, is_line, is_moved, is_new, is_unchanged, joins, outgrows, overlaps,
   runs_left_to_right, shows, summarizes, touches, traces, x_at,
 }
 import ./series { Series }
@@ -424,7 +424,7 @@ pub fn Chart.next_frame(edit self) -> Frame {
 
   @drawn = Drawn {
     view,
-    newest_number: @series.newest?.number else -1,
+    newest: @series.newest,
     forgotten: frame.forgotten,
     first_segment: frame.segments.first(),
     frame: proof_only(frame),
@@ -533,6 +533,6 @@ spec fn remembers(drawn: Drawn, settings: Settings) -> Bool {
   drawn.view == drawn.frame.view
     and drawn.forgotten == drawn.frame.forgotten
     and identical(drawn.first_segment, drawn.frame.segments.first())
-    and drawn.newest_number == drawn.history.size - 1
+    and identical(drawn.newest, drawn.history.last())
     and shows(drawn.frame, drawn.history, settings.gap_limit, drawn.last_dropped)
 }

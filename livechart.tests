@@ -935,3 +935,53 @@ test "each revision refusal's text gives its own reason" {
     :value_not_finite => "the new value is infinite or not a number"
   }
 }
+
+const long_lines = Settings { ..doubling, column_count: 8, gap_limit: no_gap_limit }
+
+test "a revision changes its point's column, and those of a line that ends at the point" {
+  var chart = chart_of(long_lines, [(0, 1), (10, 2), (40, 3)])
+  _ = chart.next_frame()
+  chart.revise(40, 4.0)
+  expect chart.next_frame().changed == [1, 2, 3, 4]
+  expect chart.next_frame().changed == []
+  chart.add(41, 5.0)
+  _ = chart.next_frame()
+  chart.revise(41, 6.0)
+  expect chart.next_frame().changed == [4]
+}
+
+test "a revision is still repainted if more points come before the next frame" {
+  var chart = chart_of(long_lines, [(0, 1), (10, 2), (40, 3)])
+  _ = chart.next_frame()
+  chart.revise(40, 4.0)
+  chart.add(41, 3.0)
+  chart.add(50, 3.0)
+  expect chart.next_frame().changed == [1, 2, 3, 4, 5]
+}
+
+test "a point that's back at the value that was drawn isn't repainted" {
+  var chart = chart_of(long_lines, [(0, 1), (10, 2), (40, 3)])
+  _ = chart.next_frame()
+  chart.revise(40, each(3.0, 99.0))
+  chart.revise(40, 3.0)
+  expect chart.next_frame().changed == []
+  chart.revise(40, 99.0)
+  chart.revise(40, 3.0)
+  chart.add(50, 0.0)
+  expect chart.next_frame().changed == [4, 5]
+}
+
+test "a revision from 0 to -0 is repainted" {
+  var chart = chart_of(long_lines, [(0, 0)])
+  _ = chart.next_frame()
+  chart.revise(0, -0.0)
+  expect chart.next_frame().changed == [0]
+}
+
+test "a revision beyond a window changes only the columns of the line that leaves for it" {
+  (end_time, changed) = each((35, List.filled_by(3, x => x + 1)), (5, []))
+  var chart = chart_of(long_lines, [(0, 1), (10, 2), (40, 3)])
+  _ = chart.frame_through(4, 10, end_time)
+  chart.revise(40, 4.0)
+  expect chart.next_frame().changed == changed
+}

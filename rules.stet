@@ -228,9 +228,16 @@ pub spec fn runs_left_to_right(segments: [Segment]) -> Bool {
   }
 }
 
-// A segment that ends at a point numbered above newest_drawn touches column x.
-pub spec fn has_new_line(segments: [Segment], x: Int, newest_drawn: Int) -> Bool {
-  any segment in segments { segment.to.number > newest_drawn and touches(segment, x) }
+// The point was added after newest_drawn, or is that point with another value.
+pub spec fn is_new(point: Point, newest_drawn: Point?) -> Bool {
+  newest = newest_drawn else return true
+  point.number > newest.number
+    or (point.number == newest.number and not identical(point.value, newest.value))
+}
+
+// A segment that ends at a new point touches column x.
+pub spec fn has_new_line(segments: [Segment], x: Int, newest_drawn: Point?) -> Bool {
+  any segment in segments { is_new(segment.to, newest_drawn) and touches(segment, x) }
 }
 
 // These are columns of a chart this wide, from left to right and each once.

@@ -39,7 +39,7 @@ spec fn is_untouched(past: Snapshot, shot: Snapshot, x: Int) -> Bool {
   0 <= x < shot.frame.view.column_count
     and 0 <= past_x < past.frame.view.column_count
     and (x < shot.frame.forgotten) == (past_x < past.frame.forgotten)
-    and not has_new_line(shot.frame.segments, x, past.history.size - 1)
+    and not has_new_line(shot.frame.segments, x, past.history.last())
 }
 
 proof fn a_frame_is_repainted_exactly(
@@ -61,7 +61,7 @@ proof fn a_frame_is_repainted_exactly(
     every x in 0..last.view.column_count - frame.scrolled {
       is_unchanged(last, frame, x)
         == not (first_faded(drawn, frame.scrolled, frame.view, series) <= x < frame.forgotten
-          or has_new_line(frame.segments, x, drawn.newest_number))
+          or has_new_line(frame.segments, x, drawn.newest))
     }
   }
 
@@ -91,8 +91,7 @@ proof fn only_new_lines_and_forgetting_change_a_column(past: Snapshot, shot: Sna
 
   claim every x in 0..last.view.column_count - frame.scrolled {
     is_unchanged(last, frame, x)
-      == not (faded <= x < frame.forgotten
-        or has_new_line(frame.segments, x, past.history.size - 1))
+      == not (faded <= x < frame.forgotten or has_new_line(frame.segments, x, past.history.last()))
   } by {
     fading_is_exact(past, shot, faded, x)
     if is_untouched(past, shot, x) and not (faded <= x < frame.forgotten) {
@@ -132,7 +131,7 @@ proof fn nothing_is_gained(past: Snapshot, shot: Snapshot, x: Int) {
   require not has_lost_line(shot.frame, x, past.last_dropped)
   claim is_found_in(past.frame, x + shift(past, shot), shot.frame, x)
 
-  has_no_new_point(shot, x, past.history.size)
+  has_no_new_point(shot, x, past.history.last())
   prove every column in shot.frame.columns {
     if x_at(column.first.time, shot.frame.view) == x { has_column(past.frame, column) }
   } by {
@@ -156,7 +155,7 @@ proof fn nothing_is_lost(past: Snapshot, shot: Snapshot, x: Int) {
 
   claim is_found_in(shot.frame, x, past.frame, past_x)
 
-  has_no_new_point(shot, x, past.history.size)
+  has_no_new_point(shot, x, past.history.last())
   prove every earlier in past.frame.columns {
     if x_at(earlier.first.time, past.frame.view) == past_x { has_column(shot.frame, earlier) }
   } by {
@@ -199,10 +198,10 @@ proof fn segment_is_found(segment: Segment, x: Int, shot: Snapshot, other: Snaps
   prove joins(other.frame.segments, from, to)
 }
 
-proof fn has_no_new_point(shot: Snapshot, x: Int, past_size: Int) {
-  require is_true(shot), not has_new_line(shot.frame.segments, x, past_size - 1)
+proof fn has_no_new_point(shot: Snapshot, x: Int, newest_drawn: Point?) {
+  require is_true(shot), not has_new_line(shot.frame.segments, x, newest_drawn)
   claim every column in shot.frame.columns {
-    if x_at(column.first.time, shot.frame.view) == x { column.last.number < past_size }
+    if x_at(column.first.time, shot.frame.view) == x { not is_new(column.last, newest_drawn) }
   } by {
     last_point_is_reached(column, shot)
   }
@@ -214,11 +213,10 @@ spec fn has_column(frame: Frame, column: Column) -> Bool {
 
 proof fn last_point_is_reached(column: Column, shot: Snapshot) {
   require is_true(shot), has_column(shot.frame, column)
-  claim has_new_line(
-    shot.frame.segments,
-    x_at(column.first.time, shot.frame.view),
-    column.last.number - 1,
-  )
+  claim any segment in shot.frame.segments {
+    identical(segment.to, column.last)
+      and touches(segment, x_at(column.first.time, shot.frame.view))
+  }
 
   to = column.last.number
   low = if column.low.number < to { column.low.number } else { column.first.number }
