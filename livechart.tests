@@ -367,7 +367,7 @@ test "each refusal's text gives its own reason" {
 // These are small, so that points often tie, share a column and land on its edges.
 type Few = Int where 0 <= it <= 3
 type Pause = Int where 0 <= it <= 40
-type Step = soon(Few, Few) | later(Pause, Few) | clock(Pause)
+type Step = soon(Few, Few) | later(Pause, Few) | clock(Pause) | revise(Few)
 
 data Setup {
   extra_columns: Few,
@@ -416,6 +416,15 @@ fn Trial.take_step(edit self, step: Step) {
       clock_time = @time + (offset - 10) * @stride
       @chart.advance_to(clock_time)
       @model.clock_times.push(clock_time)
+      return
+    }
+    :revise(level) => {
+      if @model.revise(@time, F64(level)) {
+        @chart.revise(@time, F64(level))
+      } else {
+        expect @chart.revise(@time, F64(level)) fails :no_point
+      }
+
       return
     }
   }
@@ -984,4 +993,46 @@ test "a revision beyond a window changes only the columns of the line that leave
   _ = chart.frame_through(4, 10, end_time)
   chart.revise(40, 4.0)
   expect chart.next_frame().changed == changed
+}
+
+// Each point is revised after the clock has had a chance to scroll the chart or double its width.
+test "a revised point is the same as one that was added with that value" (
+  setup: Setup,
+  rounds: List<(Few, Few, Pause, Few)>,
+) {
+  var revised = Chart.new(setup.settings()), direct = copy revised, time = -setup.head_start
+  for (pause, first_level, wait, level) in rounds {
+    time += pause
+    revised.add(time, F64(first_level))
+    direct.add(time, F64(level))
+    revised.advance_to(time + wait)
+    direct.advance_to(time + wait)
+    revised.revise(time, F64(level))
+    expect revised.next_frame() == direct.next_frame()
+  }
+}
+
+// Lists each column's place, its breaks and where a line into it starts.
+fn timing_of(frame: Frame) -> List<(Int, Int, Time?)> {
+  frame.columns.map(
+    column => (frame.view.x(column.first.time), column.breaks, column.lead_in?.time)
+  )
+}
+
+test "revising moves nothing in time" (setup: Setup, jump_limit: Pause?, turns: List<Turn>) {
+  settings = Settings { ..setup.settings(), jump_limit: jump_limit else no_jump_limit }
+  var revised = Trial.new(settings, setup.head_start), unrevised = copy revised
+  for turn in turns {
+    revised.take_look(turn.look)
+    unrevised.take_look(turn.look)
+    for step in turn.steps.first_items(3) {
+      revised.take_step(step)
+      if step is not :revise(_) { unrevised.take_step(step) }
+    }
+
+    (frame, other) = (revised.chart.next_frame(), unrevised.chart.next_frame())
+    expect revised.time == unrevised.time
+    expect frame.view == other.view and frame.scrolled == other.scrolled
+    expect frame.forgotten == other.forgotten and timing_of(frame) == timing_of(other)
+  }
 }

@@ -16,6 +16,14 @@ pub fn Model.add(edit self, time: Int, value: F64) {
   @points.push(Point { number: @points.size, time, value })
 }
 
+// Returns false if there's no newest point with this time.
+pub fn Model.revise(edit self, time: Int, value: F64) -> Bool {
+  if @points.last()?.time != time { return false }
+  @points.pop()
+  @add(time, value)
+  true
+}
+
 pub fn Model.is_jump(self, time: Int) -> Bool {
   @latest_time() is some(latest) and time - latest > @settings.jump_limit
 }
