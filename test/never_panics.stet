@@ -57,6 +57,7 @@ pub fn call_with_anything(
   var chart = Chart.new(settings)
   chart.add(number, value) catch _ {}
   chart.advance_to(number) catch _ {}
+  chart.revise(number, value) catch _ {}
   chart.set_window(number, least_width, end_time) catch _ {}
   _ = chart.view().x(number)
 

@@ -10,6 +10,7 @@ const column_width = 4
 const shape = [1.0, 0.0, 3.0, 2.0]
 
 data NotFull {}
+data StaleValue {}
 
 // Adds as many points as the chart has room for at its first width.
 fn fill(edit chart: Chart, start: Int) -> Frame {
@@ -40,6 +41,15 @@ fn look_back(edit chart: Chart) {
   if not is_full(chart.next_frame()) { fail NotFull {} }
 }
 
+// The newest point spikes again and again, and then its column's own high comes back.
+fn revise_often(edit chart: Chart) {
+  time = 2 * column_count * column_width - 1
+  for count in 0..10_000_000 { chart.revise(time, F64(count)) }
+  chart.revise(time, 1.5)
+  frame = chart.next_frame()
+  if frame.changed != [column_count - 1] or frame.value_range() != (0.0, 3.0) { fail StaleValue {} }
+}
+
 fn main() {
   for when_full in WhenFull.all {
     var chart = Chart.new(Settings { column_count, column_width, gap_limit: 1, when_full })
@@ -49,5 +59,6 @@ fn main() {
     second = fill(edit chart, column_count * column_width)
     if not is_full(first) or not is_full(second) { fail NotFull {} }
     look_back(edit chart)
+    revise_often(edit chart)
   }
 }
