@@ -918,6 +918,14 @@ test "a point can be revised after doubling has joined its column to others" {
   expect corners(chart.next_frame().columns[0]) == "0=5 20=1 10=9 22=6"
 }
 
+test "after doubling, the earliest of the tied lows or highs comes back" {
+  points = [(0, 1), (1, 9), (10, 1), (11, 9), (12, each(-50, 50))]
+  var chart = chart_of(doubling, points)
+  chart.advance_to(30)
+  chart.revise(12, 6.0)
+  expect corners(chart.next_frame().columns[0]) == "0=1 0=1 1=9 12=6"
+}
+
 test "the line that leaves a window by the right edge ends at the revised point" {
   var chart = chart_of(four_columns, [(0, 1), (10, 2), (20, 3)])
   chart.set_window(2, 10, 15)
