@@ -12,10 +12,11 @@ part proofs/livechart, proofs/looking, proofs/repainting
 import ./column { max_time }
 import ./frame { Drawn, build_frame, ends_in_its_column, first_faded }
 import ./rules {
-  are_positions, calls_for, covers, draws, has_dropped_no_less, has_lost_line, has_new_line,
-  index_at, is_cut_at, is_doubled_from, is_extended, is_forgotten, is_found_in, is_honest,
-  is_in_order, is_input, is_line, is_moved, is_new, is_unchanged, joins, outgrows, overlaps,
-  runs_left_to_right, shows, summarizes, touches, traces, x_at,
+  are_positions, breaks_ignore_values, calls_for, continues, covers, draws, has_dropped_no_less,
+  has_lost_line, has_new_line, index_at, is_cut_at, is_doubled_from, is_extended, is_forgotten,
+  is_found_in, is_honest, is_in_order, is_input, is_line, is_moved, is_new, is_revised,
+  is_unchanged, joins, outgrows, overlaps, runs_left_to_right, shows, summarizes, touches, traces,
+  x_at,
 }
 import ./series { Series }
 import ./view
@@ -101,11 +102,11 @@ pub type Chart {
   claim has_reason_for_width(@series, @settings, @now else 0)
   claim if @drawn is some(drawn) {
     remembers(drawn, @settings)
-      and drawn.history.is_prefix_of(@series.history)
+      and continues(drawn.history, @series.history)
       and has_dropped_no_less(drawn.last_dropped, @series.last_dropped)
   }
 
-// All the points that the chart has accepted. Only proofs can read it.
+// All the points that the chart has accepted, each with its latest value. Only proofs can read it.
 pub spec fn Chart.history(self) -> [Point] { @series.history }
 
 // What next_frame last returned. Only proofs can read it.
@@ -236,6 +237,20 @@ pub fn Chart.add(edit self, time: Int, value: F64) fails Refusal {
 // Gives a new value to the newest point, which is the last that add accepted, even if it has
 // scrolled away. The time has to be that point's. It keeps its time and its number.
 pub fn Chart.revise(edit self, time: Int, value: F64) fails RevisionRefusal {
+  claim @settings == old @settings and identical(@last_frame(), (old self).last_frame())
+  claim @window == old @window and @now == old @now
+  claim succeeds == ((old self).history().last()?.time == time and value.is_finite())
+  claim if succeeds {
+    is_revised((old self).history(), @history(), value)
+  } else {
+    identical(self, old self)
+  }
+
+  // The reason that it gives is true, and the value is the reason only if no other applies.
+  claim if fails :no_point { @history().size == 0 }
+  claim if fails :not_newest_time { @history().last() is some(point) and point.time != time }
+  claim if fails :value_not_finite { not value.is_finite() and @history().last()?.time == time }
+
   newest = @series.newest else fail :no_point
   if time != newest.time { fail :not_newest_time }
   if not value.is_finite() { fail :value_not_finite }

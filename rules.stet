@@ -1,5 +1,5 @@
 // The terms that the claims are written in. None of this is compiled. A history is the list of all
-// the points that were ever added, which only the proofs keep.
+// the points that were ever added, each with its latest value, which only the proofs keep.
 
 import ./column { Column, Point, Time }
 import ./frame { Frame, Segment }
@@ -18,6 +18,23 @@ pub spec fn is_extended(before: [Point], after: [Point], time: Int, value: F64) 
     and point.time == time
     and identical(point.value, value)
     and identical(after, before + [point])
+}
+
+// The history's last point now has this value, and nothing else differs.
+pub spec fn is_revised(before: [Point], after: [Point], value: F64) -> Bool {
+  before.last() is some(newest)
+    and after.last() is some(point)
+    and point.number == newest.number
+    and point.time == newest.time
+    and identical(point.value, value)
+    and identical(after, before[..before.size - 1] + [point])
+}
+
+// The history starts with the past one's points, though the last of those may have been revised.
+pub spec fn continues(past: [Point], history: [Point]) -> Bool {
+  past.size <= history.size and every n in 0..past.size {
+    history[n].time == past[n].time and (n == past.size - 1 or identical(history[n], past[n]))
+  }
 }
 
 pub spec fn is_input(point: Point, history: [Point]) -> Bool {
@@ -54,6 +71,15 @@ pub spec fn breaks_before(number: Int, history: [Point], gap_limit: Int) -> Int 
 
   if number <= 0 { return 0 }
   breaks_before(number - 1, history, gap_limit) + Int(follows_break(number - 1, history, gap_limit))
+}
+
+pub proof fn breaks_ignore_values(count: Int, a: [Point], b: [Point], gap_limit: Int) {
+  require 0 <= count <= min(a.size, b.size), every n in 0..count { a[n].time == b[n].time }
+  claim every n in 0..count + 1 {
+    breaks_before(n, a, gap_limit) == breaks_before(n, b, gap_limit)
+  }
+
+  if count > 0 { breaks_ignore_values(count - 1, a, b, gap_limit) }
 }
 
 // The column's four points are inputs, and its low and high are the earliest of the lowest and of

@@ -4,8 +4,8 @@ part proofs/series
 
 import ./column { Column, GapLimit, Point, Time, Value }
 import ./rules {
-  has_dropped_no_less, has_same_ends, index_at, is_cut_at, is_extended, is_in_order, summarizes,
-  x_at,
+  breaks_ignore_values, has_dropped_no_less, has_same_ends, index_at, is_cut_at, is_extended,
+  is_in_order, is_input, is_revised, summarizes, x_at,
 }
 import ./view { View, Width, column_end, column_index }
 
@@ -39,6 +39,7 @@ pub type Series {
     last.last.number == @history.size - 1
       and @last_column_end == (index_at(last.last.time, @width) + 1) * @width
   }
+  claim if @columns.items().last() is some(last) { is_displaced(@displaced, last, @history) }
 
 // The points numbered below this are those whose columns have been dropped.
 pub spec fn Series.dropped_count(self) -> Int {
@@ -96,13 +97,28 @@ pub fn Series.add(edit self, time: Time, value: Value) -> Bool {
 
 // Gives the newest point another value, if there is one.
 pub fn Series.revise(edit self, value: Value) {
+  claim if old @newest is not none { is_revised(old @history, @history, value) }
+  claim @dropped_count() == (old self).dropped_count()
+
   newest = @newest else return
+  spec past = @history
   point = Point { ..newest, value }
   @newest = point
   @history = proof_only(@history[..point.number] + [point])
 
+  proof breaks_ignore_values(past.size, past, @history, @gap_limit)
+  prove every column in @columns.items() {
+    if column.last.number < point.number { summarizes(column, @history, @gap_limit) }
+  }
+
+  prove every at in 0..@columns.size - 1 { @columns.items()[at].last.number < point.number }
+
   // If the point's column has been dropped, then so have all the others.
-  if edit @columns.last() is some(last) { last.replace_last(point, edit @displaced) }
+  if edit @columns.last() is some(last) {
+    last.replace_last(point, edit @displaced)
+    prove summarizes(last, @history, @gap_limit)
+    prove is_displaced(@displaced, last, @history)
+  }
 }
 
 pub fn Series.drop_columns_before(edit self, index: Int) {
@@ -127,10 +143,14 @@ pub fn Series.double_width(edit self) {
   if @columns.last() is some(last) {
     // The last column is joined on its own, since that can change what the newest point displaced.
     var joined = @joined_columns(0, @columns.size - 1, width)
+    proof a_column_is_never_split(last.first.time, last.last.time, @width, width)
     if edit joined.last() is some(before)
         and column_index(before.last.time, width) == column_index(last.first.time, width) {
+      spec left = before
       @displaced = before.displaced_by(last, @displaced)
       before.absorb(last)
+      proof absorbing_summarizes(left, last, before, @history, @gap_limit)
+      prove is_displaced(@displaced, before, @history)
     } else {
       joined.push(last)
     }

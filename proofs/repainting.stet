@@ -19,11 +19,12 @@ spec fn is_true(shot: Snapshot) -> Bool {
   shows(shot.frame, shot.history, shot.gap_limit, shot.last_dropped)
 }
 
-// Both are true, at the same width, and the second has all the points of the first.
+// Both are true, at the same width, and the second has all the points of the first, whose newest
+// it may have revised.
 spec fn are_comparable(past: Snapshot, shot: Snapshot) -> Bool {
   is_true(past)
     and is_true(shot)
-    and past.history.is_prefix_of(shot.history)
+    and continues(past.history, shot.history)
     and past.gap_limit == shot.gap_limit
     and past.frame.view.column_width == shot.frame.view.column_width
 }
@@ -51,7 +52,7 @@ proof fn a_frame_is_repainted_exactly(
   spec last = drawn.frame
 
   require remembers(drawn, settings), series.gap_limit == settings.gap_limit
-  require drawn.history.is_prefix_of(series.history),
+  require continues(drawn.history, series.history),
     has_dropped_no_less(drawn.last_dropped, series.last_dropped)
   require shows(frame, series.history, series.gap_limit, series.last_dropped)
 
@@ -176,7 +177,7 @@ proof fn nothing_is_lost(past: Snapshot, shot: Snapshot, x: Int) {
 proof fn segment_is_found(segment: Segment, x: Int, shot: Snapshot, other: Snapshot) {
   require are_comparable(shot, other) or are_comparable(other, shot)
   require (any same in shot.frame.segments { identical(same, segment) }), touches(segment, x)
-  require segment.to.number < other.history.size,
+  require is_input(segment.to, other.history),
     not is_forgotten(segment.to_x, shot.frame.view, other.last_dropped)
   require 0 <= x + shift(other, shot) < other.frame.view.column_count
   require every column in shot.frame.columns {
@@ -226,11 +227,10 @@ proof fn last_point_is_reached(column: Column, shot: Snapshot) {
   prove joins(shot.frame.segments, from, to)
 }
 
-// The column starts as the earlier one did, and is the same unless it has gained a point.
-spec fn grew_from(earlier: Column, column: Column, past_size: Int) -> Bool {
-  identical(column.first, earlier.first)
-    and identical(column.lead_in, earlier.lead_in)
-    and (column.last.number >= past_size or identical(column, earlier))
+// The column starts as the earlier one did, and is the same unless its last point is new.
+spec fn grew_from(earlier: Column, column: Column, past: [Point]) -> Bool {
+  column.first.time == earlier.first.time
+    and (is_new(column.last, past.last()) or identical(column, earlier))
 }
 
 // The column's time is in the frame's view, and isn't forgotten there.
@@ -242,7 +242,7 @@ proof fn column_was_there(column: Column, past: Snapshot, shot: Snapshot) {
   require are_comparable(past, shot),
     has_column(shot.frame, column),
     has_place_for(past.frame, column)
-  require column.last.number < past.history.size
+  require not is_new(column.last, past.history.last())
   claim has_column(past.frame, column)
 
   width = shot.frame.view.column_width
@@ -251,7 +251,7 @@ proof fn column_was_there(column: Column, past: Snapshot, shot: Snapshot) {
   prove identical(past.history[column.first.number], column.first)
   prove every earlier in past.frame.columns {
     if covers(earlier, past.history[column.first.number], past.frame.view) {
-      grew_from(earlier, column, past.history.size)
+      grew_from(earlier, column, past.history)
     }
   } by {
     a_slot_only_grows(earlier, past.history, column, shot.history, width, shot.gap_limit)
@@ -262,15 +262,15 @@ proof fn column_is_still_there(earlier: Column, past: Snapshot, shot: Snapshot) 
   require are_comparable(past, shot),
     has_column(past.frame, earlier),
     has_place_for(shot.frame, earlier)
-  claim any column in shot.frame.columns { grew_from(earlier, column, past.history.size) }
+  claim any column in shot.frame.columns { grew_from(earlier, column, past.history) }
 
   width = shot.frame.view.column_width
   columns_fill_their_slots(past)
   columns_fill_their_slots(shot)
-  prove identical(shot.history[earlier.first.number], earlier.first)
+  prove shot.history[earlier.first.number].time == earlier.first.time
   prove every column in shot.frame.columns {
     if covers(column, shot.history[earlier.first.number], shot.frame.view) {
-      grew_from(earlier, column, past.history.size)
+      grew_from(earlier, column, past.history)
     }
   } by {
     a_slot_only_grows(earlier, past.history, column, shot.history, width, shot.gap_limit)
@@ -316,7 +316,9 @@ proof fn a_slot_only_grows(
 ) {
   require summarizes(earlier, past, gap_limit), fills_slot(earlier, past, width)
   require summarizes(column, history, gap_limit), fills_slot(column, history, width)
-  require past.is_prefix_of(history),
+  require continues(past, history),
     index_at(earlier.first.time, width) == index_at(column.first.time, width)
-  claim grew_from(earlier, column, past.size)
+  claim grew_from(earlier, column, past)
+
+  breaks_ignore_values(past.size, past, history, gap_limit)
 }

@@ -66,3 +66,31 @@ proof fn a_split_of_columns_splits_their_points(series: Series, at: Int, x: Int,
     prove every i in 0..columns.size { columns[0].first.number <= columns[i].first.number }
   }
 }
+
+// If the column's last point is its low or its high, then displaced is what that would be without
+// it. A column of one point has none.
+spec fn is_displaced(displaced: Point?, column: Column, history: [Point]) -> Bool {
+  (start, end) = (column.first.number, column.last.number)
+  if start == end { return displaced is none }
+  (column.low.number < end or (displaced is some(low) and is_lowest(low, start, end, history)))
+    and (column.high.number < end
+      or (displaced is some(high) and is_highest(high, start, end, history)))
+}
+
+// The point is the earliest of the lowest from start up to end.
+spec fn is_lowest(point: Point, start: Int, end: Int, history: [Point]) -> Bool {
+  is_input(point, history)
+    and 0 <= start <= point.number < end <= history.size
+    and every n in start..end {
+      point.value <= history[n].value and (n >= point.number or point.value < history[n].value)
+    }
+}
+
+// The point is the earliest of the highest from start up to end.
+spec fn is_highest(point: Point, start: Int, end: Int, history: [Point]) -> Bool {
+  is_input(point, history)
+    and 0 <= start <= point.number < end <= history.size
+    and every n in start..end {
+      history[n].value <= point.value and (n >= point.number or history[n].value < point.value)
+    }
+}
