@@ -1,6 +1,6 @@
 part of series
 
-proof fn widening_divides_the_index(time: Int, width: Int, factor: Int) {
+pub proof fn widening_divides_the_index(time: Int, width: Int, factor: Int) {
   require width > 0, factor > 0
   claim index_at(time, factor * width) == index_at(time, width).floor_div(factor)
 
