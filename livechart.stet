@@ -13,10 +13,10 @@ import ./column { max_time }
 import ./frame { Drawn, build_frame, ends_in_its_column, first_faded }
 import ./rules {
   are_positions, breaks_ignore_values, calls_for, continues, covers, draws, has_dropped_no_less,
-  has_lost_line, has_new_line, index_at, is_crossing, is_cut_at, is_doubled_from, is_extended,
-  is_forgotten, is_found_in, is_honest, is_in_order, is_input, is_line, is_moved, is_new,
-  is_revised, is_unchanged, joins, outgrows, overlaps, runs_left_to_right, shows, summarizes,
-  touches, traces, x_at,
+  has_lost_line, has_new_line, index_at, is_cut_at, is_doubled_from, is_extended, is_forgotten,
+  is_found_in, is_honest, is_in_order, is_input, is_line, is_moved, is_new, is_revised,
+  is_unchanged, joins, outgrows, overlaps, runs_left_to_right, shows, summarizes, touches, traces,
+  x_at,
 }
 import ./series { Series, widening_divides_the_index }
 import ./view

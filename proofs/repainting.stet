@@ -187,8 +187,6 @@ proof fn segment_is_found(segment: Segment, x: Int, shot: Snapshot, other: Snaps
   claim any moved in other.frame.segments { is_moved(segment, moved, shift(other, shot)) }
 
   (frame, from, to) = (shot.frame, segment.from.number, segment.to.number)
-  prove is_honest(segment, frame.view, shot.history, shot.gap_limit)
-  prove identical(other.history[from], segment.from) and identical(other.history[to], segment.to)
   if segment.from_x == segment.to_x {
     ends_in_its_column(
       segment, frame.columns, frame.forgotten, frame.view, shot.history, shot.gap_limit,

@@ -165,13 +165,6 @@ proof fn timing_decides_the_breaks(shot: Snapshot, other: Snapshot) {
       )
     }
   }
-
-  prove every segment in shot.frame.segments {
-    segment.from_x == segment.to_x
-      or is_crossing(
-        segment.to.number, other.frame.view, other.history, other.gap_limit, other.last_dropped,
-      )
-  }
 }
 
 proof fn timing_decides_a_slot(
@@ -189,5 +182,6 @@ proof fn timing_decides_a_slot(
   require index_at(column.first.time, width) == index_at(same.first.time, width)
   claim is_same_run(same, column)
 
+  // Both columns hold the points of one slot, and a break depends only on two points' times.
   breaks_ignore_values(history.size, history, other, gap_limit)
 }
