@@ -26,3 +26,13 @@ fn advancing_ignores_looking(edit a: Chart, edit b: Chart, time: Int) -> Bool {
   b.advance_to(time) catch refusal { b_refusal = refusal }
   a_refusal == b_refusal
 }
+
+fn revising_ignores_looking(edit a: Chart, edit b: Chart, time: Int, value: F64) -> Bool {
+  proved require keeps_the_same(a, b)
+  claim result and keeps_the_same(a, b)
+
+  var a_refusal: RevisionRefusal? = none, b_refusal: RevisionRefusal? = none
+  a.revise(time, value) catch refusal { a_refusal = refusal }
+  b.revise(time, value) catch refusal { b_refusal = refusal }
+  a_refusal == b_refusal
+}
