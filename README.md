@@ -1,6 +1,6 @@
 # livechart
 
-Reduces an endless series to the first, last, lowest and highest point in each chart column, so that spikes and gaps survive at any length. You add timestamped values, and each frame gives you line segments to draw and the columns that changed. Memory and the cost of a frame depend only on the number of columns. To resize, zoom, pause or look back, use a [window](#windows).
+Reduces an endless series to the first, last, lowest and highest point in each chart column, so that spikes and gaps survive at any length. You add timestamped values, and each frame gives you line segments to draw and the columns that changed. Memory and the cost of a frame depend only on the number of columns. To resize, zoom, pause or look back, use a [window](#windows). To plot a value that's still changing, [revise](#revising-the-newest-point) it.
 
 Add it to a program with `stet add PATH/TO/THIS/FOLDER charts/livechart`, and then:
 
@@ -48,6 +48,7 @@ A setting that's out of range panics, so check one from outside with `ColumnCoun
 | Call | What it does |
 |-|-|
 | `chart.add(time, value)` | Adds a point. It fails with a `Refusal` if the time is out of range, before the last point's or beyond the jump limit, or the value is NaN or infinite. It also fails once the chart has taken 2^63 points, which is 292 years at a billion a second. |
+| `chart.revise(time, value)` | Gives the [newest point](#revising-the-newest-point) a new value. It fails with a `RevisionRefusal`, and changes nothing, if the chart has no point (`:no_point`) or the time isn't the newest point's (`:not_newest_time`), or else if the value is NaN or infinite (`:value_not_finite`). |
 | `chart.advance_to(time)` | Moves the chart on while the source is quiet. Call it with your clock before each frame. Points from before that time are still accepted. It fails only if the time is out of range. |
 | `chart.set_window(column_count, least_width, end_time)` | Sets or replaces the [window](#windows). Leave out `end_time` for a live one. It fails with a `WindowRefusal`, and changes nothing, if one of the three is out of range. |
 | `chart.remove_window()` | Goes back to the chart's own view. |
@@ -61,6 +62,34 @@ A setting that's out of range panics, so check one from outside with `ColumnCoun
 | `frame.value_range()` | The lowest and highest value in the columns shown, if they have any points. A line that passes an edge, or comes from a forgotten column, may be outside that range. |
 
 [bench/main.stet](bench/main.stet) runs 100 million points through 800 columns, which take under 1 MB. It took about 6 ns a point, or 30 ns if each starts a new column, and 50 µs a frame. At the limit of 65,536 columns, a full chart and two of its frames took about 80 MB, measured as the peak of [test/widest.stet](test/widest.stet).
+
+## Revising the newest point
+To show a count that's still growing, add it once and then revise it. The point keeps its time and its number, and its old values leave no trace.
+
+```stet
+import charts/livechart { Chart, Settings }
+
+fn main() {
+  // Orders per minute, for the last hour. Minute 0 had 40, and minute 1 has just begun.
+  settings = Settings { column_count: 60, column_width: 1, gap_limit: 1, when_full: :scroll }
+  var chart = Chart.new(settings)
+  chart.add(0, 40.0)
+  chart.add(1, 0.0)
+  _ = chart.next_frame()
+
+  for orders in 1..=45 { chart.revise(1, F64(orders)) }
+
+  frame = chart.next_frame()
+  if frame.value_range() is some((low, high)) { Console.print("values from {low} to {high}") }
+  Console.print("repaint {frame.changed}")
+}
+```
+```text
+values from 40 to 45
+repaint [58, 59]
+```
+
+The newest point is the last that `add` accepted, even if others have the same time. You can revise it as often as you like until another is accepted, with any window and however far the clock has moved on. If it has scrolled away it stays forgotten, but the next line starts from its new value. A revision takes the same time on a chart of any size.
 
 ## Windows
 Keep one long, fine chart, and look at it through a window that you change as often as you like. While there is one, `view()` and the frames are the window's. Looking never changes what the chart accepts or keeps.
@@ -123,14 +152,16 @@ A chart can't tell a wrong time from a long silence, so this leaves some things 
 
 ## What's proved
 These hold for any settings, any windows and any series of calls.
-- Every point in a frame is one that was added, and the columns and segments are in time order.
+- Every point in a frame is one that was added, with the value that it was last given, and the columns and segments are in time order.
 - Every point in view has its column in the frame, unless that's forgotten, with that column's true first, last, lowest and highest point and its true count of breaks. A segment reaches each of the four. With no window, a chart that doubles has every point in view, and one that scrolls ends at the latest time. Until it's given a time, either shows time 0.
 - A chart's own width changes only by doubling, and only when it has to: the time from the first point to the latest time wouldn't fit at half of it. With no window, a chart that doubles starts at its first point.
 - A chart that doubled has the same columns as one that started at that width, and the same view through the same window, or none.
 - A window's count, width and place are as the table above says. If a live one has doubled its width, it wouldn't reach the latest time at half of it.
 - `forgotten` counts just the columns that have, in them or to their right, a point that has passed the chart's own left edge.
 - A window's column that isn't forgotten has the same points, breaks and lines as in any other chart of those points and that gap limit, which shows it at that width and hasn't forgotten it.
-- Looking changes nothing. Setting or removing a window changes only the window, and taking a frame changes only what the next is compared with. `add` and `advance_to` give the same answer, and keep the same points, whatever those two are.
+- Looking changes nothing. Setting or removing a window changes only the window, and taking a frame changes only what the next is compared with. `add`, `revise` and `advance_to` give the same answer, and keep the same points, whatever those two are.
+- A revision is accepted just if it has the newest point's time and a finite value. It changes that point's value and no other point, so all that's said here of frames holds with the new value in place of the old.
+- Revising moves nothing in time. A chart that was revised and one that wasn't give the same answers to `add` and `advance_to` from then on. Their frames have the same view, the same forgotten columns, the same count of breaks in each column, and lines between the same points from one column to another.
 - No segment goes from one column to another across a silence that's longer than the gap limit. Each starts where the last one ended, unless there's a break between them.
 - The segments are exactly these, once each: from a column's lead-in to its first point, from each of its kept points to the next, a dot for a column that has one point and no lead-in, and the line that leaves by the right edge or crosses the whole window. No unbroken line that touches the view is left out from one column to another, unless it ends in a forgotten one, and then it always is.
 - Repainting the changed columns gives the whole picture: at every other x, the last frame moved left by `scrolled` has the same column and the same segments as the new one, and is forgotten in both or in neither. No column is listed for nothing, except that all are in the first frame, when the count or width differs, and when the view has moved back, or by its whole count or more.
@@ -139,15 +170,15 @@ These hold for any settings, any windows and any series of calls.
 - `value_range` is the lowest of the columns' lows and the highest of their highs, and is none only if there are no columns.
 - A frame, and the chart between calls, has at most the chart's `column_count` columns, and a frame has no more than its window's. Whatever the settings, a frame has at most 65,536 columns, as many in `changed`, and four times as many segments.
 - Once a chart has a time, no point moves it on by more than the jump limit. A point is refused as a jump only if it's more than the limit after the latest time, and no other reason applies.
-- A call is refused only for the reasons above, with a `Refusal` or a `WindowRefusal` that's true of it, and then it changes nothing.
+- A call is refused only for the reasons above, with a `Refusal`, a `RevisionRefusal` or a `WindowRefusal` that's true of it, and then it changes nothing.
 - No call panics or loops forever, so a program that says `must not panic` or `must terminate` can use the package. [test/never_panics.stet](test/never_panics.stet) is one, and makes every call with unchecked numbers.
 
 ## What's only tested
-- The text of each `Refusal` and `WindowRefusal`, and which reason a window gets if several apply.
+- The text of each `Refusal`, `RevisionRefusal` and `WindowRefusal`, and which reason a window gets if several apply.
 - That `ColumnCount.of` accepts 2 and 65,536, and that it and `Settings` refuse the counts just outside those.
 - That the limit on times, and on a window's least width, is 4 × 10^18, that `no_gap_limit` never breaks the line, and that a jump limit that's left out refuses nothing. The proofs take those constants as they find them.
 - That a separate project which says `must not panic` and `must terminate` passes its own proofs. [test/import.sh](test/import.sh) builds one.
 
-The tests also compare charts of 2 to 1000 columns with a plain one that keeps every point, with no window and through changing ones. Speed and memory are only measured.
+The tests also compare charts of 2 to 1000 columns with a plain one that keeps every point, with revisions, and with no window and through changing ones. Speed and memory are only measured.
 
 The proofs bound the size of a frame, but don't cover a machine that's too short of memory even for that. A setting's range is checked in your own code, where you build the `Settings`.
