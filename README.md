@@ -148,37 +148,55 @@ A chart can't tell a wrong time from a long silence, so this leaves some things 
 - **If you set a limit, you must call `advance_to`,** or one silence that's longer than the limit shuts out all that follows.
 - A wrong first time still spoils a chart, since one that has no time yet believes its first.
 - So does a wrong clock, since `advance_to` is always believed.
+- The limit only looks ahead. A first point far in the past is accepted even after `advance_to`, and on a chart that doubles it squeezes the rest into one column.
 - A wrong time within the limit is accepted, and then points are refused as out of order until they catch up with it.
 
 ## What's proved
 These hold for any settings, any windows and any series of calls.
-- Every point in a frame is one that was added, with the value that it was last given, and the columns and segments are in time order.
-- Every point in view has its column in the frame, unless that's forgotten, with that column's true first, last, lowest and highest point and its true count of breaks. A segment reaches each of the four. With no window, a chart that doubles has every point in view, and one that scrolls ends at the latest time. Until it's given a time, either shows time 0.
-- A chart's own width changes only by doubling, and only when it has to: the time from the first point to the latest time wouldn't fit at half of it. With no window, a chart that doubles starts at its first point.
-- A chart that doubled has the same columns as one that started at that width, and the same view through the same window, or none.
-- A window's count, width and place are as the table above says. If a live one has doubled its width, it wouldn't reach the latest time at half of it.
-- `forgotten` counts just the columns that have, in them or to their right, a point that has passed the chart's own left edge.
-- A window's column that isn't forgotten has the same points, breaks and lines as in any other chart of those points and that gap limit, which shows it at that width and hasn't forgotten it.
-- Looking changes nothing. Setting or removing a window changes only the window, and taking a frame changes only what the next is compared with. `add`, `revise` and `advance_to` give the same answer, and keep the same points, whatever those two are.
-- A revision is accepted just if it has the newest point's time and a finite value. It changes that point's value and no other point, so all that's said here of frames holds with the new value in place of the old.
-- Revising moves nothing in time. A chart that was revised and one that wasn't give the same answers to `add` and `advance_to` from then on. Their frames have the same view, the same forgotten columns, the same count of breaks in each column, and lines between the same points from one column to another.
-- No segment goes from one column to another across a silence that's longer than the gap limit. Each starts where the last one ended, unless there's a break between them.
-- The segments are exactly these, once each: from a column's lead-in to its first point, from each of its kept points to the next, a dot for a column that has one point and no lead-in, and the line that leaves by the right edge or crosses the whole window. No unbroken line that touches the view is left out from one column to another, unless it ends in a forgotten one, and then it always is.
-- Repainting the changed columns gives the whole picture: at every other x, the last frame moved left by `scrolled` has the same column and the same segments as the new one, and is forgotten in both or in neither. No column is listed for nothing, except that all are in the first frame, when the count or width differs, and when the view has moved back, or by its whole count or more.
+
+**Points**
+- Every point in a frame is one that was added, with the value that it was last given. Columns and segments are in time order.
+- No spike is lost. Each column in view has its true first, last, lowest and highest point, and its true count of breaks, unless it's [forgotten](#windows). A segment reaches each of the four points.
+
+**Lines**
+- No line goes from one column to another across a silence that's longer than the gap limit. Inside one column the line stays whole, and such a silence is only counted.
+- No other silence breaks the line, even where it passes an edge or crosses the whole window. But a line that ends in a forgotten column is never drawn.
+- Inside a column, segments join its first, last, lowest and highest point in the order that they came. A point that's alone in its column, with no line leading to it, gets a dot. There are no other segments, and none is listed twice.
+
+**The view**
+- With no window, a chart that scrolls ends at the latest time. One that doubles starts at its first point, and has every point in view. Until it's given a time, either shows time 0.
+- A chart's own width changes only by doubling, and only when its first point and the latest time wouldn't both fit otherwise.
+- A chart that doubled has the same columns and view as one that started at that width and was given the same calls.
+
+**Windows**
+- A window's count, width and place are as the table in [Windows](#windows) says.
+- A column is forgotten exactly when a point that has scrolled off the chart falls in it or to its right.
+- Any other column has the same points, breaks and lines as in a chart that started at that width and forgot nothing.
+- Looking changes nothing. Whatever windows you set and frames you take, `add`, `revise` and `advance_to` give the same answers and keep the same points.
+
+**Revising**
+- A revision is accepted exactly when it has the newest point's time and a finite value. It changes that point's value, and no other point.
+- Revising moves nothing in time. It makes no difference to the view, the breaks, the forgotten columns, which columns a line joins, or what `add` and `advance_to` answer later.
+
+**Drawing**
+- Repainting the changed columns gives the whole picture. Every other column is as it was in the last frame, moved left by `scrolled`: it has the same points and segments, and is forgotten in both or in neither.
+- No column is listed as changed for nothing, unless they all are. They all are in the first frame, when the count or width differs, and when the view has moved back, or on by its whole count or more.
 - `x(time)` is that time's column. If that's too far off to count, it's the lowest or the highest Int, on the same side of the chart.
 - `segments_at` gives just the segments that start in, end in or cross its column.
-- `value_range` is the lowest of the columns' lows and the highest of their highs, and is none only if there are no columns.
-- A frame, and the chart between calls, has at most the chart's `column_count` columns, and a frame has no more than its window's. Whatever the settings, a frame has at most 65,536 columns, as many in `changed`, and four times as many segments.
-- Once a chart has a time, no point moves it on by more than the jump limit. A point is refused as a jump only if it's more than the limit after the latest time, and no other reason applies.
-- A call is refused only for the reasons above, with a `Refusal`, a `RevisionRefusal` or a `WindowRefusal` that's true of it, and then it changes nothing.
-- No call panics or loops forever, so a program that says `must not panic` or `must terminate` can use the package. [test/never_panics.stet](test/never_panics.stet) is one, and makes every call with unchecked numbers.
+- `value_range` is the lowest and the highest value in the frame's columns, and is none only if it has none.
+
+**Refusals and limits**
+- A call is refused only for the reasons in [Calls](#calls). The reason that it gives is true, and it changes nothing.
+- Once a chart has a time, no point moves it on by more than the jump limit, and no point within the limit is refused as a jump. That doesn't stop every [wrong time](#wrong-times).
+- A point is refused as a jump only if no other reason applies.
+- Between calls, a chart keeps at most its `column_count` columns. A frame has no more than that, and no more than its window's.
+- Whatever the settings, a frame has at most 65,536 columns, as many in `changed`, and four times as many segments.
+- No call panics or loops forever. That doesn't cover a machine that runs out of memory, or building `Settings` that are [out of range](#settings), which panics in your own code.
 
 ## What's only tested
 - The text of each `Refusal`, `RevisionRefusal` and `WindowRefusal`, and which reason a window gets if several apply.
 - That `ColumnCount.of` accepts 2 and 65,536, and that it and `Settings` refuse the counts just outside those.
 - That the limit on times, and on a window's least width, is 4 × 10^18, that `no_gap_limit` never breaks the line, and that a jump limit that's left out refuses nothing. The proofs take those constants as they find them.
-- That a separate project which says `must not panic` and `must terminate` passes its own proofs. [test/import.sh](test/import.sh) builds one.
+- That a separate project which says `must not panic` and `must terminate` passes its own proofs. [test/import.sh](test/import.sh) builds one from [test/never_panics.stet](test/never_panics.stet), which makes every call with unchecked numbers.
 
 The tests also compare charts of 2 to 1000 columns with a plain one that keeps every point, with revisions, and with no window and through changing ones. Speed and memory are only measured.
-
-The proofs bound the size of a frame, but don't cover a machine that's too short of memory even for that. A setting's range is checked in your own code, where you build the `Settings`.
