@@ -35,3 +35,27 @@ test "both spikes and the gaps show in the demo's plots" {
 
     """
 }
+
+test "a narrower window shows a spike once, and removing it brings the first picture back" {
+  var plot = Plot.new(:scroll, 100)
+  for time in 0..=7190 by 10 {
+    plot.chart.add(time, if time == 7000 { 97.0 } else { 10.0 })
+  }
+
+  plot.repaint()
+  first = copy plot.strips
+  expect plot.top_row() == [70]
+
+  plot.chart.set_window(36, 200)
+  plot.repaint()
+  expect plot.top_row() == [35] and plot.strips.size == 36
+
+  plot.chart.remove_window()
+  plot.repaint()
+  expect plot.strips == first
+}
+
+// Lists the columns whose top row is painted.
+fn Plot.top_row(self) -> List<Int> {
+  List.filled_by(@strips.size, x => x).filter(x => @strips[x][row_count - 1])
+}
