@@ -19,6 +19,8 @@ fn Plot.new(when_full: WhenFull, column_width: Int) -> Plot {
 }
 
 fn Plot.repaint(edit self) {
+  claim @strips.size == @chart.view().column_count
+
   frame = @chart.next_frame()
   @strips.remove_range(0, frame.scrolled)
   @strips.grow_to(frame.view.column_count, blank)

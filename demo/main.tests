@@ -1,4 +1,5 @@
 import system { FakeLog, FakeStdout }
+import ./turns { Sensor, Turn, Window, look_through }
 
 test "both spikes and the gaps show in the demo's plots" {
   set_time_limit(120s)
@@ -58,4 +59,21 @@ test "a narrower window shows a spike once, and removing it brings the first pic
 // Lists the columns whose top row is painted.
 fn Plot.top_row(self) -> List<Int> {
   List.filled_by(@strips.size, x => x).filter(x => @strips[x][row_count - 1])
+}
+
+test "through any windows, the demo's picture is the one that its frame gives afresh" (
+  when_full: WhenFull,
+  turns: List<Turn>,
+) {
+  var plot = Plot.new(when_full, 100), sensor = Sensor { tick: 100, base: 50.0, unit: 16.0 }
+  var window: Window? = none
+  for turn in turns {
+    sensor.take_steps(turn.steps, edit plot.chart)
+    window = sensor.window_after(turn.look, window)
+    look_through(window, edit plot.chart)
+    plot.repaint()
+
+    frame = plot.chart.next_frame()
+    expect plot.strips == List.filled_by(frame.view.column_count, x => paint_strip(frame, x))
+  }
 }
