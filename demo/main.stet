@@ -23,6 +23,7 @@ fn Plot.repaint(edit self) {
 
   frame = @chart.next_frame()
   @strips.remove_range(0, frame.scrolled)
+  @strips.truncate(frame.view.column_count)
   @strips.grow_to(frame.view.column_count, blank)
   for x in frame.changed { @strips[x] = paint_strip(frame, x) }
 }
