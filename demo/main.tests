@@ -1,4 +1,6 @@
 import system { FakeLog, FakeStdout }
+import ./drawing { row_count }
+import ./pixels { columns_in_row, fresh_picture }
 import ./turns { Sensor, Turn, Window, look_through }
 
 test "both spikes and the gaps show in the demo's plots" {
@@ -44,21 +46,16 @@ test "a narrower window shows a spike once, and removing it brings the first pic
   }
 
   plot.repaint()
-  first = copy plot.strips
-  expect plot.top_row() == [70]
+  first = copy plot.picture
+  expect columns_in_row(plot.picture, row_count - 1) == [70]
 
   plot.chart.set_window(36, 200)
   plot.repaint()
-  expect plot.top_row() == [35] and plot.strips.size == 36
+  expect columns_in_row(plot.picture, row_count - 1) == [35] and plot.picture.strips.size == 36
 
   plot.chart.remove_window()
   plot.repaint()
-  expect plot.strips == first
-}
-
-// Lists the columns whose top row is painted.
-fn Plot.top_row(self) -> List<Int> {
-  List.filled_by(@strips.size, x => x).filter(x => @strips[x][row_count - 1])
+  expect plot.picture == first
 }
 
 test "through any windows, the demo's picture is the one that its frame gives afresh" (
@@ -73,7 +70,6 @@ test "through any windows, the demo's picture is the one that its frame gives af
     look_through(window, edit plot.chart)
     plot.repaint()
 
-    frame = plot.chart.next_frame()
-    expect plot.strips == List.filled_by(frame.view.column_count, x => paint_strip(frame, x))
+    expect plot.picture == fresh_picture(plot.chart.next_frame(), scale)
   }
 }

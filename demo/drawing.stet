@@ -1,0 +1,60 @@
+import livechart { Frame }
+
+pub const row_count = 12
+
+// The values at the bottom and the top of a picture.
+pub data Scale { low: F64, high: F64 }
+
+// A picture is kept from frame to frame, as a canvas would be. Each strip is one column of its
+// pixels, from the bottom up.
+pub type Strip = [Bool; row_count]
+pub data Picture { strips: List<Strip> = [], scale: Scale? = none }
+
+const blank: Strip = [false; row_count]
+
+pub fn Picture.paint(edit self, frame: Frame, scale: Scale) {
+  claim @strips.size == frame.view.column_count
+
+  count = frame.view.column_count
+  if @scale == scale {
+    @strips.remove_range(0, frame.scrolled)
+    @strips.truncate(count)
+    @strips.grow_to(count, blank)
+    for x in frame.changed { @strips[x] = paint_strip(frame, x, scale) }
+  } else {
+    @strips = List.filled_by(count, x => paint_strip(frame, x, scale))
+  }
+
+  @scale = scale
+}
+
+// Fills the rows that each segment passes through on its way across column x.
+fn paint_strip(frame: Frame, x: Int, scale: Scale) -> Strip {
+  var strip = blank
+  for segment in frame.segments_at(x) {
+    run = F64(segment.to_x - segment.from_x)
+    middle = F64(x - segment.from_x)
+    rise = segment.to.value - segment.from.value
+    (start, end) = if run == 0.0 {
+      (0.0, 1.0)
+    } else {
+      ((middle - 0.5) / run, (middle + 0.5) / run)
+    }
+
+    entry_row = scale.row_of(segment.from.value + rise * max(start, 0.0))
+    exit_row = scale.row_of(segment.from.value + rise * min(end, 1.0))
+    for row in min(entry_row, exit_row)..=max(entry_row, exit_row) { strip[row] = true }
+  }
+
+  strip
+}
+
+fn Scale.row_of(self, value: F64) -> Int {
+  ((value - @low) / (@high - @low) * F64(row_count)).to_int_clamped(0, row_count - 1)
+}
+
+pub fn Picture.print(self) {
+  for row in reverse 0..row_count {
+    Console.print("|{@strips.map(strip => if strip[row] { "#" } else { " " }).join("")}|")
+  }
+}
