@@ -1,9 +1,31 @@
-import livechart { Frame }
+import livechart { Chart, Frame }
 
 pub const row_count = 12
 
+// A chart for any number of plots.
+pub data Source { chart: Chart }
+
+pub data Window { column_count: Int, least_width: Int, end_time: Int? = none }
+pub data Plot { window: Window? = none, picture: Picture = Picture {} }
+
+pub fn Plot.draw(edit self, edit source: Source) {
+  if @window is some(window) {
+    source.chart.set_window(window.column_count, window.least_width, window.end_time)
+  } else {
+    source.chart.remove_window()
+  }
+
+  frame = source.chart.next_frame()
+  @picture.paint(frame, scale_of(frame))
+}
+
 // The values at the bottom and the top of a picture.
 pub data Scale { low: F64, high: F64 }
+
+fn scale_of(frame: Frame) -> Scale {
+  (low, high) = frame.value_range() else (0.0, 0.0)
+  Scale { low, high }
+}
 
 // A picture is kept from frame to frame, as a canvas would be. Each strip is one column of its
 // pixels, from the bottom up.

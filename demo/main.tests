@@ -1,7 +1,7 @@
 import system { FakeLog, FakeStdout }
-import ./drawing { row_count }
+import ./drawing { Window, row_count }
 import ./pixels { columns_in_row, fresh_picture }
-import ./turns { Sensor, Turn, Window, look_through }
+import ./turns { Sensor, Turn, look_through }
 
 test "both spikes and the gaps show in the demo's plots" {
   set_time_limit(120s)

@@ -1,6 +1,7 @@
 // Generates what happens to a chart between one drawing and the next.
 
 import livechart { Chart }
+import ./drawing { Window }
 
 // These are small, so that points often tie, share a column and land on its edges.
 pub type Few = Int where 0 <= it <= 3
@@ -34,8 +35,6 @@ fn Sensor.add(edit self, pause: Int, level: Level, edit chart: Chart) {
 }
 
 fn Sensor.value_of(self, level: Level) -> F64 { @base + @unit * F64(level) }
-
-pub data Window { column_count: Int, least_width: Int, end_time: Int? = none }
 
 pub fn Sensor.window_after(self, look: Look, before: Window?) -> Window? {
   var window = before else Window { column_count: 6, least_width: @tick }

@@ -1,0 +1,64 @@
+import livechart { Settings }
+import ./pixels { columns_in_row }
+import ./turns { look_through }
+
+const four_columns = Settings {
+  column_count: 4,
+  column_width: 10,
+  gap_limit: 15,
+  when_full: :scroll,
+}
+
+const top = row_count - 1
+
+fn source_of(settings: Settings, points: [(Int, Int)]) -> Source {
+  var chart = Chart.new(settings)
+  for (time, value) in points { chart.add(time, F64(value)) }
+  Source { chart }
+}
+
+fn plot_through(column_count: Int, least_width: Int, end_time: Int? = none) -> Plot {
+  Plot { window: Window { column_count, least_width, end_time } }
+}
+
+// Draws the plot, and returns its frame, which is taken from a copy so as not to disturb the chart.
+fn Plot.drawn_frame(edit self, edit source: Source) -> Frame {
+  var chart = copy source.chart
+  look_through(@window, edit chart)
+  @draw(edit source)
+  chart.next_frame()
+}
+
+test "a paused plot and a live one of the same chart each show a spike in its own place" {
+  points = [(0, 1), (10, 1), (20, 9), (30, 1)]
+  var source = source_of(Settings { ..four_columns, column_count: 8 }, points)
+  var paused = plot_through(4, 10, 39), live = plot_through(4, 10)
+  paused.draw(edit source)
+  expect live.drawn_frame(edit source).changed == []
+  expect columns_in_row(paused.picture, top) == [2] and columns_in_row(live.picture, top) == [2]
+
+  source.chart.add(40, 1.0)
+  for _ in 0..2 {
+    paused.draw(edit source)
+    frame = live.drawn_frame(edit source)
+    expect frame.scrolled == 1 and frame.changed == [3]
+    expect columns_in_row(paused.picture, top) == [2] and columns_in_row(live.picture, top) == [1]
+  }
+}
+
+test "a revision shows in both plots of a chart" {
+  var source = source_of(four_columns, [(0, 1), (5, 9), (10, 2)])
+  var paused = plot_through(4, 10, 15), plain = Plot {}
+  paused.draw(edit source)
+  plain.draw(edit source)
+  expect paused.picture.scale == Scale { low: 1.0, high: 9.0 } and plain.picture == paused.picture
+
+  source.chart.revise(10, 7.0)
+  paused.draw(edit source)
+  expect plain.drawn_frame(edit source).changed == []
+  for plot in [paused, plain] {
+    // The line comes down from 9, so it enters the last column at 8, in row 10, and ends in row 9.
+    expect plot.picture.scale == Scale { low: 1.0, high: 9.0 }
+    expect plot.picture.strips[3] == List.filled_by(row_count, row => row is 9 | 10)
+  }
+}
