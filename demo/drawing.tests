@@ -1,6 +1,6 @@
-import livechart { Settings }
-import ./pixels { columns_in_row }
-import ./turns { look_through }
+import livechart { Settings, WhenFull }
+import ./pixels { columns_in_row, fresh_picture }
+import ./turns { Few, Pause, Sensor, Turn, look_through }
 
 const four_columns = Settings {
   column_count: 4,
@@ -61,4 +61,48 @@ test "a revision shows in both plots of a chart" {
     expect plot.picture.scale == Scale { low: 1.0, high: 9.0 }
     expect plot.picture.strips[3] == List.filled_by(row_count, row => row is 9 | 10)
   }
+}
+
+data Setup { extra_columns: Pause, extra_width: Few, gap_limit: Pause, when_full: WhenFull }
+
+fn Setup.settings(self) -> Settings {
+  column_width = 1 + @extra_width
+  Settings {
+    column_count: 2 + @extra_columns,
+    column_width,
+    gap_limit: @gap_limit * column_width / 2,
+    when_full: @when_full,
+  }
+}
+
+// A plot takes its turn and is drawn. One that's opened starts as a copy of the last to be drawn.
+type Visit = again(Turn) | other(Few, Turn) | open(Few, Turn)
+
+// Has up to four plots share a chart, and checks each picture as it's drawn.
+fn draw_plots(setup: Setup, visits: [Visit], check: fn(Picture, Frame)) {
+  var source = source_of(setup.settings(), []), plots = List.filled(4, Plot {}), at = 0
+  var sensor = Sensor { tick: setup.settings().column_width }
+  for visit in visits {
+    (next, turn) = match visit {
+      :again(turn) => (at, turn)
+      :other(other, turn) | :open(other, turn) => (Int(other), turn)
+    }
+
+    if visit is :open(_, _) { plots[next] = plots[at] }
+    at = next
+    edit plot = plots[at]
+    sensor.take_steps(turn.steps, edit source.chart)
+    plot.window = sensor.window_after(turn.look, plot.window)
+    frame = plot.drawn_frame(edit source)
+    check(plot.picture, frame)
+  }
+}
+
+test "however many plots share a chart, each has the picture that its frame gives afresh" (
+  setup: Setup,
+  visits: List<Visit>,
+) {
+  draw_plots(setup, visits, (picture, frame) => {
+    expect picture == fresh_picture(frame, scale_of(frame))
+  })
 }
