@@ -8,7 +8,7 @@ None.
 2. No spike is lost: each column in view that isn't forgotten has its true first, last, lowest and highest point, and they're all drawn.
 3. A chart that doubled its column width is the same as one that started at that width.
 4. No line crosses an empty column when the silence was longer than my gap limit, and no shorter silence breaks the line, even at a window's edge, unless the line would end in a forgotten column.
-5. If I repaint only the columns that are said to have changed, I get the same picture as if I'd repainted them all, however I change the window or revise.
+5. If I drew the chart's previous frame and repaint only the columns that are said to have changed, I get the same picture as if I'd repainted them all, however I change the window or revise.
 6. The chart never holds more columns than I asked for, however long the series runs.
 7. After a refused point or revision, the chart goes on exactly as if I had never sent it.
 8. With any settings that the package accepts, no call panics or hangs, whatever I give it, however I change the window and however long the chart has run.
@@ -16,7 +16,7 @@ None.
 10. Each column of a window that isn't forgotten has just the points, breaks and lines that it would have in a chart that started at that width and forgot nothing.
 11. Looking changes nothing: my chart accepts, refuses and keeps the same points, whatever windows I've used.
 12. Revising moves nothing in time: the view, the breaks, the forgotten columns and which points are accepted later are the same as if I hadn't revised.
-13. If I draw as the README says, each plot has the same picture as one drawn afresh from its frame, with just as many columns, however I change the windows.
+13. If I draw as the README says, each plot has the same picture as one drawn afresh from its frame, with just as many columns, however I change the windows and however many plots share the chart.
 
 ## Other rules
 - Columns start at multiples of their width, counted from time 0, so two charts of the same width line up. A chart that doubles may therefore start with a partly filled column.

@@ -56,7 +56,7 @@ A setting that's out of range panics, so check one from outside with `ColumnCoun
 | `chart.view()`, `frame.view` | Has the current `column_count` and `column_width`, and `x(time)`, the column that a time falls in. It takes any Int, even a time that `add` would refuse. |
 | `frame.segments` | The whole picture, in time order. Clip it, since the first may come in from a negative x, and the last may leave by a window's right edge. |
 | `frame.columns` | Each column that has points and isn't forgotten: its `first`, `last`, `low` and `high`, and its number of `breaks`, which lets you mark gaps that have become too narrow to see. |
-| `frame.scrolled`, `frame.changed` | Move your last picture left by `scrolled` columns, cut or pad it to `view.column_count`, and then clear and repaint those in `changed`. If you rescale the vertical axis, or didn't draw the last frame, repaint them all. |
+| `frame.scrolled`, `frame.changed` | Move your last picture left by `scrolled` columns, cut or pad it to `view.column_count`, and then clear and repaint those in `changed`. They serve only the plot that drew the chart's previous frame. Any other plot repaints in full, and so does one whose vertical scale has changed. |
 | `frame.forgotten` | How many of a window's columns, from the left, are forgotten. Shade them differently from a silence. It's 0 with no window. |
 | `frame.segments_at(x)` | The segments that it takes to repaint one column. |
 | `frame.value_range()` | The lowest and highest value in the columns shown, if they have any points. A line that passes an edge, or comes from a forgotten column, may be outside that range. |

@@ -28,7 +28,8 @@ pub data Frame {
   segments: List<Segment>,
 
   // To update the last frame's picture, move it left by this many columns, and then repaint those
-  // in changed. It's 0 if none of that picture can be kept.
+  // in changed. It's 0 if none of that picture can be kept. Both fields serve only the plot that
+  // drew the chart's previous frame, and any other plot has to repaint in full.
   scrolled: Int,
 
   // The columns, from left to right, that have come into view or become forgotten, or whose points

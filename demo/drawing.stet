@@ -2,11 +2,13 @@ import livechart { Chart, Frame }
 
 pub const row_count = 12
 
-// A chart for any number of plots.
-pub data Source { chart: Chart }
+// A chart for any number of plots. Count every frame that's taken from it, as draw does.
+pub data Source { chart: Chart, frame_count: Int = 0 }
 
 pub data Window { column_count: Int, least_width: Int, end_time: Int? = none }
-pub data Plot { window: Window? = none, picture: Picture = Picture {} }
+
+// A plot stays with one source. last_frame is the number of the frame that its picture shows.
+pub data Plot { window: Window? = none, picture: Picture = Picture {}, last_frame: Int? = none }
 
 pub fn Plot.draw(edit self, edit source: Source) {
   if @window is some(window) {
@@ -16,7 +18,9 @@ pub fn Plot.draw(edit self, edit source: Source) {
   }
 
   frame = source.chart.next_frame()
-  @picture.paint(frame, scale_of(frame))
+  @picture.paint(frame, scale_of(frame), drew_previous: @last_frame == source.frame_count)
+  source.frame_count += 1
+  @last_frame = source.frame_count
 }
 
 // The values at the bottom and the top of a picture.
@@ -34,11 +38,12 @@ pub data Picture { strips: List<Strip> = [], scale: Scale? = none }
 
 const blank: Strip = [false; row_count]
 
-pub fn Picture.paint(edit self, frame: Frame, scale: Scale) {
+// What has scrolled and changed serves only the picture that shows the chart's previous frame.
+pub fn Picture.paint(edit self, frame: Frame, scale: Scale, drew_previous: Bool) {
   claim @strips.size == frame.view.column_count
 
   count = frame.view.column_count
-  if @scale == scale {
+  if drew_previous and @scale == scale {
     @strips.remove_range(0, frame.scrolled)
     @strips.truncate(count)
     @strips.grow_to(count, blank)

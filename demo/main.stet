@@ -16,7 +16,8 @@ fn Plot.new(when_full: WhenFull, column_width: Int) -> Plot {
 fn Plot.repaint(edit self) {
   claim @picture.strips.size == @chart.view().column_count
 
-  @picture.paint(@chart.next_frame(), scale)
+  // This plot draws all of its chart's frames. For plots that share a chart, use drawing.Plot.
+  @picture.paint(@chart.next_frame(), scale, drew_previous: true)
 }
 
 fn Plot.print(self, title: Str) {
