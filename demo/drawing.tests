@@ -1,5 +1,5 @@
 import livechart { Settings, WhenFull }
-import ./pixels { columns_in_row, fresh_picture }
+import ./pixels { columns_in_row, fresh_picture, painted }
 import ./turns { Few, Pause, Sensor, Turn, look_through }
 
 const four_columns = Settings {
@@ -61,6 +61,31 @@ test "a revision shows in both plots of a chart" {
     expect plot.picture.scale == Scale { low: 1.0, high: 9.0 }
     expect plot.picture.strips[3] == List.filled_by(row_count, row => row is 9 | 10)
   }
+}
+
+test "zoomed in between two points, or on one of them, a plot is scaled to the ends of its line" {
+  (end_time, range, ends, pixels) = each(
+    (45, none, (-3, 6), "0:[3, 4] 1:[4, 5, 6]"),
+    (95, some((5.0, 5.0)), (-8, 1), "0:[10, 11] 1:[11]"),
+  )
+
+  var source = source_of(Settings { ..four_columns, gap_limit: 100 }, [(0, 1), (90, 5)])
+  var plot = plot_through(2, 10, end_time)
+  frame = plot.drawn_frame(edit source)
+  expect frame.value_range() == range
+  expect frame.segments.map(line => (line.from_x, line.to_x)) == [ends]
+  expect plot.picture.scale == Scale { low: 1.0, high: 5.0 }
+  expect painted(plot.picture) == pixels
+}
+
+test "a flat line is at half height, and a frame with no segments is empty" {
+  var source = source_of(four_columns, [(0, 4), (10, 4)]), plot = Plot {}
+  plot.draw(edit source)
+  expect painted(plot.picture) == "2:[6] 3:[6]"
+
+  source.chart.advance_to(100)
+  plot.draw(edit source)
+  expect painted(plot.picture) == "" and plot.picture.strips.size == 4
 }
 
 data Setup { extra_columns: Pause, extra_width: Few, gap_limit: Pause, when_full: WhenFull }
