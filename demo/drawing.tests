@@ -1,5 +1,5 @@
 import livechart { Settings, WhenFull }
-import ./pixels { columns_in_row, fresh_picture, painted }
+import ./pixels { columns_in_row, expect_line, expect_points, fresh_picture, painted }
 import ./turns { Few, Pause, Sensor, Turn, look_through }
 
 const four_columns = Settings {
@@ -129,5 +129,15 @@ test "however many plots share a chart, each has the picture that its frame give
 ) {
   draw_plots(setup, visits, (picture, frame) => {
     expect picture == fresh_picture(frame, scale_of(frame))
+  })
+}
+
+test "every plot has its points and lines at their true heights" (
+  setup: Setup,
+  visits: List<Visit>,
+) {
+  draw_plots(setup, visits, (picture, frame) => {
+    expect_points(picture, frame)
+    expect_line(picture, frame)
   })
 }
