@@ -59,7 +59,7 @@ A setting that's out of range panics, so check one from outside with `ColumnCoun
 | `frame.scrolled`, `frame.changed` | Move your last picture left by `scrolled` columns, cut or pad it to `view.column_count`, and then clear and repaint those in `changed`. They serve only the plot that drew the chart's previous frame. Any other plot repaints in full, and so does one whose vertical scale has changed. |
 | `frame.forgotten` | How many of a window's columns, from the left, are forgotten. Shade them differently from a silence. It's 0 with no window. |
 | `frame.segments_at(x)` | The segments that it takes to repaint one column. |
-| `frame.value_range()` | The lowest and highest value in the columns shown, if they have any points. A line that passes an edge, or comes from a forgotten column, may be outside that range. |
+| `frame.value_range()` | The lowest and highest value in the columns shown, if they have any points. A line that passes an edge, or comes from a forgotten column, may be outside that range. If there's no range, or its low equals its high, scale to the values at the ends of the segments. If those are all equal too, draw at half height. |
 
 [bench/main.stet](bench/main.stet) runs 100 million points through 800 columns, which take under 1 MB. It took about 6 ns a point, or 30 ns if each starts a new column, and 50 µs a frame. At the limit of 65,536 columns, a full chart and two of its frames took about 80 MB, measured as the peak of [test/widest.stet](test/widest.stet).
 

@@ -120,7 +120,8 @@ pub fn Frame.segments_at(self, x: Int) -> [Segment] {
   rest[..rest.partition_point(segment => segment.from_x <= x)]
 }
 
-// Returns the lowest and the highest value in view, for scaling the vertical axis.
+// Returns the lowest and the highest value in view, for scaling the vertical axis. If there are
+// none or they're equal, scale to the values at the ends of the segments.
 pub fn Frame.value_range(self) -> (F64, F64)? {
   claim (result is none) == (@columns.size == 0)
 

@@ -27,8 +27,11 @@ pub fn Plot.draw(edit self, edit source: Source) {
 pub data Scale { low: F64, high: F64 }
 
 fn scale_of(frame: Frame) -> Scale {
-  (low, high) = frame.value_range() else (0.0, 0.0)
-  Scale { low, high }
+  if frame.value_range() is some((low, high)) and low < high { return Scale { low, high } }
+
+  // With no segments there's no line to draw, so any scale will do.
+  ends = frame.segments.flat_map(line => [F64(line.from.value), F64(line.to.value)])
+  Scale { low: ends.min() else 0.0, high: ends.max() else 0.0 }
 }
 
 // A picture is kept from frame to frame, as a canvas would be. Each strip is one column of its
@@ -77,6 +80,7 @@ fn paint_strip(frame: Frame, x: Int, scale: Scale) -> Strip {
 }
 
 fn Scale.row_of(self, value: F64) -> Int {
+  if @low == @high { return row_count / 2 }
   ((value - @low) / (@high - @low) * F64(row_count)).to_int_clamped(0, row_count - 1)
 }
 
