@@ -88,6 +88,13 @@ test "a flat line is at half height, and a frame with no segments is empty" {
   expect painted(plot.picture) == "" and plot.picture.strips.size == 4
 }
 
+test "a line that runs off the scale leaves the picture, and isn't drawn along its edge" {
+  settings = Settings { ..four_columns, column_count: 8, gap_limit: 100 }
+  var source = source_of(settings, [(0, 1), (10, 2), (70, 900)]), plot = plot_through(6, 10, 55)
+  plot.draw(edit source)
+  expect columns_in_row(plot.picture, top) == [1]
+}
+
 data Setup { extra_columns: Pause, extra_width: Few, gap_limit: Pause, when_full: WhenFull }
 
 fn Setup.settings(self) -> Settings {

@@ -1,6 +1,6 @@
 import system { FakeLog, FakeStdout }
 import ./drawing { Window, row_count }
-import ./pixels { columns_in_row, fresh_picture }
+import ./pixels { columns_in_row, fresh_picture, painted }
 import ./turns { Sensor, Turn, look_through }
 
 test "both spikes and the gaps show in the demo's plots" {
@@ -56,6 +56,14 @@ test "a narrower window shows a spike once, and removing it brings the first pic
   plot.chart.remove_window()
   plot.repaint()
   expect plot.picture == first
+}
+
+test "a reading that's off the demo's scale still shows, at the edge" {
+  (value, pixels) = each((150.0, "71:[11]"), (-50.0, "71:[0]"))
+  var plot = Plot.new(:scroll, 100)
+  plot.chart.add(0, value)
+  plot.repaint()
+  expect painted(plot.picture) == pixels
 }
 
 test "through any windows, the demo's picture is the one that its frame gives afresh" (
