@@ -139,7 +139,7 @@ test "however many plots share a chart, each has the picture that its frame give
   })
 }
 
-test "every plot has its points and lines at their true heights" (
+test "every plot has its points and lines at their true heights, and nothing else" (
   setup: Setup,
   visits: List<Visit>,
 ) {

@@ -55,12 +55,14 @@ pub fn expect_points(picture: Picture, frame: Frame) {
   }
 }
 
-// A pixel is painted if a segment goes through it. One that only grazes it may be rounded away.
+// A pixel is painted if a segment goes through it, and blank if they all miss it. Rounding decides
+// one that's only grazed.
 pub fn expect_line(picture: Picture, frame: Frame) {
-  (low, high) = true_scale(frame) else return
+  (low, high) = true_scale(frame) else (0, 0)
   for x, strip in picture.strips {
     for row in 0..row_count {
-      if frame.segments.any(line => depth_in(line, x, row, low, high) > 0) { expect strip[row] }
+      depth = frame.segments.map(line => depth_in(line, x, row, low, high)).max() else -1
+      if depth != 0 { expect strip[row] == (depth > 0) }
     }
   }
 }
