@@ -71,9 +71,13 @@ fn paint_strip(frame: Frame, x: Int, scale: Scale) -> Strip {
       ((middle - 0.5) / run, (middle + 0.5) / run)
     }
 
-    entry_row = scale.row_of(segment.from.value + rise * max(start, 0.0))
-    exit_row = scale.row_of(segment.from.value + rise * min(end, 1.0))
-    for row in min(entry_row, exit_row)..=max(entry_row, exit_row) { strip[row] = true }
+    entry = segment.from.value + rise * max(start, 0.0)
+    exit = segment.from.value + rise * min(end, 1.0)
+    (low, high) = (min(entry, exit), max(entry, exit))
+
+    // A line is clipped, but its end stays at the edge, so that a fixed scale can't hide a spike.
+    if x < segment.to_x and (high < scale.low or low > scale.high) { continue }
+    for row in scale.row_of(low)..=scale.row_of(high) { strip[row] = true }
   }
 
   strip
