@@ -95,6 +95,23 @@ test "a line that runs off the scale leaves the picture, and isn't drawn along i
   expect columns_in_row(plot.picture, top) == [1]
 }
 
+test "a line reaches from the bottom to the top, however far apart or close its values are" {
+  (from, to) = each((F64.max_value(), -F64.max_value()), (0.0, F64.from_bits(1)), (1.0, 1e-20))
+  var source = source_of(four_columns, []), plot = Plot {}
+  source.chart.add(0, from)
+  source.chart.add(1, to)
+  plot.draw(edit source)
+  expect plot.picture.strips[3] == [true; row_count]
+}
+
+test "a line from a far larger value stops at its point" {
+  var source = source_of(four_columns, [(0, 1 << 60), (10, 2)]), plot = Plot {}
+  source.chart.add(20, 1.0)
+  source.chart.add(40, 0.0)
+  plot.draw(edit source)
+  expect painted(plot.picture) == "0:[9, 10, 11] 1:[6, 7, 8, 9] 3:[0]"
+}
+
 data Setup { extra_columns: Pause, extra_width: Few, gap_limit: Pause, when_full: WhenFull }
 
 fn Setup.settings(self) -> Settings {
