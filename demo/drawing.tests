@@ -1,4 +1,4 @@
-import livechart { Settings, WhenFull }
+import livechart { Settings, Value, WhenFull }
 import ./pixels { columns_in_row, expect_line, expect_points, fresh_picture, painted }
 import ./turns { Few, Pause, Sensor, Turn, look_through }
 
@@ -127,10 +127,16 @@ fn Setup.settings(self) -> Settings {
 // A plot takes its turn and is drawn. One that's opened starts as a copy of the last to be drawn.
 type Visit = again(Turn) | other(Few, Turn) | open(Few, Turn)
 
-// Has up to four plots share a chart, and checks each picture as it's drawn.
-fn draw_plots(setup: Setup, visits: [Visit], check: fn(Picture, Frame)) {
+// Has up to four plots share a chart, and returns each picture that's drawn, with its frame.
+fn draw_plots(
+  setup: Setup,
+  visits: [Visit],
+  base: F64 = 0.0,
+  unit: F64 = 1.0,
+) -> List<(Picture, Frame)> {
   var source = source_of(setup.settings(), []), plots = List.filled(4, Plot {}), at = 0
-  var sensor = Sensor { tick: setup.settings().column_width }
+  var sensor = Sensor { tick: setup.settings().column_width, base, unit }
+  var drawings = List<(Picture, Frame)>()
   for visit in visits {
     (next, turn) = match visit {
       :again(turn) => (at, turn)
@@ -143,25 +149,57 @@ fn draw_plots(setup: Setup, visits: [Visit], check: fn(Picture, Frame)) {
     sensor.take_steps(turn.steps, edit source.chart)
     plot.window = sensor.window_after(turn.look, plot.window)
     frame = plot.drawn_frame(edit source)
-    check(plot.picture, frame)
+    drawings.push((plot.picture, frame))
   }
+
+  drawings
 }
 
 test "however many plots share a chart, each has the picture that its frame gives afresh" (
   setup: Setup,
   visits: List<Visit>,
 ) {
-  draw_plots(setup, visits, (picture, frame) => {
+  for (picture, frame) in draw_plots(setup, visits) {
     expect picture == fresh_picture(frame, scale_of(frame))
-  })
+  }
 }
 
 test "every plot has its points and lines at their true heights, and nothing else" (
   setup: Setup,
   visits: List<Visit>,
 ) {
-  draw_plots(setup, visits, (picture, frame) => {
+  for (picture, frame) in draw_plots(setup, visits) {
     expect_points(picture, frame)
     expect_line(picture, frame)
-  })
+  }
+}
+
+test "a series has the same picture in the largest or smallest units, or far from 0" (
+  setup: Setup,
+  visits: List<Visit>,
+) {
+  plain = draw_plots(setup, visits)
+  for (base, unit) in [(0.0, 1.0.ldexp(1022)), (0.0, F64.from_bits(1)), (1.0.ldexp(52), 1.0)] {
+    for at, (picture, _) in draw_plots(setup, visits, base, unit) {
+      expect picture.strips == plain[at].0.strips
+    }
+  }
+}
+
+test "whatever the values, the lowest is in the bottom row and the highest in the top" (
+  points: List<(Pause, Value)>,
+) {
+  var source = source_of(four_columns, []), plot = Plot {}, time = 0
+  for (pause, value) in points {
+    time += pause / 2
+    source.chart.add(time, value)
+    frame = plot.drawn_frame(edit source)
+    (low, high) = frame.value_range() else panic("the newest point is in view")
+    for column in frame.columns {
+      strip = plot.picture.strips[frame.view.x(column.first.time)]
+      expect strip.has(true)
+      if low < high and column.low.value == low { expect strip[0] }
+      if low < high and column.high.value == high { expect strip[top] }
+    }
+  }
 }
