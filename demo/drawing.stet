@@ -58,35 +58,34 @@ pub fn Picture.paint(edit self, frame: Frame, scale: Scale, drew_previous: Bool)
   @scale = scale
 }
 
-// Fills the rows that each segment passes through on its way across column x.
+// Fills the rows that each segment passes through on its way across column x. Both ends count, so a
+// segment whose ends land on one pixel is a dot.
 fn paint_strip(frame: Frame, x: Int, scale: Scale) -> Strip {
   var strip = blank
-  for segment in frame.segments_at(x) {
-    run = F64(segment.to_x - segment.from_x)
-    middle = F64(x - segment.from_x)
-    rise = segment.to.value - segment.from.value
-    (start, end) = if run == 0.0 {
-      (0.0, 1.0)
-    } else {
-      ((middle - 0.5) / run, (middle + 0.5) / run)
-    }
-
-    entry = segment.from.value + rise * max(start, 0.0)
-    exit = segment.from.value + rise * min(end, 1.0)
+  for line in frame.segments_at(x) {
+    (from, to) = (scale.height_of(line.from.value), scale.height_of(line.to.value))
+    (run, middle) = (F64(line.to_x - line.from_x), F64(x - line.from_x))
+    entry = if x == line.from_x { from } else { from + (to - from) * ((middle - 0.5) / run) }
+    exit = if x == line.to_x { to } else { from + (to - from) * ((middle + 0.5) / run) }
     (low, high) = (min(entry, exit), max(entry, exit))
 
     // A line is clipped, but its end stays at the edge, so that a fixed scale can't hide a spike.
-    if x < segment.to_x and (high < scale.low or low > scale.high) { continue }
-    for row in scale.row_of(low)..=scale.row_of(high) { strip[row] = true }
+    if x < line.to_x and (high < 0.0 or low > 1.0) { continue }
+    for row in row_of(low)..=row_of(high) { strip[row] = true }
   }
 
   strip
 }
 
-fn Scale.row_of(self, value: F64) -> Int {
-  if @low == @high { return row_count / 2 }
-  ((value - @low) / (@high - @low) * F64(row_count)).to_int_clamped(0, row_count - 1)
+// Returns 0 at the bottom and 1 at the top. The halving and the clamp keep any value's height, and
+// the difference between two heights, from overflowing.
+fn Scale.height_of(self, value: F64) -> F64 {
+  if @low == @high { return 0.5 }
+  k = if (max(value, @high) - min(value, @low)).is_finite() { 1.0 } else { 0.5 }
+  ((k * value - k * @low) / (k * @high - k * @low)).clamp(-1e300, 1e300)
 }
+
+fn row_of(height: F64) -> Int { (height * F64(row_count)).to_int_clamped(0, row_count - 1) }
 
 pub fn Picture.print(self) {
   for row in reverse 0..row_count {
