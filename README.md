@@ -54,7 +54,7 @@ A setting that's out of range panics, so check one from outside with `ColumnCoun
 | `chart.remove_window()` | Goes back to the chart's own view. |
 | `chart.next_frame()` | Returns a `Frame`. |
 | `chart.view()`, `frame.view` | Has the current `column_count` and `column_width`, and `x(time)`, the column that a time falls in. It takes any Int, even a time that `add` would refuse. |
-| `frame.segments` | The whole picture, in time order. Clip it, since the first may come in from a negative x, and the last may leave by a window's right edge. |
+| `frame.segments` | The whole picture, in time order. Clip it, since the first may come in from a negative x, and the last may leave by a window's right edge. Draw any segment whose ends land on one pixel as a dot. |
 | `frame.columns` | Each column that has points and isn't forgotten: its `first`, `last`, `low` and `high`, and its number of `breaks`, which lets you mark gaps that have become too narrow to see. |
 | `frame.scrolled`, `frame.changed` | Move your last picture left by `scrolled` columns, cut or pad it to `view.column_count`, and then clear and repaint those in `changed`. They serve only the plot that drew the chart's previous frame. Any other plot repaints in full, and so does one whose vertical scale has changed. |
 | `frame.forgotten` | How many of a window's columns, from the left, are forgotten. Shade them differently from a silence. It's 0 with no window. |

@@ -15,7 +15,8 @@ import ./view { View }
 // A straight line between two points, which are in the columns from_x and to_x. from_x is negative
 // if the line comes in from beyond the left edge, and to_x is the column count or more if it leaves
 // by a window's right edge. A point that no line leads to, and that's alone in its column, gets a
-// segment from itself to itself, so that it still shows as a dot.
+// segment from itself to itself, so that it still shows. Draw any segment whose ends land on one
+// pixel as a dot.
 pub data Segment { from: Point, to: Point, from_x: Int, to_x: Int }
 
 pub data Frame {

@@ -88,6 +88,14 @@ test "a flat line is at half height, and a frame with no segments is empty" {
   expect painted(plot.picture) == "" and plot.picture.strips.size == 4
 }
 
+test "a short flat burst after a break is a dot" {
+  var source = source_of(four_columns, [(0, 1), (30, 9), (31, 9)]), plot = Plot {}
+  frame = plot.drawn_frame(edit source)
+  ends = frame.segments.map(line => (line.from.time, line.from_x, line.to.time, line.to_x))
+  expect ends == [(0, 0, 0, 0), (30, 3, 31, 3)]
+  expect painted(plot.picture) == "0:[0] 3:[11]"
+}
+
 test "a line that runs off the scale leaves the picture, and isn't drawn along its edge" {
   settings = Settings { ..four_columns, column_count: 8, gap_limit: 100 }
   var source = source_of(settings, [(0, 1), (10, 2), (70, 900)]), plot = plot_through(6, 10, 55)
