@@ -18,6 +18,7 @@ None.
 12. Revising moves nothing in time: the view, the breaks, the forgotten columns and which points are accepted later are the same as if I hadn't revised.
 13. If I draw as the README says, each plot has the same picture as one drawn afresh from its frame, with just as many columns, however I change the windows and however many plots share the chart.
 14. Drawn that way, every point that a frame's columns keep has its pixel painted.
+15. On a chart that scrolls, a live window's rightmost column is never forgotten if its least width is at most the chart's column count times its width.
 
 ## Other rules
 - Columns start at multiples of their width, counted from time 0, so two charts of the same width line up. A chart that doubles may therefore start with a partly filled column.

@@ -136,6 +136,8 @@ A chart that scrolls forgets the points that pass its own left edge, even while 
 
 Each frame is compared with the last, whatever windows you set in between. If the column count or width differs, or the view has moved back, or on by its whole count or more, every column is changed and `scrolled` is 0.
 
+**Zooming out too far can hide everything,** even the newest point. On a chart that scrolls, a live window's rightmost column is never forgotten if its `least_width` is at most the chart's `column_count` times its `column_width`.
+
 ### How many columns to keep
 Make the chart's `column_width` the finest that you'll want to zoom in to, since a window can't be finer. Then keep the time that you want to look back over, divided by that width. Add the longest pause that you expect, since the chart scrolls on meanwhile. With 65,536 columns, an 800-pixel plot can zoom in about 80 times. A chart that doubles forgets nothing, but its finest width doubles with it, and it may be only half full, so give it twice as many.
 
@@ -171,7 +173,8 @@ These hold for any settings, any windows and any series of calls.
 **Windows**
 - A window's count, width and place are as the table in [Windows](#windows) says.
 - A column is forgotten exactly when a point that has scrolled off the chart falls in it or to its right.
-- Any other column has the same points, breaks and lines as in a chart that started at that width and forgot nothing.
+- A live window's rightmost column is never forgotten if its least width is at most the chart's column count times its width.
+- A column that isn't forgotten has the same points, breaks and lines as in a chart that started at that width and forgot nothing.
 - Looking changes nothing. Whatever windows you set and frames you take, `add`, `revise` and `advance_to` give the same answers and keep the same points.
 
 **Revising**

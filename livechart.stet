@@ -368,6 +368,13 @@ pub fn Chart.next_frame(edit self) -> Frame {
     (x < result.forgotten) == @has_forgotten(x, result.view)
   }
 
+  // A live window's rightmost column isn't forgotten, unless it's wider than the whole chart.
+  claim if @window is some(window)
+      and window.end_time is none
+      and window.least_width <= @settings.column_count * @settings.column_width {
+    result.forgotten < result.view.column_count
+  }
+
   // Whatever the settings and the series, a frame is small enough to fit in memory.
   claim result.columns.size <= 65_536 and result.changed.size <= 65_536
   claim result.segments.size <= 4 * 65_536
@@ -433,6 +440,7 @@ pub fn Chart.next_frame(edit self) -> Frame {
   view = @view()
   frame = build_frame(view, @series, @drawn)
   proof a_frame_has_the_right_columns(self, frame)
+  proof the_latest_column_is_kept(self, view)
   if @drawn is some(drawn) {
     proof a_frame_is_repainted_exactly(drawn, frame, @settings, @series)
   }

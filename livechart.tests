@@ -692,6 +692,16 @@ test "a paused window's columns are forgotten as the chart scrolls past their po
   expect all.segments == [] and all.value_range() is none
 }
 
+test "a live window keeps its rightmost column if that's no wider than the chart" {
+  var chart = chart_of(four_columns, List.filled_by(10, at => (10 * at, 1)))
+  widest = chart.frame_through(4, 40)
+  expect widest.forgotten == 3
+  expect lines(widest) == "70@2-80@3 80@3-90@3"
+
+  too_wide = chart.frame_through(4, 41)
+  expect too_wide.view.column_width == 50 and too_wide.forgotten == 4
+}
+
 test "a line that leaves a forgotten window goes when its end is forgotten" {
   var chart = sample()
   chart.advance_to(90)

@@ -51,6 +51,25 @@ proof fn a_frame_has_the_right_columns(chart: Chart, frame: Frame) {
   slots_ascend(series.columns.items(), series.width, series.columns.size)
 }
 
+// The window's rightmost column has the latest time, and joins no more columns than the chart has.
+proof fn the_latest_column_is_kept(chart: Chart, view: View) {
+  spec (series, settings, now) = (chart.series, chart.settings, chart.now else 0)
+
+  require if chart.window is some(window) { is_view_through(window, view, series, settings, now) }
+
+  claim if chart.window is some(window)
+      and window.end_time is none
+      and window.least_width <= settings.column_count * settings.column_width {
+    not is_forgotten(view.column_count - 1, view, series.last_dropped)
+  }
+
+  if chart.window is some(window) and series.last_dropped is some(time) {
+    factor = index_at(window.least_width - 1, series.width) + 1
+    widening_divides_the_index(now, series.width, factor)
+    widening_divides_the_index(time, series.width, factor)
+  }
+}
+
 // The columns summarize the whole history, from its first point to its last.
 spec fn is_whole(columns: [Column], history: [Point], width: Int, gap_limit: Int) -> Bool {
   is_in_order(history)
