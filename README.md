@@ -147,10 +147,10 @@ Windows don't slow adding. A frame's cost grows with the window's columns and th
 A chart's latest time is the latest that `add` or `advance_to` has accepted. It never goes back, so one wrong time far ahead would scroll the picture away, or squeeze it into one column, for good. Set a `jump_limit`, and `add` refuses a point that's more than that after the latest time, with `:time_jump`. Exactly the limit is accepted. If there's another reason to refuse the point, that one is given.
 
 A chart can't tell a wrong time from a long silence, so this leaves some things open:
-- **If you set a limit, you must call `advance_to`,** or one silence that's longer than the limit shuts out all that follows.
+- **If you set a limit, you must call `advance_to`,** or one silence that's longer than the limit shuts out all that follows. A revision doesn't count toward the limit, so it doesn't end a silence.
 - A wrong first time still spoils a chart, since one that has no time yet believes its first.
 - So does a wrong clock, since `advance_to` is always believed.
-- The limit only looks ahead. A first point far in the past is accepted even after `advance_to`, and on a chart that doubles it squeezes the rest into one column.
+- The limit only looks ahead. A first point far in the past is accepted even after `advance_to`, so that you can set the clock and then load older points. On a chart that doubles, a wrong one squeezes the rest into one column.
 - A wrong time within the limit is accepted, and then points are refused as out of order until they catch up with it.
 
 ## What's proved

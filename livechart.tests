@@ -331,6 +331,19 @@ test "with a jump limit of 0, only the clock moves a chart on" {
   expect chart.add(50, 1.0) succeeds
 }
 
+test "a first point is accepted however far it is behind the clock" {
+  var chart = Chart.new(Settings { ..limited, when_full: :double_width })
+  chart.advance_to(1000)
+  expect chart.add(0, 1.0) succeeds
+  expect chart.view().column_width == 320
+}
+
+test "a revision doesn't count toward the jump limit" {
+  var chart = chart_of(Settings { ..limited, jump_limit: 30 }, [(0, 0)])
+  chart.revise(0, 5.0)
+  expect chart.add(60, 0.0) fails :time_jump
+}
+
 test "a jump is the reason only if there's no other" {
   var chart = Chart.new(Settings { ..limited, jump_limit: 0 })
   chart.advance_to(50)
