@@ -37,7 +37,7 @@ fn scale_of(frame: Frame) -> Scale {
 // A picture is kept from frame to frame, as a canvas would be. Each strip is one column of its
 // pixels, from the bottom up.
 pub type Strip = [Bool; row_count]
-pub data Picture { strips: List<Strip> = [], scale: Scale? = none }
+pub data Picture { strips: List<Strip> = [], scale: Scale? = none, forgotten: Int = 0 }
 
 const blank: Strip = [false; row_count]
 
@@ -56,6 +56,7 @@ pub fn Picture.paint(edit self, frame: Frame, scale: Scale, drew_previous: Bool)
   }
 
   @scale = scale
+  @forgotten = frame.forgotten
 }
 
 // Fills the rows that each segment passes through on its way across column x. Both ends count, so a
@@ -87,8 +88,13 @@ fn Scale.height_of(self, value: F64) -> F64 {
 
 fn row_of(height: F64) -> Int { (height * F64(row_count)).to_int_clamped(0, row_count - 1) }
 
+// Forgotten columns are shaded, to tell them from a silence.
 pub fn Picture.print(self) {
   for row in reverse 0..row_count {
-    Console.print("|{@strips.map(strip => if strip[row] { "#" } else { " " }).join("")}|")
+    pixels = List.filled_by(@strips.size, x => {
+      if @strips[x][row] { "#" } else if x < @forgotten { "." } else { " " }
+    })
+
+    Console.print("|{pixels.join("")}|")
   }
 }

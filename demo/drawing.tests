@@ -1,4 +1,5 @@
 import livechart { Settings, Value, WhenFull }
+import system { FakeStdout }
 import ./pixels { columns_in_row, expect_line, expect_points, fresh_picture, painted }
 import ./turns { Few, Pause, Sensor, Turn, look_through }
 
@@ -94,6 +95,15 @@ test "a short flat burst after a break is a dot" {
   ends = frame.segments.map(line => (line.from.time, line.from_x, line.to.time, line.to_x))
   expect ends == [(0, 0, 0, 0), (30, 3, 31, 3)]
   expect painted(plot.picture) == "0:[0] 3:[11]"
+}
+
+test "forgotten columns are shaded, under any line that comes from them" {
+  (least_width, middle, others) = each((40, "|..##|", "|... |"), (41, "|....|", "|....|"))
+  var source = source_of(four_columns, List.filled_by(10, at => (10 * at, 1)))
+  var plot = plot_through(4, least_width), stdout = FakeStdout.new()
+  plot.draw(edit source)
+  with Console = edit stdout { plot.picture.print() }
+  expect stdout.out.utf8_lossy() == "{others}\n".repeat(5) + "{middle}\n" + "{others}\n".repeat(6)
 }
 
 test "a line that runs off the scale leaves the picture, and isn't drawn along its edge" {
