@@ -29,7 +29,7 @@ fn main() {
 (3, 4) to (3, 4)
 repaint [3]
 ```
-The third segment is a dot, for a point that stands alone after a break. [demo/main.stet](demo/main.stet) is a whole plot that scrolls and repaints only what changed. Build it with `stet build demo/main.stet -o tmp/demo`.
+The third segment is a dot, for a point that stands alone after a break. [Drawing](#drawing) shows how to turn frames into pictures. [demo/main.stet](demo/main.stet) is a whole plot that scrolls and repaints only what changed. Build it with `stet build demo/main.stet -o tmp/demo`.
 
 ## Settings
 Times are Ints in any unit, up to 4 × 10^18 either side of 0, so nanoseconds since 1970 fit.
@@ -54,14 +54,172 @@ A setting that's out of range panics, so check one from outside with `ColumnCoun
 | `chart.remove_window()` | Goes back to the chart's own view. |
 | `chart.next_frame()` | Returns a `Frame`. |
 | `chart.view()`, `frame.view` | Has the current `column_count` and `column_width`, and `x(time)`, the column that a time falls in. It takes any Int, even a time that `add` would refuse. |
-| `frame.segments` | The whole picture, in time order. Clip it, since the first may come in from a negative x, and the last may leave by a window's right edge. Draw any segment whose ends land on one pixel as a dot. |
+| `frame.segments` | The whole picture, in time order. Clip it, since the first may come in from a negative x, and the last may leave by a window's right edge. |
 | `frame.columns` | Each column that has points and isn't forgotten: its `first`, `last`, `low` and `high`, and its number of `breaks`, which lets you mark gaps that have become too narrow to see. |
-| `frame.scrolled`, `frame.changed` | Move your last picture left by `scrolled` columns, cut or pad it to `view.column_count`, and then clear and repaint those in `changed`. They serve only the plot that drew the chart's previous frame. Any other plot repaints in full, and so does one whose vertical scale has changed. |
+| `frame.scrolled`, `frame.changed` | How many columns the picture has moved left since the chart's previous frame, and which columns differ after that. They serve only the plot that drew that frame. See [Drawing](#drawing). |
 | `frame.forgotten` | How many of a window's columns, from the left, are forgotten. Shade them differently from a silence. It's 0 with no window. |
 | `frame.segments_at(x)` | The segments that it takes to repaint one column. |
-| `frame.value_range()` | The lowest and highest value in the columns shown, if they have any points. A line that passes an edge, or comes from a forgotten column, may be outside that range. If there's no range, or its low equals its high, scale to the values at the ends of the segments. If those are all equal too, draw at half height. |
+| `frame.value_range()` | The lowest and highest value in the columns shown, if they have any points. A line that passes an edge, or comes from a forgotten column, may be outside that range. It [isn't always enough](#drawing) for a vertical scale. |
 
 [bench/main.stet](bench/main.stet) runs 100 million points through 800 columns, which take under 1 MB. It took about 6 ns a point, or 30 ns if each starts a new column, and 50 µs a frame. At the limit of 65,536 columns, a full chart and two of its frames took about 80 MB, measured as the peak of [test/widest.stet](test/widest.stet).
+
+## Drawing
+Each plot keeps its own window and its own picture. To draw one:
+1. **Set its window,** or remove the chart's if it has none, and take the next frame.
+2. **Choose the vertical scale.** Use `value_range()`. If that's none, or its low equals its high, scale to the values at the ends of the frame's segments. If those are all equal too, draw at half height. A frame with no segments has no line to draw.
+3. **Give the picture just `view.column_count` columns,** cutting it as well as growing it.
+4. **Repaint in full,** unless this plot drew the chart's previous frame, and at the same scale. Only then may it move its picture left by `scrolled`, and clear and repaint just the columns in `changed`.
+5. **Paint a column from `segments_at(x)`,** clipped to that column and to the scale. Draw any segment whose ends land on one pixel as a dot, since a line of no length may paint nothing. Shade the `forgotten` columns.
+
+In this program, a paused plot and a live one share a chart. All but `main` is [demo/drawing.stet](demo/drawing.stet), which you can copy.
+
+```stet
+import charts/livechart { Chart, Frame, Settings }
+
+pub const row_count = 12
+
+// A chart for any number of plots. Count every frame that's taken from it, as draw does.
+pub data Source { chart: Chart, frame_count: Int = 0 }
+
+pub data Window { column_count: Int, least_width: Int, end_time: Int? = none }
+
+// A plot stays with one source. last_frame is the number of the frame that its picture shows.
+pub data Plot { window: Window? = none, picture: Picture = Picture {}, last_frame: Int? = none }
+
+pub fn Plot.draw(edit self, edit source: Source) {
+  if @window is some(window) {
+    source.chart.set_window(window.column_count, window.least_width, window.end_time)
+  } else {
+    source.chart.remove_window()
+  }
+
+  frame = source.chart.next_frame()
+  @picture.paint(frame, scale_of(frame), drew_previous: @last_frame == source.frame_count)
+  source.frame_count += 1
+  @last_frame = source.frame_count
+}
+
+// The values at the bottom and the top of a picture.
+pub data Scale { low: F64, high: F64 }
+
+fn scale_of(frame: Frame) -> Scale {
+  if frame.value_range() is some((low, high)) and low < high { return Scale { low, high } }
+
+  // With no segments there's no line to draw, so any scale will do.
+  ends = frame.segments.flat_map(line => [F64(line.from.value), F64(line.to.value)])
+  Scale { low: ends.min() else 0.0, high: ends.max() else 0.0 }
+}
+
+// A picture is kept from frame to frame, as a canvas would be. Each strip is one column of its
+// pixels, from the bottom up.
+pub type Strip = [Bool; row_count]
+pub data Picture { strips: List<Strip> = [], scale: Scale? = none, forgotten: Int = 0 }
+
+const blank: Strip = [false; row_count]
+
+// What has scrolled and changed serves only the picture that shows the chart's previous frame.
+pub fn Picture.paint(edit self, frame: Frame, scale: Scale, drew_previous: Bool) {
+  claim @strips.size == frame.view.column_count
+
+  count = frame.view.column_count
+  if drew_previous and @scale == scale {
+    @strips.remove_range(0, frame.scrolled)
+    @strips.truncate(count)
+    @strips.grow_to(count, blank)
+    for x in frame.changed { @strips[x] = paint_strip(frame, x, scale) }
+  } else {
+    @strips = List.filled_by(count, x => paint_strip(frame, x, scale))
+  }
+
+  @scale = scale
+  @forgotten = frame.forgotten
+}
+
+// Fills the rows that each segment passes through on its way across column x. Both ends count, so a
+// segment whose ends land on one pixel is a dot.
+fn paint_strip(frame: Frame, x: Int, scale: Scale) -> Strip {
+  var strip = blank
+  for line in frame.segments_at(x) {
+    (from, to) = (scale.height_of(line.from.value), scale.height_of(line.to.value))
+    (run, middle) = (F64(line.to_x - line.from_x), F64(x - line.from_x))
+    entry = if x == line.from_x { from } else { from + (to - from) * ((middle - 0.5) / run) }
+    exit = if x == line.to_x { to } else { from + (to - from) * ((middle + 0.5) / run) }
+    (low, high) = (min(entry, exit), max(entry, exit))
+
+    // A line is clipped, but its end stays at the edge, so that a fixed scale can't hide a spike.
+    if x < line.to_x and (high < 0.0 or low > 1.0) { continue }
+    for row in row_of(low)..=row_of(high) { strip[row] = true }
+  }
+
+  strip
+}
+
+// Returns 0 at the bottom and 1 at the top. The halving and the clamp keep any value's height, and
+// the difference between two heights, from overflowing.
+fn Scale.height_of(self, value: F64) -> F64 {
+  if @low == @high { return 0.5 }
+  k = if (max(value, @high) - min(value, @low)).is_finite() { 1.0 } else { 0.5 }
+  ((k * value - k * @low) / (k * @high - k * @low)).clamp(-1e300, 1e300)
+}
+
+fn row_of(height: F64) -> Int { (height * F64(row_count)).to_int_clamped(0, row_count - 1) }
+
+// Forgotten columns are shaded, to tell them from a silence.
+pub fn Picture.print(self) {
+  for row in reverse 0..row_count {
+    pixels = List.filled_by(@strips.size, x => {
+      if @strips[x][row] { "#" } else if x < @forgotten { "." } else { " " }
+    })
+
+    Console.print("|{pixels.join("")}|")
+  }
+}
+
+fn main() {
+  settings = Settings { column_count: 40, column_width: 10, gap_limit: 15, when_full: :scroll }
+  var source = Source { chart: Chart.new(settings) }
+  var paused = Plot { window: Window { column_count: 20, least_width: 10, end_time: 299 } }
+  var live = Plot { window: Window { column_count: 20, least_width: 10 } }
+  for time in 0..400 by 10 {
+    source.chart.add(time, if time == 250 { 9.0 } else { 1.0 })
+    paused.draw(edit source)
+    live.draw(edit source)
+  }
+
+  Console.print("paused")
+  paused.picture.print()
+  Console.print("live")
+  live.picture.print()
+}
+```
+```text
+paused
+|               #    |
+|               #    |
+|               #    |
+|               #    |
+|               #    |
+|              ###   |
+|              # #   |
+|              # #   |
+|              # #   |
+|              # #   |
+|              # #   |
+|############### ####|
+live
+|     #              |
+|     #              |
+|     #              |
+|     #              |
+|     #              |
+|    ###             |
+|    # #             |
+|    # #             |
+|    # #             |
+|    # #             |
+|    # #             |
+|##### ##############|
+```
 
 ## Revising the newest point
 To show a count that's still growing, add it once and then revise it. The point keeps its time and its number, and its old values leave no trace.
@@ -134,7 +292,7 @@ the spike is at x = 400
 
 A chart that scrolls forgets the points that pass its own left edge, even while a window is paused on them. A window's column is forgotten if such a point falls in it or anywhere to its right. It then shows none of its points, and no line that ends in it is drawn, though a line from it into a later column is.
 
-Each frame is compared with the last, whatever windows you set in between. If the column count or width differs, or the view has moved back, or on by its whole count or more, every column is changed and `scrolled` is 0.
+Each frame is compared with the chart's last, whichever plot that was for and whatever windows you set in between. If the column count or width differs, or the view has moved back, or on by its whole count or more, every column is changed and `scrolled` is 0.
 
 **Zooming out too far can hide everything,** even the newest point. On a chart that scrolls, a live window's rightmost column is never forgotten if its `least_width` is at most the chart's `column_count` times its `column_width`.
 
@@ -181,12 +339,13 @@ These hold for any settings, any windows and any series of calls.
 - A revision is accepted exactly when it has the newest point's time and a finite value. It changes that point's value, and no other point.
 - Revising moves nothing in time. It makes no difference to the view, the breaks, the forgotten columns, which columns a line joins, or what `add` and `advance_to` answer later.
 
-**Drawing**
-- Repainting the changed columns gives the whole picture. Every other column is as it was in the last frame, moved left by `scrolled`: it has the same points and segments, and is forgotten in both or in neither.
+**Frames**
+- For the plot that drew the chart's last frame, repainting the changed columns gives the whole picture. Every other column is as it was in that frame, moved left by `scrolled`: it has the same points and segments, and is forgotten in both or in neither.
 - No column is listed as changed for nothing, unless they all are. They all are in the first frame, when the count or width differs, and when the view has moved back, or on by its whole count or more.
 - `x(time)` is that time's column. If that's too far off to count, it's the lowest or the highest Int, on the same side of the chart.
 - `segments_at` gives just the segments that start in, end in or cross its column.
 - `value_range` is the lowest and the highest value in the frame's columns, and is none only if it has none.
+- `Picture.paint`, in [Drawing](#drawing), leaves a picture with just as many columns as its frame. Its pixels are only tested.
 
 **Refusals and limits**
 - A call is refused only for the reasons in [Calls](#calls). The reason that it gives is true, and it changes nothing.
@@ -197,6 +356,8 @@ These hold for any settings, any windows and any series of calls.
 - No call panics or loops forever. That doesn't cover a machine that runs out of memory, or building `Settings` that are [out of range](#settings), which panics in your own code.
 
 ## What's only tested
+- That a plot that's [drawn as above](#drawing) has the same picture as one drawn afresh from its frame, that every point which its columns keep has its pixel painted, and that no pixel is painted away from a segment. [demo/drawing.tests](demo/drawing.tests) tries that on generated series and windows, with up to four plots to a chart. The demo's plot is compared with a fresh one too.
+- That each example here prints what's shown, and that the one in Drawing is the code that those tests run. [test/readme.sh](test/readme.sh) checks both.
 - The text of each `Refusal`, `RevisionRefusal` and `WindowRefusal`, and which reason a window gets if several apply.
 - That `ColumnCount.of` accepts 2 and 65,536, and that it and `Settings` refuse the counts just outside those.
 - That the limit on times, and on a window's least width, is 4 × 10^18, that `no_gap_limit` never breaks the line, and that a jump limit that's left out refuses nothing. The proofs take those constants as they find them.
