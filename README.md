@@ -356,7 +356,7 @@ These hold for any settings, any windows and any series of calls.
 - No call panics or loops forever. That doesn't cover a machine that runs out of memory, or building `Settings` that are [out of range](#settings), which panics in your own code.
 
 ## What's only tested
-- That a plot that's [drawn as above](#drawing) has the same picture as one drawn afresh from its frame, that every point which its columns keep has its pixel painted, and that no pixel is painted away from a segment. [demo/drawing.tests](demo/drawing.tests) tries that on generated series and windows, with up to four plots to a chart. The demo's plot is compared with a fresh one too.
+- That a plot that's [drawn as above](#drawing) has the same picture as one drawn afresh from its frame, that every point which its columns keep has its pixel painted, and that no pixel is painted away from a segment. [demo/drawing.tests](demo/drawing.tests) tries that on generated series and windows, with up to four plots to a chart. Comparing with a fresh picture also covers the demo's plot, and in [test/two_plots.stet](test/two_plots.stet), plots of 800 and 65,536 columns.
 - That each example here prints what's shown, and that the one in Drawing is the code that those tests run. [test/readme.sh](test/readme.sh) checks both.
 - The text of each `Refusal`, `RevisionRefusal` and `WindowRefusal`, and which reason a window gets if several apply.
 - That `ColumnCount.of` accepts 2 and 65,536, and that it and `Settings` refuse the counts just outside those.
