@@ -130,6 +130,15 @@ test "a line from a far larger value stops at its point" {
   expect painted(plot.picture) == "0:[9, 10, 11] 1:[6, 7, 8, 9] 3:[0]"
 }
 
+test "a line from a value that's too far off the scale to measure comes straight down" {
+  var source = source_of(Settings { ..four_columns, gap_limit: 100 }, []), plot = Plot {}
+  source.chart.add(0, 1e300)
+  source.chart.add(30, 0.0)
+  source.chart.add(40, 1e-300)
+  plot.draw(edit source)
+  expect columns_in_row(plot.picture, 0) == [2] and columns_in_row(plot.picture, top) == [2, 3]
+}
+
 data Setup { extra_columns: Pause, extra_width: Few, gap_limit: Pause, when_full: WhenFull }
 
 fn Setup.settings(self) -> Settings {
