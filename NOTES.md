@@ -40,3 +40,5 @@ None.
 - A revised point counts as if it had been added with its new value, so an old value is no longer its column's lowest or highest, and an earlier point wins a tie with it.
 - A revision changes a column only if the point's value differs from the one that it had at the last frame, so revising it and then putting it back changes none. 0 and -0 count as different values.
 - A chart with no point and a time that isn't the newest point's are two different reasons to refuse a revision.
+- In the README's drawing, half height is the upper of the two middle rows.
+- On a fixed scale, such as the demo's, a line is clipped where it's off the scale, but a point that's off it is drawn at the edge.

@@ -37,3 +37,6 @@ None of these breaks a stated rule, and the two questions above are still open. 
 3. **A short flat burst is a line of no length, and isn't a dot.** Add (0, 1), (30, 9) and (31, 9). The spike's only segment goes from (30, 9) to (31, 9), both at x = 3. A caller that draws a dot when `from == to`, and whose lines of no length paint nothing, would lose it. Should the README say to draw a dot whenever both ends land on one pixel?
 4. **There can be a line to draw and no range to draw it in.** With a gap limit of 100, add (0, 1) and (90, 5), and set a window of 2 columns of width 10 that ends at 45. The line crosses the whole window, and `value_range` is none, as the README says. A caller that skips such a frame goes blank on zooming in between two points.
 5. **Revisions don't count as signs of life for the jump limit.** With a limit of 30, add (0, 0), revise it 59 times, and add (60, 0). That's refused as a jump, since revising moves nothing in time. It's the accepted rule that a limit needs `advance_to`, met by a source that never went quiet.
+
+## 2027-01-07: the owner has answered both reviews' questions
+A first point far in the past is still accepted, and a revision still doesn't count toward the jump limit. The README answers the rest, under Drawing and Windows.
