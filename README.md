@@ -71,7 +71,7 @@ Each plot keeps its own window and its own picture. To draw one:
 4. **Repaint in full,** unless this plot drew the chart's previous frame, and at the same scale. Only then may it move its picture left by `scrolled`, and clear and repaint just the columns in `changed`.
 5. **Paint a column from `segments_at(x)`,** clipped to that column and to the scale. Draw any segment whose ends land on one pixel as a dot, since a line of no length may paint nothing. Shade the `forgotten` columns.
 
-In this program, a paused plot and a live one share a chart. All but `main` is [demo/drawing.stet](demo/drawing.stet), which you can copy.
+In this program, a paused plot and a live one share a chart. All but its import and `main` is [demo/drawing.stet](demo/drawing.stet), which you can copy.
 
 ```stet
 import charts/livechart { Chart, Frame, Settings }
