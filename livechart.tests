@@ -1067,3 +1067,75 @@ test "revising moves nothing in time" (setup: Setup, jump_limit: Pause?, turns: 
     expect frame.forgotten == other.forgotten and timing_of(frame) == timing_of(other)
   }
 }
+
+test "the first index counts columns from time 0, with or without a window" {
+  var chart = chart_of(four_columns, [(-25, 1)])
+  own = chart.view()
+  expect own.first_index == -6 and own.x(-25) == 3
+  expect own.x(-60) == 0 and own.x(-61) == -1
+
+  through = chart.frame_through(3, 25).view
+  expect through.column_width == 30 and through.first_index == -3 and through.x(-25) == 2
+}
+
+test "a chart that doubles follows the clock, and its first point moves it back and changes it all" {
+  var chart = Chart.new(Settings { ..four_columns, when_full: :double_width })
+  chart.advance_to(50)
+  _ = chart.next_frame()
+  chart.advance_to(70)
+  later = chart.next_frame()
+  expect later.scrolled == 2 and later.changed == [2, 3]
+
+  chart.add(45, 1.0)
+  back = chart.next_frame()
+  expect back.view.x(45) == 0 and back.view.column_width == 10
+  expect back.scrolled == 0 and back.changed == [0, 1, 2, 3]
+}
+
+test "a wider window joins two dots across their break, and removing it parts them again" {
+  var chart = chart_of(four_columns, [(0, 1), (20, 9)])
+  dots = "0=1@1 to 0=1@1, 20=9@3 to 20=9@3"
+  expect valued_lines(chart.next_frame()) == dots
+
+  wide = chart.frame_through(2, 30)
+  expect wide.columns.map(column => (wide.view.x(column.first.time), column.breaks)) == [(1, 1)]
+  expect valued_lines(wide) == "0=1@1 to 20=9@1"
+
+  chart.remove_window()
+  expect valued_lines(chart.next_frame()) == dots
+}
+
+test "no column changes if the view is the last frame's, whatever windows came between" {
+  var chart = chart_of(four_columns, [(0, 1), (10, 2)])
+  _ = chart.next_frame()
+  chart.set_window(2, 50, 0)
+  frame = chart.frame_through(4, 7)
+  expect frame.view.column_width == 10 and frame.scrolled == 0 and frame.changed == []
+
+  chart.remove_window()
+  expect chart.next_frame().changed == []
+}
+
+test "a revised point takes over as the low of a window's column, and gives it back" {
+  var chart = chart_of(four_columns, [(0, 9), (10, 1), (20, 4)])
+  _ = chart.frame_through(2, 30)
+  chart.revise(20, -3.0)
+  lower = chart.next_frame()
+  expect lower.changed == [1] and lower.value_range() == (-3.0, 9.0)
+  expect valued_lines(lower) == "0=9@1 to 20=-3@1"
+
+  chart.revise(20, 4.0)
+  back = chart.next_frame()
+  expect back.changed == [1] and corners(back.columns[0]) == "0=9 10=1 0=9 20=4"
+  expect valued_lines(back) == "0=9@1 to 10=1@1, 10=1@1 to 20=4@1"
+}
+
+test "a point that's forgotten at once is still the newest, for adding and for revising" {
+  var chart = chart_of(four_columns, [(0, 1)])
+  chart.advance_to(100)
+  expect chart.add(5, 7.0) succeeds
+  expect chart.add(3, 2.0) fails :out_of_order
+  expect chart.revise(5, 8.0) succeeds
+  frame = chart.next_frame()
+  expect frame.columns == [] and frame.segments == []
+}

@@ -79,6 +79,19 @@ test "zoomed in between two points, or on one of them, a plot is scaled to the e
   expect painted(plot.picture) == pixels
 }
 
+test "when the scale changes, a plot repaints the columns that have only scrolled" {
+  points = [(0, 9), (10, 1), (20, 2), (30, 1)]
+  var source = source_of(Settings { ..four_columns, gap_limit: 5 }, points), plot = Plot {}
+  plot.draw(edit source)
+  expect painted(plot.picture) == "0:[11] 1:[0] 2:[1] 3:[0]"
+
+  source.chart.add(40, 1.0)
+  frame = plot.drawn_frame(edit source)
+  expect frame.scrolled == 1 and frame.changed == [3]
+  expect plot.picture.scale == Scale { low: 1.0, high: 2.0 }
+  expect painted(plot.picture) == "0:[0] 1:[11] 2:[0] 3:[0]"
+}
+
 test "a flat line is at half height, and a frame with no segments is empty" {
   var source = source_of(four_columns, [(0, 4), (10, 4)]), plot = Plot {}
   plot.draw(edit source)
