@@ -1,35 +1,17 @@
 import sim
 import tasks { StopReport }
-import ./model { Model, ModelWindow }
 import ./series { renumber_newest }
-
-fn chart_of(settings: Settings, points: [(Int, Int)]) -> Chart {
-  var chart = Chart.new(settings)
-  for (time, value) in points { chart.add(time, F64(value)) }
-  chart
+import ./tests/support/charts {
+  chart_of, corners, doubling, four_columns, frame_of, frame_through, is_all_changed, kept_times,
+  lines, scrolling, valued_lines,
 }
+import ./tests/support/inputs { Few, Pause, Setup, Step, Turn, WideSetup }
+import ./tests/support/model { Model, ModelWindow }
+import ./tests/support/screen { Screen }
+import ./tests/support/trial { Trial }
 
-// Lists each column's position, and the times of the points that it kept.
-fn Chart.kept_times(self) -> Text {
-  texts = @series.columns.map(column => {
-    "{@view().x(column.first.time)}:{column.points().map(point => point.time)}"
-  })
-
-  texts.join(" ")
-}
-
-fn frame_of(settings: Settings, points: [(Int, Int)]) -> Frame {
-  var chart = chart_of(settings, points)
-  chart.next_frame()
-}
-
-// Lists each segment's ends, as time@x.
-fn lines(frame: Frame) -> Text {
-  frame.segments.map(line => "{line.from.time}@{line.from_x}-{line.to.time}@{line.to_x}").join(" ")
-}
-
-const scrolling = Settings { column_count: 3, column_width: 10, gap_limit: 15, when_full: :scroll }
-const doubling = Settings { ..scrolling, when_full: :double_width }
+// Returns all the columns that a chart holds, from left to right.
+pub fn kept_columns(chart: Chart) -> List<Column> { chart.series.columns.into_list() }
 
 test "a column count is from 2 to 65,536" {
   expect ColumnCount.of(each(2, 65_536)) is not none
@@ -49,9 +31,9 @@ test "the widest chart's first frame lists every column as changed" {
 
 test "the newest column is at the right edge, and old ones scroll away" {
   var chart = chart_of(scrolling, [(0, 5), (2, 9), (4, 6), (6, 1), (9, 4), (10, 3)])
-  expect chart.kept_times() == "1:[0, 2, 6, 9] 2:[10]"
+  expect kept_times(chart) == "1:[0, 2, 6, 9] 2:[10]"
   chart.add(35, 0.0)
-  expect chart.kept_times() == "0:[10] 2:[35]"
+  expect kept_times(chart) == "0:[10] 2:[35]"
 }
 
 test "a chart that hasn't been given a time shows time 0" {
@@ -61,7 +43,7 @@ test "a chart that hasn't been given a time shows time 0" {
 
 test "columns before time 0 are as wide as the rest" {
   chart = chart_of(scrolling, [(-11, 0), (-10, 0), (-1, 0), (0, 0)])
-  expect chart.kept_times() == "0:[-11] 1:[-10, -1] 2:[0]"
+  expect kept_times(chart) == "0:[-11] 1:[-10, -1] 2:[0]"
 }
 
 test "a chart can scroll from the earliest time to the latest" {
@@ -73,10 +55,10 @@ test "a chart can scroll from the earliest time to the latest" {
 
 test "the width doubles only when a point wouldn't fit" {
   var chart = chart_of(doubling, [(0, 5), (2, 9), (4, 6), (12, 1), (14, 3), (19, 4), (29, 3)])
-  expect chart.kept_times() == "0:[0, 2, 4] 1:[12, 19] 2:[29]"
+  expect kept_times(chart) == "0:[0, 2, 4] 1:[12, 19] 2:[29]"
   chart.add(30, 0.0)
   expect chart.view().column_width == 20
-  expect chart.kept_times() == "0:[0, 2, 12, 19] 1:[29, 30]"
+  expect kept_times(chart) == "0:[0, 2, 12, 19] 1:[29, 30]"
 }
 
 test "a wide chart fills its last column before each doubling" {
@@ -95,7 +77,7 @@ test "a chart can double from the earliest time to the latest" {
   width = each(1, 3, max_time, max_time + 1, Int.max_value())
   settings = Settings { ..doubling, column_count: 2, column_width: width }
   chart = chart_of(settings, [(-max_time, 0), (max_time, 0)])
-  expect chart.kept_times() == "0:[{-max_time}] 1:[{max_time}]"
+  expect kept_times(chart) == "0:[{-max_time}] 1:[{max_time}]"
 }
 
 test "frames can be drawn at the most extreme times and widths" {
@@ -154,7 +136,7 @@ test "only a silence that's longer than the gap limit is a break" {
 
 test "a break is still counted once a column has swallowed it" {
   chart = chart_of(doubling, [(0, 0), (20, 0), (25, 0), (45, 0), (1000, 0)])
-  expect chart.kept_times() == "0:[0, 45] 1:[1000]"
+  expect kept_times(chart) == "0:[0, 45] 1:[1000]"
   expect chart.series.columns.map(column => column.breaks) == [2, 1]
 }
 
@@ -193,17 +175,17 @@ test "the range of values reaches a spike in the middle of a column" {
 test "the clock scrolls a quiet chart, and a late point still finds its column" {
   var chart = chart_of(scrolling, [(5, 0), (15, 0)])
   chart.advance_to(30)
-  expect chart.kept_times() == "0:[15]"
+  expect kept_times(chart) == "0:[15]"
   chart.add(22, 0.0)
   chart.advance_to(0)
-  expect chart.kept_times() == "0:[15] 1:[22]"
+  expect kept_times(chart) == "0:[15] 1:[22]"
 }
 
 test "a point that comes too late to be seen still starts the next line" {
   var chart = Chart.new(scrolling)
   chart.advance_to(50)
   chart.add(29, 0.0)
-  expect chart.kept_times() == ""
+  expect kept_times(chart) == ""
   chart.add(31, 0.0)
   expect lines(chart.next_frame()) == "29@-1-31@0"
 }
@@ -212,7 +194,7 @@ test "a chart that doubles starts at its first point, even if the clock is ahead
   var chart = Chart.new(doubling)
   chart.advance_to(50)
   chart.add(0, 0.0)
-  expect chart.kept_times() == "0:[0]" and chart.view().column_width == 20
+  expect kept_times(chart) == "0:[0]" and chart.view().column_width == 20
 }
 
 test "a frame lists the columns that new points and their lines touch" {
@@ -377,89 +359,6 @@ test "each refusal's text gives its own reason" {
   }
 }
 
-// These are small, so that points often tie, share a column and land on its edges.
-type Few = Int where 0 <= it <= 3
-type Pause = Int where 0 <= it <= 40
-type Step = soon(Few, Few) | later(Pause, Few) | clock(Pause) | revise(Few)
-
-data Setup {
-  extra_columns: Few,
-  extra_width: Few,
-  gap_limit: Pause,
-  head_start: Pause,
-  when_full: WhenFull,
-}
-
-fn Setup.settings(self) -> Settings {
-  Settings {
-    column_count: 2 + @extra_columns,
-    column_width: 1 + @extra_width,
-    gap_limit: @gap_limit / 2,
-    when_full: @when_full,
-  }
-}
-
-// A chart of a real plot's size.
-type Pixels = Int where 10 <= it <= 1000
-data WideSetup { small: Setup, column_count: Pixels }
-
-// Long pauses are multiplied by this, so that the longest still crosses the whole chart.
-fn WideSetup.stride(self) -> Int { 1 + @column_count * @small.settings().column_width / 30 }
-
-fn WideSetup.settings(self) -> Settings {
-  gap_limit = @small.gap_limit * @stride()
-  Settings { ..@small.settings(), column_count: @column_count, gap_limit }
-}
-
-// A chart and a model that are given the same steps. time is that of the newest point, and the
-// clock may be behind it or ahead of it.
-type Trial { chart: Chart, model: Model, time: Int, stride: Int }
-
-fn Trial.new(settings: Settings, head_start: Int, stride: Int = 1) -> Trial {
-  Trial { chart: Chart.new(settings), model: Model { settings }, time: -head_start, stride }
-}
-
-fn WideSetup.trial(self) -> Trial { Trial.new(@settings(), @small.head_start, @stride()) }
-
-fn Trial.take_step(edit self, step: Step) {
-  (pause, level) = match step {
-    :soon(pause, level) => (Int(pause), level)
-    :later(pause, level) => (pause * @stride, level)
-    :clock(offset) => {
-      clock_time = @time + (offset - 10) * @stride
-      @chart.advance_to(clock_time)
-      @model.clock_times.push(clock_time)
-      return
-    }
-    :revise(level) => {
-      if @model.revise(@time, F64(level)) {
-        @chart.revise(@time, F64(level))
-      } else {
-        expect @chart.revise(@time, F64(level)) fails :no_point
-      }
-
-      return
-    }
-  }
-
-  if @model.is_jump(@time + pause) {
-    expect @chart.add(@time + pause, F64(level)) fails :time_jump
-    return
-  }
-
-  @time += pause
-  @chart.add(@time, F64(level))
-  @model.add(@time, F64(level))
-}
-
-fn Model.expect_frame(self, frame: Frame) {
-  expect frame.view == @view()
-  expect frame.forgotten == @forgotten()
-  expect frame.columns == @columns()
-  expect frame.segments == @segments()
-  expect frame.value_range() == @value_range()
-}
-
 fn expect_agreement(take trial: Trial, steps: [Step]) {
   for step in steps {
     trial.take_step(step)
@@ -472,7 +371,7 @@ test "it agrees with a chart that keeps every point" (setup: Setup, steps: List<
 }
 
 test "a wide chart agrees with one that keeps every point" (setup: WideSetup, steps: List<Step>) {
-  expect_agreement(setup.trial(), steps)
+  expect_agreement(Trial.wide(setup), steps)
 }
 
 test "a chart with a jump limit agrees with one that's never sent the jumps" (
@@ -481,45 +380,6 @@ test "a chart with a jump limit agrees with one that's never sent the jumps" (
   steps: List<Step>,
 ) {
   expect_agreement(Trial.new(Settings { ..setup.settings(), jump_limit }, setup.head_start), steps)
-}
-
-// What a column looks like. The segments are cut down to their points, since scrolling moves them.
-data Strip { column: Column? = none, lines: List<(Point, Point)> = [], is_forgotten: Bool }
-
-fn strip_at(frame: Frame, x: Int) -> Strip {
-  touching = frame.segments.filter(segment => segment.from_x <= x <= segment.to_x)
-  expect frame.segments_at(x) == touching
-  column = frame.columns.first_where(column => frame.view.x(column.first.time) == x)
-  Strip {
-    column,
-    lines: touching.map(segment => (segment.from, segment.to)),
-    is_forgotten: x < frame.forgotten,
-  }
-}
-
-// A picture that's only ever scrolled and repainted as the frames say.
-type Screen { strips: List<Strip?> = [], view: View? = none }
-
-fn Screen.expect_exact_update(edit self, frame: Frame) {
-  view = frame.view
-  distance = view.first_index - (@view?.first_index else 0)
-  is_reusable = @view is some(last)
-    and last.column_count == view.column_count
-    and last.column_width == view.column_width
-    and 0 <= distance < view.column_count
-  expect frame.scrolled == if is_reusable { distance } else { 0 }
-
-  var repainted = List<Strip?>(), changed = List<Int>()
-  for x in 0..view.column_count {
-    kept: Strip? = @strips.get(x + frame.scrolled) else none
-    repainted.push(if frame.changed.has(x) { strip_at(frame, x) } else { kept })
-    expect repainted[x] == strip_at(frame, x)
-    if not is_reusable or kept != repainted[x] { changed.push(x) }
-  }
-
-  expect frame.changed == changed
-  @strips = repainted
-  @view = view
 }
 
 fn expect_exact_repainting(take trial: Trial, steps_by_frame: [List<Step>]) {
@@ -541,7 +401,7 @@ test "a wide chart is repainted just as exactly" (
   setup: WideSetup,
   steps_by_frame: List<List<Step>>,
 ) {
-  expect_exact_repainting(setup.trial(), steps_by_frame)
+  expect_exact_repainting(Trial.wide(setup), steps_by_frame)
 }
 
 test "doubling matches having started at that width" (setup: Setup, steps: List<(Pause, Few)>) {
@@ -563,22 +423,13 @@ fn sample(settings: Settings = sample_settings) -> Chart {
   chart_of(settings, [(0, 1), (10, 9), (20, 2), (30, 3), (60, 4), (70, -5), (75, 6)])
 }
 
-fn Chart.frame_through(edit self, count: Int, least_width: Int, end_time: Int? = none) -> Frame {
-  @set_window(count, least_width, end_time)
-  @next_frame()
-}
-
-fn is_all_changed(frame: Frame) -> Bool {
-  frame.scrolled == 0 and frame.changed == List.filled_by(frame.view.column_count, x => x)
-}
-
 test "a narrow window hides a spike, and a wider one brings it back" {
   var chart = sample()
-  narrow = chart.frame_through(3, 10)
+  narrow = frame_through(edit chart, 3, 10)
   expect lines(narrow) == "60@1-60@1 60@1-70@2 70@2-75@2"
   expect narrow.value_range() == (-5.0, 6.0)
 
-  wide = chart.frame_through(10, 10)
+  wide = frame_through(edit chart, 10, 10)
   expect wide.view.column_count == 10 and wide.view == chart.view() and is_all_changed(wide)
   expect wide.columns[1].high == Point { number: 1, time: 10, value: 9.0 }
   expect wide.view.x(10) == 3 and wide.forgotten == 0
@@ -586,7 +437,7 @@ test "a narrow window hides a spike, and a wider one brings it back" {
 
 test "a window's width is rounded up to a multiple of the chart's" {
   var chart = sample()
-  frame = chart.frame_through(4, 25)
+  frame = frame_through(edit chart, 4, 25)
   expect frame.view.column_width == 30
   expect frame.columns.map(column => frame.view.x(column.first.time)) == [1, 2, 3]
   column = frame.columns[0]
@@ -598,7 +449,7 @@ test "a window's width is rounded up to a multiple of the chart's" {
 test "a live window on a chart that doubles is like a chart of that many columns" {
   var chart = sample(Settings { ..sample_settings, when_full: :double_width })
   var narrow = sample(doubling)
-  frame = chart.frame_through(3, 10)
+  frame = frame_through(edit chart, 3, 10)
   expect frame.view.column_width == 40 and frame == narrow.next_frame()
 }
 
@@ -627,7 +478,7 @@ test "a window that's out of range is refused, and the one before it stays" {
 test "a window far ahead shows nothing, and doesn't move the chart's time on" {
   var chart = sample(Settings { ..sample_settings, jump_limit: 100 })
   first = chart.next_frame()
-  ahead = chart.frame_through(4, 10, 1_000_000)
+  ahead = frame_through(edit chart, 4, 10, 1_000_000)
   expect ahead.columns == [] and ahead.segments == []
   expect chart.add(1_000_000, 0.0) fails :time_jump
   chart.remove_window()
@@ -645,22 +496,22 @@ test "each window refusal's text gives its own reason" {
 
 test "a window with an end time stays still, and has the lines that pass both its edges" {
   var chart = sample()
-  paused = chart.frame_through(2, 10, 25)
+  paused = frame_through(edit chart, 2, 10, 25)
   expect lines(paused) == "0@-1-10@0 10@0-20@1 20@1-30@2"
   expect paused.value_range() == (2.0, 9.0)
   chart.add(78, 50.0)
   expect chart.next_frame().changed == []
 
-  later = chart.frame_through(2, 10, 35)
+  later = frame_through(edit chart, 2, 10, 35)
   expect later.scrolled == 1 and later.changed == [1]
   expect lines(later) == "10@-1-20@0 20@0-30@1"
-  expect is_all_changed(chart.frame_through(2, 10, 25))
+  expect is_all_changed(frame_through(edit chart, 2, 10, 25))
 }
 
 test "a line that crosses the whole window is drawn, unless the silence is a break" {
   (gap_limit, crossing, changed) = each((70, "0@-2-70@5", List.filled_by(2, x => x)), (69, "", []))
   var chart = chart_of(Settings { ..sample_settings, gap_limit }, [(0, 1)])
-  expect chart.frame_through(2, 10, 39).segments == []
+  expect frame_through(edit chart, 2, 10, 39).segments == []
   chart.add(70, 8.0)
   frame = chart.next_frame()
   expect lines(frame) == crossing and frame.changed == changed
@@ -669,7 +520,7 @@ test "a line that crosses the whole window is drawn, unless the silence is a bre
 
 test "a window's width is worked out again when the chart doubles" {
   var chart = sample(Settings { ..sample_settings, when_full: :double_width })
-  expect chart.frame_through(2, 30, 75).view.column_width == 30
+  expect frame_through(edit chart, 2, 30, 75).view.column_width == 30
   chart.add(80, 0.0)
   frame = chart.next_frame()
   expect frame.view.column_width == 40 and frame.changed == [0, 1]
@@ -682,7 +533,7 @@ test "a window's width is worked out again when the chart doubles" {
 
 test "a paused window's columns are forgotten as the chart scrolls past their points" {
   var chart = sample()
-  expect chart.frame_through(4, 20, 79).forgotten == 0
+  expect frame_through(edit chart, 4, 20, 79).forgotten == 0
 
   chart.advance_to(80)
   one = chart.next_frame()
@@ -707,18 +558,18 @@ test "a paused window's columns are forgotten as the chart scrolls past their po
 
 test "a live window keeps its rightmost column if that's no wider than the chart" {
   var chart = chart_of(four_columns, List.filled_by(10, at => (10 * at, 1)))
-  widest = chart.frame_through(4, 40)
+  widest = frame_through(edit chart, 4, 40)
   expect widest.forgotten == 3
   expect lines(widest) == "70@2-80@3 80@3-90@3"
 
-  too_wide = chart.frame_through(4, 41)
+  too_wide = frame_through(edit chart, 4, 41)
   expect too_wide.view.column_width == 50 and too_wide.forgotten == 4
 }
 
 test "a line that leaves a forgotten window goes when its end is forgotten" {
   var chart = sample()
   chart.advance_to(90)
-  frame = chart.frame_through(2, 10, 15)
+  frame = frame_through(edit chart, 2, 10, 15)
   expect frame.forgotten == 2 and lines(frame) == "10@1-20@2"
   chart.advance_to(100)
   next = chart.next_frame()
@@ -728,7 +579,7 @@ test "a line that leaves a forgotten window goes when its end is forgotten" {
 test "a point that comes too late for the chart is forgotten in a window too" {
   var chart = Chart.new(scrolling)
   chart.advance_to(50)
-  expect chart.frame_through(6, 10).forgotten == 0
+  expect frame_through(edit chart, 6, 10).forgotten == 0
   chart.add(15, 0.0)
   frame = chart.next_frame()
   expect frame.forgotten == 2 and frame.changed == [0, 1] and frame.segments == []
@@ -738,44 +589,13 @@ test "a window can span every time, or be as far from a line's end as times allo
   end = 4_000_000_000_000_000_000
   settings = Settings { ..sample_settings, column_width: 3, gap_limit: no_gap_limit }
   var chart = chart_of(settings, [(-end, 1), (end, 2)])
-  whole = chart.frame_through(2, end)
+  whole = frame_through(edit chart, 2, end)
   expect whole.view.column_width == end + 2 and whole.forgotten == 1
   expect lines(whole) == "{-end}@0-{end}@1"
 
-  earliest = chart.frame_through(65_536, 1, -end)
+  earliest = frame_through(edit chart, 65_536, 1, -end)
   expect earliest.view.column_width == 3 and earliest.forgotten == 65_536
   expect lines(earliest) == "{-end}@65535-{end}@2666666666666732202"
-}
-
-// A change of window. All but resize keep its size, so that most frames can reuse the last picture.
-type Look = stay | resize(Few, Few) | pause(Pause) | pan(Few) | go_live | look_away
-
-// What happens between two frames.
-data Turn { look: Look, steps: List<Step> }
-
-fn Trial.take_look(edit self, look: Look) {
-  settings = @model.settings
-  var window = @model.window
-    else ModelWindow { column_count: settings.column_count, least_width: 1, end_time: none }
-  match look {
-    :stay => return
-    :resize(columns, width) => {
-      window.column_count = 2 + columns * settings.column_count
-      window.least_width = 1 + width * width
-    }
-    :pause(offset) => window.end_time = @time + (offset / 2 - 10) * @stride
-    :pan(distance) =>
-      window.end_time = (window.end_time else @time) + (distance - 1) * window.least_width
-    :go_live => window.end_time = none
-    :look_away => {
-      @chart.remove_window()
-      @model.window = none
-      return
-    }
-  }
-
-  @chart.set_window(window.column_count, window.least_width, window.end_time)
-  @model.window = window
 }
 
 fn expect_true_windows(take trial: Trial, turns: [Turn]) {
@@ -807,7 +627,7 @@ test "any windows agree with the model, are repainted exactly, and leave the cha
 }
 
 test "so do windows on a wide chart" (setup: WideSetup, turns: List<Turn>) {
-  expect_true_windows(setup.trial(), turns)
+  expect_true_windows(Trial.wide(setup), turns)
 }
 
 test "a window can be drawn at the most extreme times and widths" {
@@ -830,24 +650,6 @@ test "a window can be drawn at the most extreme times and widths" {
     model.expect_frame(frame)
     screen.expect_exact_update(frame)
   }
-}
-
-const four_columns = Settings { ..scrolling, column_count: 4 }
-
-// Lists each segment's ends, as time=value@x.
-fn valued_lines(frame: Frame) -> Text {
-  texts = frame.segments.map(line => {
-    (from, to) = (line.from, line.to)
-    "{from.time}={from.value}@{line.from_x} to {to.time}={to.value}@{line.to_x}"
-  })
-
-  texts.join(", ")
-}
-
-// Lists a column's first, lowest, highest and last points, as time=value.
-fn corners(column: Column) -> Text {
-  points = [column.first, column.low, column.high, column.last]
-  points.map(point => "{point.time}={point.value}").join(" ")
 }
 
 test "a point can be revised again and again, and is still one point" {
@@ -1021,7 +823,7 @@ test "a revision from 0 to -0 is repainted" {
 test "a revision beyond a window changes only the columns of the line that leaves for it" {
   (end_time, changed) = each((35, List.filled_by(3, x => x + 1)), (5, []))
   var chart = chart_of(long_lines, [(0, 1), (10, 2), (40, 3)])
-  _ = chart.frame_through(4, 10, end_time)
+  _ = frame_through(edit chart, 4, 10, end_time)
   chart.revise(40, 4.0)
   expect chart.next_frame().changed == changed
 }
@@ -1074,7 +876,7 @@ test "the first index counts columns from time 0, with or without a window" {
   expect own.first_index == -6 and own.x(-25) == 3
   expect own.x(-60) == 0 and own.x(-61) == -1
 
-  through = chart.frame_through(3, 25).view
+  through = frame_through(edit chart, 3, 25).view
   expect through.column_width == 30 and through.first_index == -3 and through.x(-25) == 2
 }
 
@@ -1097,7 +899,7 @@ test "a wider window joins two dots across their break, and removing it parts th
   dots = "0=1@1 to 0=1@1, 20=9@3 to 20=9@3"
   expect valued_lines(chart.next_frame()) == dots
 
-  wide = chart.frame_through(2, 30)
+  wide = frame_through(edit chart, 2, 30)
   expect wide.columns.map(column => (wide.view.x(column.first.time), column.breaks)) == [(1, 1)]
   expect valued_lines(wide) == "0=1@1 to 20=9@1"
 
@@ -1109,7 +911,7 @@ test "no column changes if the view is the last frame's, whatever windows came b
   var chart = chart_of(four_columns, [(0, 1), (10, 2)])
   _ = chart.next_frame()
   chart.set_window(2, 50, 0)
-  frame = chart.frame_through(4, 7)
+  frame = frame_through(edit chart, 4, 7)
   expect frame.view.column_width == 10 and frame.scrolled == 0 and frame.changed == []
 
   chart.remove_window()
@@ -1118,7 +920,7 @@ test "no column changes if the view is the last frame's, whatever windows came b
 
 test "a revised point takes over as the low of a window's column, and gives it back" {
   var chart = chart_of(four_columns, [(0, 9), (10, 1), (20, 4)])
-  _ = chart.frame_through(2, 30)
+  _ = frame_through(edit chart, 2, 30)
   chart.revise(20, -3.0)
   lower = chart.next_frame()
   expect lower.changed == [1] and lower.value_range() == (-3.0, 9.0)

@@ -1,7 +1,7 @@
 // A slow, plain chart to compare the real one with. It keeps every point, works each answer out
 // from the start, and calls none of the package's code.
 
-import ./livechart { Column, Point, Segment, Settings, View }
+import livechart { Column, Frame, Point, Segment, Settings, View }
 
 pub data ModelWindow { column_count: Int, least_width: Int, end_time: Int? }
 
@@ -82,6 +82,14 @@ pub fn Model.value_range(self) -> (F64, F64)? {
   shown = @points.filter(point => forgotten <= x_in(view, point) < view.column_count)
   values = shown.map(point => F64(point.value))
   (try values.min(), try values.max())
+}
+
+pub fn Model.expect_frame(self, frame: Frame) {
+  expect frame.view == @view()
+  expect frame.forgotten == @forgotten()
+  expect frame.columns == @columns()
+  expect frame.segments == @segments()
+  expect frame.value_range() == @value_range()
 }
 
 fn Model.own_view(self) -> View { @live_view(@settings.column_count, @settings.column_width) }
