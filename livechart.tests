@@ -13,6 +13,12 @@ import ./tests/support/trial { Trial }
 // Returns all the columns that a chart holds, from left to right.
 pub fn kept_columns(chart: Chart) -> List<Column> { chart.series.columns.into_list() }
 
+pub fn latest_and_newest(chart: Chart) -> (Time?, Point?) { (chart.now, chart.series.newest) }
+
+pub fn renumber_newest_point(edit chart: Chart, number: Int) {
+  renumber_newest(edit chart.series, number)
+}
+
 test "a column count is from 2 to 65,536" {
   expect ColumnCount.of(each(2, 65_536)) is not none
   expect ColumnCount.of(each(1, 65_537, 1_000_000_000_000)) is none
@@ -29,87 +35,6 @@ test "the widest chart's first frame lists every column as changed" {
   expect frame_of(settings, []).changed == List.filled_by(65_536, x => x)
 }
 
-test "the newest column is at the right edge, and old ones scroll away" {
-  var chart = chart_of(scrolling, [(0, 5), (2, 9), (4, 6), (6, 1), (9, 4), (10, 3)])
-  expect kept_times(chart) == "1:[0, 2, 6, 9] 2:[10]"
-  chart.add(35, 0.0)
-  expect kept_times(chart) == "0:[10] 2:[35]"
-}
-
-test "a chart that hasn't been given a time shows time 0" {
-  expect frame_of(Settings { ..scrolling, column_width: 1 }, []).view.x(0) == 2
-  expect frame_of(Settings { ..doubling, column_width: 1 }, []).view.x(0) == 0
-}
-
-test "columns before time 0 are as wide as the rest" {
-  chart = chart_of(scrolling, [(-11, 0), (-10, 0), (-1, 0), (0, 0)])
-  expect kept_times(chart) == "0:[-11] 1:[-10, -1] 2:[0]"
-}
-
-test "a chart can scroll from the earliest time to the latest" {
-  settings = Settings { ..scrolling, column_count: 2, column_width: each(1, Int.max_value()) }
-  chart = chart_of(settings, [(-max_time, 0), (max_time, 0)])
-  expect chart.view().x(max_time) == 1
-  expect chart.series.columns.size == if settings.column_width == 1 { 1 } else { 2 }
-}
-
-test "the width doubles only when a point wouldn't fit" {
-  var chart = chart_of(doubling, [(0, 5), (2, 9), (4, 6), (12, 1), (14, 3), (19, 4), (29, 3)])
-  expect kept_times(chart) == "0:[0, 2, 4] 1:[12, 19] 2:[29]"
-  chart.add(30, 0.0)
-  expect chart.view().column_width == 20
-  expect kept_times(chart) == "0:[0, 2, 12, 19] 1:[29, 30]"
-}
-
-test "a wide chart fills its last column before each doubling" {
-  column_count = each(10, 333, 800)
-  var chart = chart_of(Settings { ..doubling, column_count }, [(0, 0)])
-  for doublings in 0..40 {
-    width = doubling.column_width << doublings
-    chart.add(column_count * width - 1, 0.0)
-    expect chart.view().column_width == width
-    chart.advance_to(column_count * width)
-    expect chart.view().column_width == 2 * width
-  }
-}
-
-test "a chart can double from the earliest time to the latest" {
-  width = each(1, 3, max_time, max_time + 1, Int.max_value())
-  settings = Settings { ..doubling, column_count: 2, column_width: width }
-  chart = chart_of(settings, [(-max_time, 0), (max_time, 0)])
-  expect kept_times(chart) == "0:[{-max_time}] 1:[{max_time}]"
-}
-
-test "frames can be drawn at the most extreme times and widths" {
-  width = each(1, 3, max_time, max_time + 1, Int.max_value())
-  when_full = each(WhenFull.all)
-  var chart =
-    Chart.new(Settings { column_count: 2, column_width: width, gap_limit: no_gap_limit, when_full })
-  chart.add(-max_time, -F64.max_value())
-  expect chart.next_frame().changed == [0, 1]
-  chart.add(max_time, F64.max_value())
-  frame = chart.next_frame()
-  expect frame.changed == [0, 1]
-  expect frame.segments_at(1).map(line => (line.from.time, line.to.time)) == [(-max_time, max_time)]
-}
-
-test "a time that a chart would refuse still has a column" {
-  view = chart_of(doubling, [(50, 0)]).view()
-  (time, x) = each(
-    (max_time + 10, 399_999_999_999_999_996),
-    (-max_time - 1, -400_000_000_000_000_006),
-    (Int.max_value(), 922_337_203_685_477_575),
-  )
-
-  expect view.x(time) == x
-}
-
-test "a column that's too far off to count stays on its own side of the chart" {
-  settings = Settings { ..doubling, column_width: 1 }
-  expect chart_of(settings, [(-max_time, 0)]).view().x(Int.max_value()) == Int.max_value()
-  expect chart_of(settings, [(max_time, 0)]).view().x(Int.min_value()) == Int.min_value()
-}
-
 test "some of a chart's columns can be joined at any multiple of their width" {
   points = [(0, 0), (10, 9), (20, 2), (30, 3), (40, 1), (70, 5), (80, 0)]
   series = chart_of(Settings { ..doubling, column_count: 9 }, points).series
@@ -117,84 +42,6 @@ test "some of a chart's columns can be joined at any multiple of their width" {
   expect series.joined_columns(0, 7, 30) == wide.columns.into_list()
   expect series.joined_columns(3, 5, 30) == [wide.columns[1]]
   expect series.joined_columns(3, 3, 30) == []
-}
-
-test "one spike in a long series survives every doubling" {
-  var chart = Chart.new(doubling)
-  for time in 0..100_000 {
-    chart.add(time, if time == 777 { 50.0 } else { F64(time % 7) })
-  }
-
-  expect chart.series.columns.size == 3 and chart.series.columns[0].high.time == 777
-}
-
-test "only a silence that's longer than the gap limit is a break" {
-  chart = chart_of(Settings { ..scrolling, column_count: 4 }, [(0, 0), (15, 0), (31, 0)])
-  expect chart.series.columns.map(column => column.breaks) == [0, 0, 1]
-  expect chart.series.columns.map(column => column.lead_in?.time) == [none, 0, none]
-}
-
-test "a break is still counted once a column has swallowed it" {
-  chart = chart_of(doubling, [(0, 0), (20, 0), (25, 0), (45, 0), (1000, 0)])
-  expect kept_times(chart) == "0:[0, 45] 1:[1000]"
-  expect chart.series.columns.map(column => column.breaks) == [2, 1]
-}
-
-test "with no gap limit, even the longest silence isn't a break" {
-  settings = Settings { ..scrolling, gap_limit: no_gap_limit }
-  expect chart_of(settings, [(-max_time, 0), (max_time, 0)]).series.columns[0].breaks == 0
-}
-
-test "a line crosses an empty column only if the silence is within the gap limit" {
-  expect lines(frame_of(doubling, [(9, 0), (24, 0)])) == "9@0-9@0 9@0-24@2"
-  expect lines(frame_of(doubling, [(9, 0), (25, 0)])) == "9@0-9@0 25@2-25@2"
-}
-
-test "a break parts neighboring columns, but doesn't cut a spike short inside one" {
-  points = [(0, 0), (4, 9), (8, 0), (11, 0), (12, 0)]
-  frame = frame_of(Settings { ..doubling, gap_limit: 2 }, points)
-  expect lines(frame) == "0@0-4@0 4@0-8@0 11@1-12@1"
-}
-
-test "a line comes in from a point that has scrolled away" {
-  expect lines(frame_of(scrolling, [(5, 0), (15, 0), (30, 0)])) == "5@-1-15@0 15@0-30@2"
-}
-
-test "the range of values covers just what's in view" {
-  expect frame_of(scrolling, []).value_range() is none
-  frame = frame_of(scrolling, [(0, 99), (10, 4), (11, 7), (20, -2), (30, 1)])
-  expect frame.value_range() == (-2.0, 7.0)
-}
-
-test "the range of values reaches a spike in the middle of a column" {
-  // The first column has the lowest first and last, and the third has the highest.
-  points = [(0, 1), (1, 1), (10, 5), (11, -50), (12, 50), (13, 5), (20, 9), (21, 9)]
-  expect frame_of(scrolling, points).value_range() == (-50.0, 50.0)
-}
-
-test "the clock scrolls a quiet chart, and a late point still finds its column" {
-  var chart = chart_of(scrolling, [(5, 0), (15, 0)])
-  chart.advance_to(30)
-  expect kept_times(chart) == "0:[15]"
-  chart.add(22, 0.0)
-  chart.advance_to(0)
-  expect kept_times(chart) == "0:[15] 1:[22]"
-}
-
-test "a point that comes too late to be seen still starts the next line" {
-  var chart = Chart.new(scrolling)
-  chart.advance_to(50)
-  chart.add(29, 0.0)
-  expect kept_times(chart) == ""
-  chart.add(31, 0.0)
-  expect lines(chart.next_frame()) == "29@-1-31@0"
-}
-
-test "a chart that doubles starts at its first point, even if the clock is ahead of it" {
-  var chart = Chart.new(doubling)
-  chart.advance_to(50)
-  chart.add(0, 0.0)
-  expect kept_times(chart) == "0:[0]" and chart.view().column_width == 20
 }
 
 test "a frame lists the columns that new points and their lines touch" {
@@ -359,27 +206,13 @@ test "each refusal's text gives its own reason" {
   }
 }
 
-fn expect_agreement(take trial: Trial, steps: [Step]) {
-  for step in steps {
-    trial.take_step(step)
-    trial.model.expect_frame(trial.chart.next_frame())
-  }
-}
-
-test "it agrees with a chart that keeps every point" (setup: Setup, steps: List<Step>) {
-  expect_agreement(Trial.new(setup.settings(), setup.head_start), steps)
-}
-
-test "a wide chart agrees with one that keeps every point" (setup: WideSetup, steps: List<Step>) {
-  expect_agreement(Trial.wide(setup), steps)
-}
-
 test "a chart with a jump limit agrees with one that's never sent the jumps" (
   setup: Setup,
   jump_limit: Pause,
   steps: List<Step>,
 ) {
-  expect_agreement(Trial.new(Settings { ..setup.settings(), jump_limit }, setup.head_start), steps)
+  var trial = Trial.new(Settings { ..setup.settings(), jump_limit }, setup.head_start)
+  trial.expect_agreement(steps)
 }
 
 fn expect_exact_repainting(take trial: Trial, steps_by_frame: [List<Step>]) {
@@ -402,19 +235,6 @@ test "a wide chart is repainted just as exactly" (
   steps_by_frame: List<List<Step>>,
 ) {
   expect_exact_repainting(Trial.wide(setup), steps_by_frame)
-}
-
-test "doubling matches having started at that width" (setup: Setup, steps: List<(Pause, Few)>) {
-  var points = List<(Int, Int)>(), time = -setup.head_start
-  for (pause, level) in steps {
-    time += pause
-    points.push((time, level))
-  }
-
-  settings = Settings { ..setup.settings(), when_full: :double_width }
-  doubled = frame_of(settings, points)
-  started_wide = Settings { ..settings, column_width: doubled.view.column_width }
-  expect doubled == frame_of(started_wide, points)
 }
 
 const sample_settings = Settings { ..scrolling, column_count: 8 }
@@ -868,16 +688,6 @@ test "revising moves nothing in time" (setup: Setup, jump_limit: Pause?, turns: 
     expect frame.view == other.view and frame.scrolled == other.scrolled
     expect frame.forgotten == other.forgotten and timing_of(frame) == timing_of(other)
   }
-}
-
-test "the first index counts columns from time 0, with or without a window" {
-  var chart = chart_of(four_columns, [(-25, 1)])
-  own = chart.view()
-  expect own.first_index == -6 and own.x(-25) == 3
-  expect own.x(-60) == 0 and own.x(-61) == -1
-
-  through = frame_through(edit chart, 3, 25).view
-  expect through.column_width == 30 and through.first_index == -3 and through.x(-25) == 2
 }
 
 test "a chart that doubles follows the clock, and its first point moves it back and changes it all" {

@@ -69,3 +69,11 @@ pub fn Trial.take_look(edit self, look: Look) {
   @chart.set_window(window.column_count, window.least_width, window.end_time)
   @model.window = window
 }
+
+// Takes the steps, and compares the chart's frame with the model after each.
+pub fn Trial.expect_agreement(edit self, steps: [Step]) {
+  for step in steps {
+    @take_step(step)
+    @model.expect_frame(@chart.next_frame())
+  }
+}
