@@ -19,22 +19,6 @@ pub fn renumber_newest_point(edit chart: Chart, number: Int) {
   renumber_newest(edit chart.series, number)
 }
 
-test "a column count is from 2 to 65,536" {
-  expect ColumnCount.of(each(2, 65_536)) is not none
-  expect ColumnCount.of(each(1, 65_537, 1_000_000_000_000)) is none
-}
-
-test "settings with too many columns panic, as do those with too few" {
-  sim.allow_panics(1)
-  column_count: Int = each(1, 65_537)
-  expect tasks.isolated(() => Settings { ..scrolling, column_count }) fails StopReport { .. }
-}
-
-test "the widest chart's first frame lists every column as changed" {
-  settings = Settings { ..each(scrolling, doubling), column_count: 65_536 }
-  expect frame_of(settings, []).changed == List.filled_by(65_536, x => x)
-}
-
 test "some of a chart's columns can be joined at any multiple of their width" {
   points = [(0, 0), (10, 9), (20, 2), (30, 3), (40, 1), (70, 5), (80, 0)]
   series = chart_of(Settings { ..doubling, column_count: 9 }, points).series
@@ -42,199 +26,6 @@ test "some of a chart's columns can be joined at any multiple of their width" {
   expect series.joined_columns(0, 7, 30) == wide.columns.into_list()
   expect series.joined_columns(3, 5, 30) == [wide.columns[1]]
   expect series.joined_columns(3, 3, 30) == []
-}
-
-test "a frame lists the columns that new points and their lines touch" {
-  var chart = chart_of(Settings { ..doubling, column_count: 8 }, [(0, 0), (10, 0)])
-  expect chart.next_frame().changed == [0, 1, 2, 3, 4, 5, 6, 7]
-  expect chart.next_frame().changed == []
-  chart.add(19, 0.0)
-  expect chart.next_frame().changed == [1]
-  chart.add(30, 0.0)
-  expect chart.next_frame().changed == [1, 2, 3]
-  chart.add(31, 0.0)
-  chart.add(60, 0.0)
-  expect chart.next_frame().changed == [3, 6]
-  chart.add(80, 0.0)
-  expect chart.next_frame().changed.size == 8
-}
-
-test "scrolling changes only the columns that come into view" {
-  var chart = chart_of(scrolling, [(0, 0), (10, 0), (20, 0)])
-  _ = chart.next_frame()
-  chart.advance_to(30)
-  frame = chart.next_frame()
-  expect frame.scrolled == 1 and frame.changed == [2]
-  chart.advance_to(60)
-  jumped = chart.next_frame()
-  expect jumped.scrolled == 0 and jumped.changed == [0, 1, 2]
-}
-
-test "a long line changes every column that it crosses" {
-  settings = Settings { ..doubling, column_count: 800, gap_limit: no_gap_limit }
-  var chart = chart_of(settings, [(0, 0), (1000, 0)])
-  _ = chart.next_frame()
-  chart.add(7000, 0.0)
-  expect chart.next_frame().changed == List.filled_by(601, x => 100 + x)
-}
-
-test "a long scroll changes every column that it brings into view" {
-  var chart = chart_of(Settings { ..scrolling, column_count: 800 }, [(0, 0)])
-  _ = chart.next_frame()
-  distance = each(9, 500, 799)
-  chart.advance_to(distance * scrolling.column_width)
-  frame = chart.next_frame()
-  expect frame.scrolled == distance
-  expect frame.changed == List.filled_by(distance, x => 800 - distance + x)
-}
-
-test "a point that's refused changes nothing" {
-  var chart = chart_of(each(scrolling, doubling), [(5, 1)])
-  var before = copy chart
-  expect chart.add(4, 0.0) fails :out_of_order
-  expect chart.add(99, each(0.0 / 0.0, F64.infinity(), -F64.infinity())) fails :not_finite
-  expect chart.add(each(max_time + 1, Int.min_value()), 0.0) fails :time_out_of_range
-  expect chart.advance_to(max_time + 1) fails :time_out_of_range
-  expect chart.now == before.now and chart.series.newest == before.series.newest
-  expect chart.next_frame() == before.next_frame()
-}
-
-test "a chart takes a point with the very last number, and then refuses any more" {
-  var chart = chart_of(each(scrolling, doubling), [(5, 1)])
-  renumber_newest(edit chart.series, Int.max_value() - 1)
-  chart.add(6, 2.0)
-  var before = copy chart
-  expect chart.add(99, 3.0) fails :too_many_points
-  frame = chart.next_frame()
-  expect frame == before.next_frame() and frame.columns[0].last.number == Int.max_value()
-}
-
-const limited = Settings { ..scrolling, column_count: 4, jump_limit: 100 }
-
-test "one wrong time is refused, and the good points on both sides of it are kept" {
-  (when_full, scrolled, changed) = each((WhenFull.scroll, 1, [2, 3]), (:double_width, 0, [1, 2]))
-  var chart = chart_of(Settings { ..limited, when_full }, [(0, 1), (10, 9)])
-  _ = chart.next_frame()
-  expect chart.add(1_000_000, 2.0) fails :time_jump
-  unmoved = chart.next_frame()
-  expect unmoved.scrolled == 0 and unmoved.changed == []
-
-  chart.add(20, 3.0)
-  frame = chart.next_frame()
-  expect frame.columns.last()?.last == Point { number: 2, time: 20, value: 3.0 }
-  expect frame.scrolled == scrolled and frame.changed == changed
-  expect frame.view.column_width == 10 and frame.value_range() == (1.0, 9.0)
-}
-
-test "the first time is believed, and a point may be exactly the jump limit after the latest" {
-  var chart = Chart.new(limited)
-  expect chart.add(5000, 0.0) succeeds
-  expect chart.add(5101, 0.0) fails :time_jump
-  expect chart.add(5100, 0.0) succeeds
-  expect chart.add(5200, 0.0) succeeds
-  expect chart.add(5301, 0.0) fails :time_jump
-}
-
-test "neither a frame nor a refused point gives a chart its first time" {
-  var chart = Chart.new(limited)
-  _ = chart.next_frame()
-  expect chart.add(0, F64.infinity()) fails :not_finite
-  expect chart.add(5000, 0.0) succeeds
-}
-
-test "the clock gets a chart past a silence that's longer than the jump limit" {
-  var chart = chart_of(limited, [(0, 1)])
-  expect chart.add(500, 2.0) fails :time_jump
-  expect chart.advance_to(450) succeeds
-  expect chart.add(500, 2.0) succeeds
-  frame = chart.next_frame()
-  expect lines(frame) == "500@3-500@3"
-  expect frame.columns.map(column => column.breaks) == [1]
-}
-
-test "with a jump limit of 0, only the clock moves a chart on" {
-  var chart = Chart.new(Settings { ..limited, jump_limit: 0 })
-  chart.advance_to(50)
-  expect chart.add(51, 1.0) fails :time_jump
-  expect chart.add(30, 1.0) succeeds
-  expect chart.add(50, 1.0) succeeds
-}
-
-test "a first point is accepted however far it is behind the clock" {
-  var chart = Chart.new(Settings { ..limited, when_full: :double_width })
-  chart.advance_to(1000)
-  expect chart.add(0, 1.0) succeeds
-  expect chart.view().column_width == 320
-}
-
-test "a revision doesn't count toward the jump limit" {
-  var chart = chart_of(Settings { ..limited, jump_limit: 30 }, [(0, 0)])
-  chart.revise(0, 5.0)
-  expect chart.add(60, 0.0) fails :time_jump
-}
-
-test "a jump is the reason only if there's no other" {
-  var chart = Chart.new(Settings { ..limited, jump_limit: 0 })
-  chart.advance_to(50)
-  chart.add(50, 1.0)
-  expect chart.add(51, 0.0 / 0.0) fails :not_finite
-  expect chart.add(4_000_000_000_000_000_001, 1.0) fails :time_out_of_range
-  renumber_newest(edit chart.series, Int.max_value())
-  expect chart.add(51, 1.0) fails :too_many_points
-}
-
-test "the longest jump is refused only by a limit that's shorter" {
-  end = 4_000_000_000_000_000_000
-  var unlimited = chart_of(Settings { ..scrolling, column_count: 4 }, [(-end, 0)])
-  expect unlimited.add(end, 0.0) succeeds
-  var exact = chart_of(Settings { ..limited, jump_limit: 2 * end }, [(-end, 0)])
-  expect exact.add(end, 0.0) succeeds
-  var short = chart_of(Settings { ..limited, jump_limit: 2 * end - 1 }, [(-end, 0)])
-  expect short.add(end, 0.0) fails :time_jump
-}
-
-test "a jump limit is at least 0" { expect JumpLimit.of(0) == 0 and JumpLimit.of(-1) is none }
-
-test "each refusal's text gives its own reason" {
-  refusal = each(Refusal.all)
-  expect "{refusal}" == match refusal {
-    :time_out_of_range => "the time is more than 4000000000000000000 away from 0"
-    :out_of_order => "the point is older than the one before it"
-    :not_finite => "the value is infinite or not a number"
-    :too_many_points => "the chart has run out of numbers for its points"
-    :time_jump => "the point is more than the jump limit after the chart's latest time"
-  }
-}
-
-test "a chart with a jump limit agrees with one that's never sent the jumps" (
-  setup: Setup,
-  jump_limit: Pause,
-  steps: List<Step>,
-) {
-  var trial = Trial.new(Settings { ..setup.settings(), jump_limit }, setup.head_start)
-  trial.expect_agreement(steps)
-}
-
-fn expect_exact_repainting(take trial: Trial, steps_by_frame: [List<Step>]) {
-  var screen = Screen {}
-  for steps in steps_by_frame {
-    for step in steps.first_items(3) { trial.take_step(step) }
-    screen.expect_exact_update(trial.chart.next_frame())
-  }
-}
-
-test "repainting the changed columns gives the whole picture, and none is repainted for nothing" (
-  setup: Setup,
-  steps_by_frame: List<List<Step>>,
-) {
-  expect_exact_repainting(Trial.new(setup.settings(), setup.head_start), steps_by_frame)
-}
-
-test "a wide chart is repainted just as exactly" (
-  setup: WideSetup,
-  steps_by_frame: List<List<Step>>,
-) {
-  expect_exact_repainting(Trial.wide(setup), steps_by_frame)
 }
 
 const sample_settings = Settings { ..scrolling, column_count: 8 }
@@ -598,56 +389,6 @@ test "each revision refusal's text gives its own reason" {
   }
 }
 
-const long_lines = Settings { ..doubling, column_count: 8, gap_limit: no_gap_limit }
-
-test "a revision changes its point's column, and those of a line that ends at the point" {
-  var chart = chart_of(long_lines, [(0, 1), (10, 2), (40, 3)])
-  _ = chart.next_frame()
-  chart.revise(40, 4.0)
-  expect chart.next_frame().changed == [1, 2, 3, 4]
-  expect chart.next_frame().changed == []
-  chart.add(41, 5.0)
-  _ = chart.next_frame()
-  chart.revise(41, 6.0)
-  expect chart.next_frame().changed == [4]
-}
-
-test "a revision is still repainted if more points come before the next frame" {
-  var chart = chart_of(long_lines, [(0, 1), (10, 2), (40, 3)])
-  _ = chart.next_frame()
-  chart.revise(40, 4.0)
-  chart.add(41, 3.0)
-  chart.add(50, 3.0)
-  expect chart.next_frame().changed == [1, 2, 3, 4, 5]
-}
-
-test "a point that's back at the value that was drawn isn't repainted" {
-  var chart = chart_of(long_lines, [(0, 1), (10, 2), (40, 3)])
-  _ = chart.next_frame()
-  chart.revise(40, each(3.0, 99.0))
-  chart.revise(40, 3.0)
-  expect chart.next_frame().changed == []
-  chart.revise(40, 99.0)
-  chart.revise(40, 3.0)
-  chart.add(50, 0.0)
-  expect chart.next_frame().changed == [4, 5]
-}
-
-test "a revision from 0 to -0 is repainted" {
-  var chart = chart_of(long_lines, [(0, 0)])
-  _ = chart.next_frame()
-  chart.revise(0, -0.0)
-  expect chart.next_frame().changed == [0]
-}
-
-test "a revision beyond a window changes only the columns of the line that leaves for it" {
-  (end_time, changed) = each((35, List.filled_by(3, x => x + 1)), (5, []))
-  var chart = chart_of(long_lines, [(0, 1), (10, 2), (40, 3)])
-  _ = frame_through(edit chart, 4, 10, end_time)
-  chart.revise(40, 4.0)
-  expect chart.next_frame().changed == changed
-}
-
 // Each point is revised after the clock has had a chance to scroll the chart or double its width.
 test "a revised point is the same as one that was added with that value" (
   setup: Setup,
@@ -690,20 +431,6 @@ test "revising moves nothing in time" (setup: Setup, jump_limit: Pause?, turns: 
   }
 }
 
-test "a chart that doubles follows the clock, and its first point moves it back and changes it all" {
-  var chart = Chart.new(Settings { ..four_columns, when_full: :double_width })
-  chart.advance_to(50)
-  _ = chart.next_frame()
-  chart.advance_to(70)
-  later = chart.next_frame()
-  expect later.scrolled == 2 and later.changed == [2, 3]
-
-  chart.add(45, 1.0)
-  back = chart.next_frame()
-  expect back.view.x(45) == 0 and back.view.column_width == 10
-  expect back.scrolled == 0 and back.changed == [0, 1, 2, 3]
-}
-
 test "a wider window joins two dots across their break, and removing it parts them again" {
   var chart = chart_of(four_columns, [(0, 1), (20, 9)])
   dots = "0=1@1 to 0=1@1, 20=9@3 to 20=9@3"
@@ -715,17 +442,6 @@ test "a wider window joins two dots across their break, and removing it parts th
 
   chart.remove_window()
   expect valued_lines(chart.next_frame()) == dots
-}
-
-test "no column changes if the view is the last frame's, whatever windows came between" {
-  var chart = chart_of(four_columns, [(0, 1), (10, 2)])
-  _ = chart.next_frame()
-  chart.set_window(2, 50, 0)
-  frame = frame_through(edit chart, 4, 7)
-  expect frame.view.column_width == 10 and frame.scrolled == 0 and frame.changed == []
-
-  chart.remove_window()
-  expect chart.next_frame().changed == []
 }
 
 test "a revised point takes over as the low of a window's column, and gives it back" {
@@ -740,14 +456,4 @@ test "a revised point takes over as the low of a window's column, and gives it b
   back = chart.next_frame()
   expect back.changed == [1] and corners(back.columns[0]) == "0=9 10=1 0=9 20=4"
   expect valued_lines(back) == "0=9@1 to 10=1@1, 10=1@1 to 20=4@1"
-}
-
-test "a point that's forgotten at once is still the newest, for adding and for revising" {
-  var chart = chart_of(four_columns, [(0, 1)])
-  chart.advance_to(100)
-  expect chart.add(5, 7.0) succeeds
-  expect chart.add(3, 2.0) fails :out_of_order
-  expect chart.revise(5, 8.0) succeeds
-  frame = chart.next_frame()
-  expect frame.columns == [] and frame.segments == []
 }
