@@ -1,3 +1,5 @@
+import ./tests/support/inputs { Level }
+
 // Every point has the same time, so only its number can put it in order.
 fn column_of(values: [Int], first_number: Int = 0) -> Column {
   points = List.filled_by(values.size, at => {
@@ -25,8 +27,6 @@ test "a point with several roles is listed once" {
 }
 
 test "the earliest point wins a tie" { expect kept_numbers([5, 1, 1, 9, 9, 1, 5]) == [0, 1, 3, 6] }
-
-type Level = Int where -2 <= it <= 2
 
 test "two halves add up to the whole, wherever they're cut" (levels: List<Level>) {
   values: List<Int> = levels.map(level => Int(level))

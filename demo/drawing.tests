@@ -1,31 +1,38 @@
-import livechart { Settings, Value, WhenFull }
+import livechart { Settings, Value }
 import system { FakeStdout }
+import ../tests/support/charts { chart_of, four_columns }
+import ../tests/support/inputs { Few, Pause, Setup, Turn, first_steps }
+import ../tests/support/model { ModelWindow }
+import ../tests/support/trial { Trial, look_through }
 import ./pixels { columns_in_row, expect_line, expect_points, fresh_picture, painted }
-import ./turns { Few, Pause, Sensor, Turn, look_through }
-
-const four_columns = Settings {
-  column_count: 4,
-  column_width: 10,
-  gap_limit: 15,
-  when_full: :scroll,
-}
 
 const top = row_count - 1
 
 fn source_of(settings: Settings, points: [(Int, Int)]) -> Source {
-  var chart = Chart.new(settings)
-  for (time, value) in points { chart.add(time, F64(value)) }
-  Source { chart }
+  Source { chart: chart_of(settings, points) }
 }
 
 fn plot_through(column_count: Int, least_width: Int, end_time: Int? = none) -> Plot {
   Plot { window: Window { column_count, least_width, end_time } }
 }
 
+fn Plot.model_window(self) -> ModelWindow? {
+  Window { column_count, least_width, end_time } = try @window
+  ModelWindow { column_count, least_width, end_time }
+}
+
+fn Plot.set_window(edit self, window: ModelWindow?) {
+  @window = window.map(shown => Window {
+    column_count: shown.column_count,
+    least_width: shown.least_width,
+    end_time: shown.end_time,
+  })
+}
+
 // Draws the plot, and returns its frame, which is taken from a copy so as not to disturb the chart.
 fn Plot.drawn_frame(edit self, edit source: Source) -> Frame {
   var chart = copy source.chart
-  look_through(@window, edit chart)
+  look_through(@model_window(), edit chart)
   @draw(edit source)
   chart.next_frame()
 }
@@ -152,30 +159,18 @@ test "a line from a value that's too far off the scale to measure comes straight
   expect columns_in_row(plot.picture, 0) == [2] and columns_in_row(plot.picture, top) == [2, 3]
 }
 
-data Setup { extra_columns: Pause, extra_width: Few, gap_limit: Pause, when_full: WhenFull }
-
-fn Setup.settings(self) -> Settings {
-  column_width = 1 + @extra_width
-  Settings {
-    column_count: 2 + @extra_columns,
-    column_width,
-    gap_limit: @gap_limit * column_width / 2,
-    when_full: @when_full,
-  }
+// A chart of up to 42 columns, whose times move in steps of about half a column.
+fn trial_of(setup: Setup, extra_columns: Pause) -> Trial {
+  half_column = setup.settings().column_width.ceil_div(2)
+  Trial.scaled(setup, 2 + extra_columns, tick: half_column, stride: half_column)
 }
 
 // A plot takes its turn and is drawn. One that's opened starts as a copy of the last to be drawn.
 type Visit = again(Turn) | other(Few, Turn) | open(Few, Turn)
 
 // Has up to four plots share a chart, and returns each picture that's drawn, with its frame.
-fn draw_plots(
-  setup: Setup,
-  visits: [Visit],
-  base: F64 = 0.0,
-  unit: F64 = 1.0,
-) -> List<(Picture, Frame)> {
-  var source = source_of(setup.settings(), []), plots = List.filled(4, Plot {}), at = 0
-  var sensor = Sensor { tick: setup.settings().column_width, base, unit }
+fn draw_plots(take trial: Trial, visits: [Visit]) -> List<(Picture, Frame)> {
+  var source = Source { chart: trial.new_chart() }, plots = List.filled(4, Plot {}), at = 0
   var drawings = List<(Picture, Frame)>()
   for visit in visits {
     (next, turn) = match visit {
@@ -186,8 +181,8 @@ fn draw_plots(
     if visit is :open(_, _) { plots[next] = plots[at] }
     at = next
     edit plot = plots[at]
-    sensor.take_steps(turn.steps, edit source.chart)
-    plot.window = sensor.window_after(turn.look, plot.window)
+    trial.take_steps(first_steps(turn.steps), edit source.chart)
+    plot.set_window(trial.window_after(turn.look, plot.model_window()))
     frame = plot.drawn_frame(edit source)
     drawings.push((plot.picture, frame))
   }
@@ -197,18 +192,20 @@ fn draw_plots(
 
 test "however many plots share a chart, each has the picture that its frame gives afresh" (
   setup: Setup,
+  extra_columns: Pause,
   visits: List<Visit>,
 ) {
-  for (picture, frame) in draw_plots(setup, visits) {
+  for (picture, frame) in draw_plots(trial_of(setup, extra_columns), visits) {
     expect picture == fresh_picture(frame, scale_of(frame))
   }
 }
 
 test "every plot has its points and lines at their true heights, and nothing else" (
   setup: Setup,
+  extra_columns: Pause,
   visits: List<Visit>,
 ) {
-  for (picture, frame) in draw_plots(setup, visits) {
+  for (picture, frame) in draw_plots(trial_of(setup, extra_columns), visits) {
     expect_points(picture, frame)
     expect_line(picture, frame)
   }
@@ -216,11 +213,13 @@ test "every plot has its points and lines at their true heights, and nothing els
 
 test "a series has the same picture in the largest or smallest units, or far from 0" (
   setup: Setup,
+  extra_columns: Pause,
   visits: List<Visit>,
 ) {
-  plain = draw_plots(setup, visits)
+  trial = trial_of(setup, extra_columns)
+  plain = draw_plots(trial, visits)
   for (base, unit) in [(0.0, 1.0.ldexp(1022)), (0.0, F64.from_bits(1)), (1.0.ldexp(52), 1.0)] {
-    for at, (picture, _) in draw_plots(setup, visits, base, unit) {
+    for at, (picture, _) in draw_plots(Trial { ..trial, base, unit }, visits) {
       expect picture.strips == plain[at].0.strips
     }
   }

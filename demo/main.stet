@@ -9,8 +9,12 @@ const minute = 60_000
 
 type Plot { chart: Chart, picture: Picture = Picture {} }
 
+fn settings_of(when_full: WhenFull, column_width: Int) -> Settings {
+  Settings { column_count: 72, column_width, gap_limit: 500, when_full }
+}
+
 fn Plot.new(when_full: WhenFull, column_width: Int) -> Plot {
-  Plot { chart: Chart.new(Settings { column_count: 72, column_width, gap_limit: 500, when_full }) }
+  Plot { chart: Chart.new(settings_of(when_full, column_width)) }
 }
 
 fn Plot.repaint(edit self) {

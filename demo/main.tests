@@ -1,7 +1,9 @@
 import system { FakeLog, FakeStdout }
-import ./drawing { Window, row_count }
+import ../tests/support/inputs { Turn, first_steps }
+import ../tests/support/model { Model }
+import ../tests/support/trial { Trial }
+import ./drawing { row_count }
 import ./pixels { columns_in_row, fresh_picture, painted }
-import ./turns { Sensor, Turn, look_through }
 
 test "both spikes and the gaps show in the demo's plots" {
   set_time_limit(120s)
@@ -70,12 +72,12 @@ test "through any windows, the demo's picture is the one that its frame gives af
   when_full: WhenFull,
   turns: List<Turn>,
 ) {
-  var plot = Plot.new(when_full, 100), sensor = Sensor { tick: 100, base: 50.0, unit: 16.0 }
-  var window: Window? = none
+  var plot = Plot.new(when_full, 100)
+  model = Model { settings: settings_of(when_full, 100) }
+  var trial = Trial { model, tick: 50, stride: 50, base: 50.0, unit: 16.0 }
   for turn in turns {
-    sensor.take_steps(turn.steps, edit plot.chart)
-    window = sensor.window_after(turn.look, window)
-    look_through(window, edit plot.chart)
+    trial.take_steps(first_steps(turn.steps), edit plot.chart)
+    trial.take_look(turn.look, edit plot.chart)
     plot.repaint()
 
     expect plot.picture == fresh_picture(plot.chart.next_frame(), scale)

@@ -3,7 +3,7 @@
 import ../livechart { Chart, Point, Settings, WhenFull, renumber_newest_point }
 import ./support/charts { chart_of, lines, scrolling }
 import ./support/inputs { Pause, Setup, Step }
-import ./support/trial { Trial }
+import ./support/trial { Trial, expect_agreement }
 
 const limited = Settings { ..scrolling, column_count: 4, jump_limit: 100 }
 
@@ -94,6 +94,5 @@ test "a chart with a jump limit agrees with one that's never sent the jumps" (
   jump_limit: Pause,
   steps: List<Step>,
 ) {
-  var trial = Trial.new(Settings { ..setup.settings(), jump_limit }, setup.head_start)
-  trial.expect_agreement(steps)
+  expect_agreement(Trial.small(setup, jump_limit), steps)
 }

@@ -4,8 +4,8 @@
 import ../column { max_time }
 import ../livechart { Chart, Settings, WhenFull, kept_columns, no_gap_limit }
 import ./support/charts { chart_of, doubling, frame_of, kept_times, lines, scrolling }
-import ./support/inputs { Setup, Step, WideSetup }
-import ./support/trial { Trial }
+import ./support/inputs { Pixels, Setup, Step }
+import ./support/trial { Trial, expect_agreement }
 
 test "only a silence that's longer than the gap limit is a break" {
   chart = chart_of(Settings { ..scrolling, column_count: 4 }, [(0, 0), (15, 0), (31, 0)])
@@ -77,14 +77,13 @@ test "a small chart's frames agree with a model that keeps every point" (
   setup: Setup,
   steps: List<Step>,
 ) {
-  var trial = Trial.new(setup.settings(), setup.head_start)
-  trial.expect_agreement(steps)
+  expect_agreement(Trial.small(setup), steps)
 }
 
 test "a wide chart's frames agree with a model that keeps every point" (
-  setup: WideSetup,
+  setup: Setup,
+  column_count: Pixels,
   steps: List<Step>,
 ) {
-  var trial = Trial.wide(setup)
-  trial.expect_agreement(steps)
+  expect_agreement(Trial.wide(setup, column_count), steps)
 }

@@ -2,7 +2,7 @@
 
 import livechart { Chart, Settings, no_gap_limit }
 import ./support/charts { chart_of, doubling, four_columns, frame_of, frame_through, scrolling }
-import ./support/inputs { Setup, Step, WideSetup }
+import ./support/inputs { Pixels, Setup, Step, first_steps }
 import ./support/screen { Screen }
 import ./support/trial { Trial }
 
@@ -131,10 +131,10 @@ test "a revision beyond a window changes only the columns of the line that leave
 }
 
 fn expect_exact_repainting(take trial: Trial, steps_by_frame: [List<Step>]) {
-  var screen = Screen {}
+  var chart = trial.new_chart(), screen = Screen {}
   for steps in steps_by_frame {
-    for step in steps.first_items(3) { trial.take_step(step) }
-    screen.expect_exact_update(trial.chart.next_frame())
+    trial.take_steps(first_steps(steps), edit chart)
+    screen.expect_exact_update(chart.next_frame())
   }
 }
 
@@ -142,12 +142,13 @@ test "a small chart lists as changed just the columns that differ from its last 
   setup: Setup,
   steps_by_frame: List<List<Step>>,
 ) {
-  expect_exact_repainting(Trial.new(setup.settings(), setup.head_start), steps_by_frame)
+  expect_exact_repainting(Trial.small(setup), steps_by_frame)
 }
 
 test "a wide chart lists as changed just the columns that differ from its last frame" (
-  setup: WideSetup,
+  setup: Setup,
+  column_count: Pixels,
   steps_by_frame: List<List<Step>>,
 ) {
-  expect_exact_repainting(Trial.wide(setup), steps_by_frame)
+  expect_exact_repainting(Trial.wide(setup, column_count), steps_by_frame)
 }

@@ -1,12 +1,10 @@
 // Giving the newest point a new value. repainting.tests has the columns that this changes.
 
-import ../livechart {
-  Chart, Frame, Point, RevisionRefusal, Settings, Time, no_jump_limit, renumber_newest_point,
-}
+import ../livechart { Chart, Frame, Point, RevisionRefusal, Settings, Time, renumber_newest_point }
 import ./support/charts {
   chart_of, corners, doubling, four_columns, frame_through, lines, scrolling, valued_lines,
 }
-import ./support/inputs { Few, Pause, Setup, Turn }
+import ./support/inputs { Few, Pause, Setup, Turn, first_steps }
 import ./support/trial { Trial }
 
 test "a point can be revised again and again, and is still one point" {
@@ -174,18 +172,17 @@ fn timing_of(frame: Frame) -> List<(Int, Int, Time?)> {
 }
 
 test "revising moves nothing in time" (setup: Setup, jump_limit: Pause?, turns: List<Turn>) {
-  settings = Settings { ..setup.settings(), jump_limit: jump_limit else no_jump_limit }
-  var revised = Trial.new(settings, setup.head_start), unrevised = copy revised
+  var trial = Trial.small(setup, jump_limit), other_trial = copy trial
+  var revised = trial.new_chart(), unrevised = trial.new_chart()
   for turn in turns {
-    revised.take_look(turn.look)
-    unrevised.take_look(turn.look)
-    for step in turn.steps.first_items(3) {
-      revised.take_step(step)
-      if step is not :revise(_) { unrevised.take_step(step) }
-    }
+    steps = first_steps(turn.steps)
+    trial.take_look(turn.look, edit revised)
+    trial.take_steps(steps, edit revised)
+    other_trial.take_look(turn.look, edit unrevised)
+    other_trial.take_steps(steps.filter(step => step is not :revise(_)), edit unrevised)
 
-    (frame, other) = (revised.chart.next_frame(), unrevised.chart.next_frame())
-    expect revised.time == unrevised.time
+    (frame, other) = (revised.next_frame(), unrevised.next_frame())
+    expect trial.time == other_trial.time
     expect frame.view == other.view and frame.scrolled == other.scrolled
     expect frame.forgotten == other.forgotten and timing_of(frame) == timing_of(other)
   }

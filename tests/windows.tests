@@ -1,13 +1,11 @@
 // Looking at a chart through a window, and the columns that a window finds forgotten.
 
 import ../column { max_time }
-import ../livechart {
-  Chart, Point, Settings, WhenFull, WindowRefusal, kept_columns, no_gap_limit, no_jump_limit,
-}
+import ../livechart { Chart, Point, Settings, WhenFull, WindowRefusal, kept_columns, no_gap_limit }
 import ./support/charts {
   chart_of, doubling, four_columns, frame_through, is_all_changed, lines, scrolling, valued_lines,
 }
-import ./support/inputs { Pause, Setup, Turn, WideSetup }
+import ./support/inputs { Pause, Pixels, Setup, Turn, first_steps }
 import ./support/model { Model, ModelWindow }
 import ./support/screen { Screen }
 import ./support/trial { Trial }
@@ -229,22 +227,21 @@ test "a window can be drawn at the most extreme times and widths" {
 }
 
 fn expect_true_windows(take trial: Trial, turns: [Turn]) {
-  var screen = Screen {}, unwatched = copy trial
+  var chart = trial.new_chart(), screen = Screen {}
+  var unwatched = trial.new_chart(), unwatched_trial = copy trial
   for turn in turns {
-    trial.take_look(turn.look)
-    for step in turn.steps.first_items(3) {
-      trial.take_step(step)
-      unwatched.take_step(step)
-    }
+    trial.take_look(turn.look, edit chart)
+    trial.take_steps(first_steps(turn.steps), edit chart)
+    unwatched_trial.take_steps(first_steps(turn.steps), edit unwatched)
 
-    frame = trial.chart.next_frame()
+    frame = chart.next_frame()
     trial.model.expect_frame(frame)
     screen.expect_exact_update(frame)
   }
 
-  trial.chart.remove_window()
-  expect trial.chart.view() == unwatched.chart.view()
-  expect kept_columns(trial.chart) == kept_columns(unwatched.chart)
+  chart.remove_window()
+  expect chart.view() == unwatched.view()
+  expect kept_columns(chart) == kept_columns(unwatched)
 }
 
 test "a small chart's windows agree with the model, are repainted exactly, and leave it as it was" (
@@ -252,13 +249,13 @@ test "a small chart's windows agree with the model, are repainted exactly, and l
   jump_limit: Pause?,
   turns: List<Turn>,
 ) {
-  settings = Settings { ..setup.settings(), jump_limit: jump_limit else no_jump_limit }
-  expect_true_windows(Trial.new(settings, setup.head_start), turns)
+  expect_true_windows(Trial.small(setup, jump_limit), turns)
 }
 
 test "a wide chart's windows agree with the model, are repainted exactly, and leave it as it was" (
-  setup: WideSetup,
+  setup: Setup,
+  column_count: Pixels,
   turns: List<Turn>,
 ) {
-  expect_true_windows(Trial.wide(setup), turns)
+  expect_true_windows(Trial.wide(setup, column_count), turns)
 }

@@ -1,20 +1,34 @@
-// What the generated tests are given.
+// What the generated tests are given, here and in demo/. A Trial turns it into calls.
 
 import livechart { Settings, WhenFull }
 
 // These are small, so that points often tie, share a column and land on its edges.
 pub type Few = Int where 0 <= it <= 3
-
+pub type Digit = Int where 0 <= it <= 9
 pub type Pause = Int where 0 <= it <= 40
+pub type Level = Int where -3 <= it <= 3
 
-pub type Step = soon(Few, Few) | later(Pause, Few) | clock(Pause) | revise(Few)
+// How far the clock is ahead of the newest point, or a paused window's end is behind it.
+pub type Offset = Int where -10 <= it <= 30
 
-// A change of window. All but resize keep its size, so that most frames can reuse the last picture.
-pub type Look = stay | resize(Few, Few) | pause(Pause) | pan(Few) | go_live | look_away
+// The column count of a real plot.
+pub type Pixels = Int where 10 <= it <= 1000
+
+pub type Step = soon(Few, Level) | later(Pause, Level) | clock(Offset) | revise(Level)
+
+// How many columns a window has beyond the fewest.
+pub type Extra = columns(Pause) | whole_charts(Few)
+
+// A change of window. Most keep its size, so that most frames can reuse the last picture.
+pub type Look = stay | resize(Extra, Digit) | pause(Offset) | pan(Few) | go_live | look_away
 
 // What happens between two frames.
 pub data Turn { look: Look, steps: List<Step> }
 
+// Returns the steps to take before the next frame. Any more would seldom leave a column unchanged.
+pub fn first_steps(steps: [Step]) -> [Step] { steps.first_items(4) }
+
+// A small chart, whose series starts head_start before time 0.
 pub data Setup {
   extra_columns: Few,
   extra_width: Few,
@@ -30,17 +44,4 @@ pub fn Setup.settings(self) -> Settings {
     gap_limit: @gap_limit / 2,
     when_full: @when_full,
   }
-}
-
-// A chart of a real plot's size.
-pub type Pixels = Int where 10 <= it <= 1000
-
-pub data WideSetup { small: Setup, column_count: Pixels }
-
-// Long pauses are multiplied by this, so that the longest still crosses the whole chart.
-pub fn WideSetup.stride(self) -> Int { 1 + @column_count * @small.settings().column_width / 30 }
-
-pub fn WideSetup.settings(self) -> Settings {
-  gap_limit = @small.gap_limit * @stride()
-  Settings { ..@small.settings(), column_count: @column_count, gap_limit }
 }
