@@ -32,65 +32,40 @@ pub data Column {
 
 // Returns the run of one point, given the point that came before it.
 internal fn Column.of(point: Point, before: Point?, gap_limit: GapLimit) -> Column {
-  is_break = before is some(earlier) and point.time - earlier.time > gap_limit
-  lead_in = if is_break { none } else { before }
-  Column { first: point, last: point, low: point, high: point, lead_in, breaks: Int(is_break) }
+  has_break = before is some(earlier) and is_break(earlier, point, gap_limit)
+  lead_in = if has_break { none } else { before }
+  Column { first: point, last: point, low: point, high: point, lead_in, breaks: Int(has_break) }
 }
 
 // Takes in the run of points that comes right after this one.
 internal fn Column.absorb(edit self, next: Column) {
   proved require Int.min_value() <= @breaks + next.breaks <= Int.max_value()
 
-  @last = next.last
-  @add_breaks(next.breaks)
-  if next.low.value < @low.value { @low = next.low }
-  if next.high.value > @high.value { @high = next.high }
+  @extend(last: next.last, low: next.low, high: next.high, breaks: next.breaks)
 }
 
-internal fn Column.add_breaks(edit self, count: Int) {
-  proved require Int.min_value() <= @breaks + count <= Int.max_value()
+// Takes in the next point. It's the same as absorbing that point's run, without building one.
+internal fn Column.add(edit self, point: Point, gap_limit: GapLimit) {
+  proved require @breaks + Int(is_break(@last, point, gap_limit)) <= Int.max_value()
+
+  @extend(last: point, low: point, high: point, breaks: Int(is_break(@last, point, gap_limit)))
+}
+
+// Takes in later points, given the last, the lowest and the highest of them, and their breaks.
+fn Column.extend(edit self, last: Point, low: Point, high: Point, breaks: Int) {
+  proved require Int.min_value() <= @breaks + breaks <= Int.max_value()
+
+  @last = last
+  if low.value < @low.value { @low = low }
+  if high.value > @high.value { @high = high }
 
   // This never wraps, as each caller proves. A plain sum would keep a guard, which a program that
   // says `must not panic` can't accept.
-  @breaks = @breaks +% count
+  @breaks = @breaks +% breaks
 }
 
-// Makes a point the last of a run that has others. If it takes over as the low or the high, the
-// point that was there becomes displaced.
-internal fn Column.end_with(edit self, point: Point, edit displaced: Point?) {
-  @last = point
-  if point.value < @low.value {
-    displaced = @low
-    @low = point
-  } else if point.value > @high.value {
-    displaced = @high
-    @high = point
-  }
-}
-
-// Puts a point in the last one's place, given the low or high that the last one displaced.
-internal fn Column.replace_last(edit self, point: Point, edit displaced: Point?) {
-  if @first.number == @last.number {
-    self = Column { ..self, first: point, last: point, low: point, high: point }
-    return
-  }
-
-  if displaced is some(earlier) {
-    if @low.number == @last.number { @low = earlier }
-    if @high.number == @last.number { @high = earlier }
-  }
-
-  @end_with(point, edit displaced)
-}
-
-// Returns what the next run's last point displaces once this run absorbs that one, given what it
-// displaced in its own.
-internal fn Column.displaced_by(self, next: Column, displaced: Point?) -> Point {
-  if next.last.value < @low.value {
-    if displaced is some(low) and low.value < @low.value { low } else { @low }
-  } else {
-    if displaced is some(high) and high.value > @high.value { high } else { @high }
-  }
+fn is_break(before: Point, point: Point, gap_limit: GapLimit) -> Bool {
+  point.time - before.time > gap_limit
 }
 
 // Returns the kept points in the order that they arrived, each one once.

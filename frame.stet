@@ -58,17 +58,11 @@ pub data Drawn {
 pub fn build_frame(view: View, series: Series, drawn: Drawn?) -> Frame {
   proved require view.column_width % series.width == 0
 
-  claim result.view == view and shows(result, series.history, series.gap_limit, series.last_dropped)
+  claim result.view == view
+    and shows(result, series.history, series.gap_limit, series.last_dropped())
   claim every column in result.columns { draws(result.segments, column) }
-  claim result.columns.size <= series.columns.size
-    and result.segments.size <= 4 * series.columns.size
-  claim if view.column_width == series.width
-      and result.forgotten == 0
-      and every column in series.columns.items() {
-        0 <= x_at(column.first.time, view) < view.column_count
-      } {
-    identical(result.columns, series.columns.items())
-  }
+  claim result.columns.size <= series.column_count()
+    and result.segments.size <= 4 * series.column_count()
 
   claim are_positions(result.changed, view.column_count)
     and result.changed.size <= view.column_count
@@ -85,17 +79,21 @@ pub fn build_frame(view: View, series: Series, drawn: Drawn?) -> Frame {
   }
 
   forgotten = forgotten_count(view, series)
-  (start, end) = series.columns_under(view, forgotten)
-  columns = series.joined_columns(start, end, view.column_width)
-  proof joined_columns_are_true(columns, start, end, forgotten, view, series)
-
+  (columns, beyond) = series.columns_in(view, forgotten)
   var segments = segments_of(columns, view, series)
   spec inner = segments
-  line_out = line_out_of(view, series, end)
+  line_out = line_out_of(view, series, beyond)
   if line_out is some(line) { segments.push(line) }
   proof segments_are_true(
-    segments, inner, line_out, columns, forgotten, view, series.history, series.gap_limit,
-    series.last_dropped,
+    segments,
+    inner,
+    line_out,
+    columns,
+    forgotten,
+    view,
+    series.history,
+    series.gap_limit,
+    series.last_dropped(),
   )
 
   if drawn is some(before) and scrolled_since(before.view, view) is some(scrolled) {
@@ -139,9 +137,9 @@ pub fn Frame.value_range(self) -> (F64, F64)? {
 }
 
 fn forgotten_count(view: View, series: Series) -> Size {
-  claim counts_forgotten(result, view, series.last_dropped)
+  claim counts_forgotten(result, view, series.last_dropped())
 
-  time = series.last_dropped else return 0
+  time = series.last_dropped() else return 0
   (view.x(time) + 1).clamp(0, view.column_count)
 }
 
@@ -193,13 +191,13 @@ fn column_segments(column: Column, view: View, series: Series) -> List<Segment> 
   segments
 }
 
-// Returns the line that leaves by the right edge, given where the series' columns pass that edge.
-fn line_out_of(view: View, series: Series, end: Size) -> Segment? {
-  proved require series.is_split_at(end, view.column_count, view)
+// Returns the line that leaves by the right edge, given the first run of points beyond that edge.
+fn line_out_of(view: View, series: Series, beyond: Column?) -> Segment? {
+  proved require series.is_first_beyond(beyond, view)
 
-  claim is_line_out(result, view, series.history, series.gap_limit, series.last_dropped)
+  claim is_line_out(result, view, series.history, series.gap_limit, series.last_dropped())
 
-  next = try series.columns.get(end)
+  next = try beyond
   from = try next.lead_in
   from_x = view.x(from.time)
   if from_x >= view.column_count { return none }
@@ -221,7 +219,7 @@ fn scrolled_since(before: View, view: View) -> Size? {
 internal fn first_faded(before: Drawn, scrolled: Size, view: View, series: Series) -> Int {
   newly_forgotten = before.forgotten - scrolled
   line = before.first_segment else return newly_forgotten
-  is_lost = series.last_dropped is some(time) and view.x(line.to.time) <= view.x(time)
+  is_lost = series.last_dropped() is some(time) and view.x(line.to.time) <= view.x(time)
   if is_lost { min(view.x(line.from.time), newly_forgotten) } else { newly_forgotten }
 }
 

@@ -14,7 +14,7 @@ import ./frame { Drawn, build_frame, ends_in_its_column, first_faded }
 import ./rules {
   are_positions, breaks_ignore_values, calls_for, continues, covers, draws, has_dropped_no_less,
   has_lost_line, has_new_line, index_at, is_cut_at, is_doubled_from, is_extended, is_forgotten,
-  is_found_in, is_honest, is_in_order, is_input, is_line, is_moved, is_new, is_revised,
+  is_found_in, is_honest, is_in_order, is_input, is_line, is_moved, is_new, is_revised, is_run,
   is_unchanged, joins, outgrows, overlaps, runs_left_to_right, shows, summarizes, touches, traces,
   x_at,
 }
@@ -97,13 +97,13 @@ pub type Chart {
   drawn: Drawn? = none,
 }
   claim @series.gap_limit == @settings.gap_limit
-  claim if @series.newest is some(newest) { @now is some(now) and newest.time <= now }
+  claim if @series.newest() is some(newest) { @now is some(now) and newest.time <= now }
   claim if @now is some(now) { is_fitted(@series, @settings, now) }
   claim has_reason_for_width(@series, @settings, @now else 0)
   claim if @drawn is some(drawn) {
     remembers(drawn, @settings)
       and continues(drawn.history, @series.history)
-      and has_dropped_no_less(drawn.last_dropped, @series.last_dropped)
+      and has_dropped_no_less(drawn.last_dropped, @series.last_dropped())
   }
 
 // All the points that the chart has accepted, each with its latest value. Only proofs can read it.
@@ -116,7 +116,7 @@ pub spec fn Chart.last_frame(self) -> Frame? {
 
 // The frame has the chart's true columns and lines for its view, but for the forgotten columns.
 pub spec fn Chart.is_shown_by(self, frame: Frame) -> Bool {
-  shows(frame, @history(), @settings.gap_limit, @series.last_dropped)
+  shows(frame, @history(), @settings.gap_limit, @series.last_dropped())
 }
 
 // A point that has passed the chart's own left edge falls in a view's column x, or to its right.
@@ -129,7 +129,7 @@ pub spec fn Chart.has_forgotten(self, x: Int, view: View) -> Bool {
 
 // The time of the last point to be dropped is enough to tell which columns are forgotten.
 pub proof fn forgetting_is_exact(chart: Chart, x: Int, view: View) {
-  claim is_forgotten(x, view, chart.series.last_dropped) == chart.has_forgotten(x, view)
+  claim is_forgotten(x, view, chart.series.last_dropped()) == chart.has_forgotten(x, view)
 }
 
 // A column that isn't forgotten has just the points, breaks and lines that it has in any other
@@ -163,11 +163,12 @@ pub proof fn doubling_matches(doubled: Chart, wide: Chart) {
   require identical(wide.history(), doubled.history()), wide.now == doubled.now
 
   claim if wide.window == doubled.window { wide.view() == doubled.view() }
-  claim identical(wide.series.columns.items(), doubled.series.columns.items())
+  claim identical(wide.series.settled.items(), doubled.series.settled.items())
+  claim identical(wide.series.unsettled, doubled.series.unsettled)
 
   a_history_has_one_cut(
-    wide.series.columns.items(),
-    doubled.series.columns.items(),
+    wide.series.settled.items(),
+    doubled.series.settled.items(),
     doubled.history(),
     doubled.series.width,
     doubled.settings.gap_limit,
@@ -222,7 +223,7 @@ pub fn Chart.add(edit self, time: Int, value: F64) fails Refusal {
 
   if time < -max_time or time > max_time { fail :time_out_of_range }
   if not value.is_finite() { fail :not_finite }
-  if @series.newest is some(before) {
+  if @series.newest() is some(before) {
     if time < before.time { fail :out_of_order }
     if before.number == Int.max_value() { fail :too_many_points }
   }
@@ -251,7 +252,7 @@ pub fn Chart.revise(edit self, time: Int, value: F64) fails RevisionRefusal {
   claim if fails :not_newest_time { @history().last() is some(point) and point.time != time }
   claim if fails :value_not_finite { not value.is_finite() and @history().last()?.time == time }
 
-  newest = @series.newest else fail :no_point
+  newest = @series.newest() else fail :no_point
   if time != newest.time { fail :not_newest_time }
   if not value.is_finite() { fail :value_not_finite }
 
@@ -358,8 +359,10 @@ pub fn Chart.next_frame(edit self) -> Frame {
   // With no window, the frame has all that the chart keeps, and no line leaves by the right edge.
   claim if @window is none {
     result.forgotten == 0
-      and identical(result.columns, @series.columns.items())
       and traces(result.segments, result.columns)
+      and every n in @series.dropped_count()..@history().size {
+        any column in result.columns { covers(column, @history()[n], result.view) }
+      }
   }
 
   // A column is forgotten just if a point that has scrolled off the chart is in it or to its right.
@@ -447,12 +450,12 @@ pub fn Chart.next_frame(edit self) -> Frame {
 
   @drawn = Drawn {
     view,
-    newest: @series.newest,
+    newest: @series.newest(),
     forgotten: frame.forgotten,
     first_segment: frame.segments.first(),
     frame: proof_only(frame),
     history: proof_only(@history()),
-    last_dropped: proof_only(@series.last_dropped),
+    last_dropped: proof_only(@series.last_dropped()),
   }
 
   frame
@@ -467,14 +470,14 @@ fn view_of(series: Series, settings: Settings, now: Time) -> View {
 }
 
 // Returns the time that a chart which doubles has at its left edge.
-fn start_of(series: Series, now: Time) -> Time { series.columns.first()?.first.time else now }
+fn start_of(series: Series, now: Time) -> Time { series.oldest_time() else now }
 
 fn make_room(edit series: Series, settings: Settings, now: Time) {
   proved require has_dropped_none_in_view(series, settings, now)
   proved require has_reason_for_width(series, settings, now)
 
   claim is_fitted(series, settings, now) and has_reason_for_width(series, settings, now)
-  claim has_dropped_no_less(old series.last_dropped, series.last_dropped)
+  claim has_dropped_no_less((old series).last_dropped(), series.last_dropped())
   claim identical(series.history, old series.history) and series.gap_limit == old series.gap_limit
 
   match settings.when_full {

@@ -138,6 +138,20 @@ pub spec fn has_same_ends(columns: [Column], others: [Column]) -> Bool {
     }
 }
 
+// The last column lies in the same slot as this time.
+pub spec fn ends_in_slot(columns: [Column], time: Int, width: Int) -> Bool {
+  columns.last() is some(last) and index_at(last.last.time, width) == index_at(time, width)
+}
+
+// The columns start at the point numbered first, and end just before the one numbered after.
+pub spec fn is_run(columns: [Column], first: Int, after: Int) -> Bool {
+  if columns.size == 0 {
+    first == after
+  } else {
+    columns[0].first.number == first and columns[columns.size - 1].last.number == after - 1
+  }
+}
+
 pub spec fn x_at(time: Int, view: View) -> Int {
   index_at(time, view.column_width) - view.first_index
 }

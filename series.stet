@@ -1,136 +1,159 @@
 // A series of points, cut into columns of one width. It doesn't know which of them are in view.
+//
+// A column can take in a point, but can't give one back, since it has let go of the low or the high
+// that the point replaced. So the newest point, which may still be revised, stays out of the
+// columns until the next point settles it. Until then it's joined only to the copies that are read.
 
 part proofs/series
 
+import hint
 import ./column { Column, GapLimit, Point, Time, Value }
 import ./rules {
-  breaks_ignore_values, has_dropped_no_less, has_same_ends, index_at, is_cut_at, is_extended,
-  is_in_order, is_input, is_revised, summarizes, x_at,
+  are_true_columns, breaks_ignore_values, counts_forgotten, covers, ends_in_slot,
+  has_dropped_no_less, index_at, is_cut_at, is_extended, is_in_order, is_revised, is_run,
+  summarizes, x_at,
 }
-import ./view { View, Width, column_end, column_index }
+import ./view { View, Width, column_end }
 
 pub type Series {
   pub readonly gap_limit: GapLimit,
   pub readonly width: Width,
-  pub readonly newest: Point? = none,
 
-  // The columns that have points and haven't been dropped, from left to right.
-  pub readonly columns: Deque<Column> = Deque(),
+  // Of the points whose columns have been dropped, only the last is kept. A line may start from it.
+  dropped: Point? = none,
 
-  // The time of the newest point whose column has been dropped.
-  pub readonly last_dropped: Time? = none,
+  // The columns of the later points, from left to right, without the newest point.
+  pub readonly settled: Deque<Column> = Deque(),
 
-  // Where the last column ends, if there is one. Most points fall in it, and this spares them a
-  // division.
-  last_column_end: Int = 0,
+  // Where the last settled column ends, if there is one.
+  settled_end: Int = 0,
 
-  // If the newest point is its column's low or high, this is the point that it took over from,
-  // which a revision may bring back. Most points take over from none, so this rarely costs them a
-  // write.
-  displaced: Point? = none,
+  // The newest point, unless its column has been dropped.
+  pub readonly unsettled: Point? = none,
   pub readonly history: ProofOnly<List<Point>> = proof_only([]),
 }
   claim is_in_order(@history)
-  claim identical(@newest, @history.last())
-  claim every column in @columns.items() { summarizes(column, @history, @gap_limit) }
-  claim is_cut_at(@width, @columns.items())
-  claim @last_dropped == @history.get(@dropped_count() - 1)?.time
-  claim if @columns.items().last() is some(last) {
-    last.last.number == @history.size - 1
-      and @last_column_end == (index_at(last.last.time, @width) + 1) * @width
+  claim identical(@dropped, @history.get(@dropped_count() - 1))
+  claim every column in @settled.items() { summarizes(column, @history, @gap_limit) }
+  claim is_cut_at(@width, @settled.items())
+  claim if @settled.items().last() is some(last) {
+    @unsettled is not none
+      and last.last.number == @history.size - 2
+      and @settled_end == (index_at(last.last.time, @width) + 1) * @width
   }
-  claim if @columns.items().last() is some(last) { is_displaced(@displaced, last, @history) }
+  claim if @unsettled is not none { identical(@unsettled, @history.last()) }
 
 // The points numbered below this are those whose columns have been dropped.
 pub spec fn Series.dropped_count(self) -> Int {
-  if @columns.size == 0 { @history.size } else { @columns.items()[0].first.number }
+  if @settled.size == 0 { @settled_count() } else { @settled.items()[0].first.number }
 }
 
-// The number of the first point that's in this column or a later one.
-pub spec fn Series.first_number(self, at: Int) -> Int {
-  @columns.items().get(at)?.first.number else @history.size
+// The points numbered below this are those that have been settled or dropped.
+pub spec fn Series.settled_count(self) -> Int { @history.size - Int(@unsettled is not none) }
+
+// How many columns the series keeps, counting the newest point's.
+pub spec fn Series.column_count(self) -> Int {
+  point = @unsettled else return 0
+  @settled.size + Int(not ends_in_slot(@settled.items(), point.time, @width))
 }
 
-// Of the points that haven't been dropped, those before this column are those left of a view's x.
-pub spec fn Series.is_split_at(self, at: Int, x: Int, view: View) -> Bool {
-  @dropped_count() <= @first_number(at) <= @history.size
+// The run starts at the first point that's kept and is beyond the view's right edge. It's none if
+// there's no such point.
+pub spec fn Series.is_first_beyond(self, run: Column?, view: View) -> Bool {
+  start = run?.first.number else @history.size
+  (if run is some(column) { summarizes(column, @history, @gap_limit) })
+    and @dropped_count() <= start
     and every n in @dropped_count()..@history.size {
-      (n < @first_number(at)) == (x_at(@history[n].time, view) < x)
+      (n < start) == (x_at(@history[n].time, view) < view.column_count)
     }
 }
 
 pub fn Series.new(width: Width, gap_limit: GapLimit) -> Series { Series { gap_limit, width } }
 
-// Returns true if the point starts a new column.
+// Returns the last point that was added, even if it has been dropped.
+pub fn Series.newest(self) -> Point? {
+  claim identical(result, @history.last())
+
+  @unsettled else @dropped
+}
+
+// Returns the time of the last point whose column has been dropped.
+pub fn Series.last_dropped(self) -> Time? { @dropped?.time }
+
+// Settles the newest point, and puts this one in its place. Returns true if it starts a new column.
 pub fn Series.add(edit self, time: Time, value: Value) -> Bool {
-  require if @newest is some(before) { before.number < Int.max_value() }
-  proved require if @newest is some(before) { before.time <= time }
+  require if @newest() is some(before) { before.number < Int.max_value() }
+  proved require if @newest() is some(before) { before.time <= time }
 
   claim is_extended(old @history, @history, time, value)
   claim @dropped_count() == (old self).dropped_count()
   claim result
-    or (old @newest is some(before) and index_at(before.time, @width) == index_at(time, @width))
+    or (old @unsettled is some(before) and index_at(before.time, @width) == index_at(time, @width))
 
-  point = Point { number: if @newest is some(before) { before.number + 1 } else { 0 }, time, value }
-  next = Column.of(point, @newest, @gap_limit)
-  prove every column in @columns.items() { summarizes(column, @history + [point], @gap_limit) }
+  number = if @newest() is some(before) { before.number + 1 } else { 0 }
+  point = Point { number, time, value }
+  if replace(edit @unsettled, point) is some(before) {
+    // This is append_run for one point. It runs on every call, so it keeps settled_end in place of
+    // dividing, and builds a run only to start a column.
+    if @settled.last() is some(last) {
+      proof index_is_below(before.time, @width, index_at(last.last.time, @width) + 1)
+    }
 
-  if @newest is some(before) {
+    if before.time < @settled_end and edit @settled.last() is some(last) {
+      spec (left, run) = (last, Column.of(before, last.last, @gap_limit))
+      last.add(before, @gap_limit)
+      proof absorbing_summarizes(left, run, last, @history, @gap_limit)
+    } else {
+      @settled.push_back(Column.of(before, @settled.last()?.last else @dropped, @gap_limit))
+      @settled_end = column_end(before.time, @width)
+    }
+
     proof index_is_below(time, @width, index_at(before.time, @width) + 1)
   }
 
-  @newest = point
+  prove every column in @settled.items() { summarizes(column, @history, @gap_limit) }
+  prove every column in @settled.items() { summarizes(column, @history + [point], @gap_limit) }
   @history = proof_only(@history + [point])
-  if time < @last_column_end and edit @columns.last() is some(last) {
-    spec left = last
-    last.add_breaks(next.breaks)
-    last.end_with(point, edit @displaced)
-    proof absorbing_summarizes(left, next, last, @history, @gap_limit)
-    return false
-  }
-
-  @columns.push_back(next)
-  @last_column_end = column_end(time, @width)
-  @displaced = none
-  true
+  @settled.is_empty() or time >= @settled_end
 }
 
 // Gives the newest point another value, if there is one.
 pub fn Series.revise(edit self, value: Value) {
-  claim if old @newest is not none { is_revised(old @history, @history, value) }
+  claim if (old self).newest() is not none { is_revised(old @history, @history, value) }
   claim @dropped_count() == (old self).dropped_count()
 
-  newest = @newest else return
+  newest = @newest() else return
   spec past = @history
   point = Point { ..newest, value }
-  @newest = point
+  if @unsettled is none { @dropped = point } else { @unsettled = point }
   @history = proof_only(@history[..point.number] + [point])
 
   proof breaks_ignore_values(past.size, past, @history, @gap_limit)
-  prove every column in @columns.items() {
-    if column.last.number < point.number { summarizes(column, @history, @gap_limit) }
-  }
-
-  prove every at in 0..@columns.size - 1 { @columns.items()[at].last.number < point.number }
-
-  // If the point's column has been dropped, then so have all the others.
-  if edit @columns.last() is some(last) {
-    last.replace_last(point, edit @displaced)
-    prove summarizes(last, @history, @gap_limit)
-    prove is_displaced(@displaced, last, @history)
-  }
+  prove every column in @settled.items() { column.last.number < point.number }
 }
 
 pub fn Series.drop_columns_before(edit self, index: Int) {
-  claim @columns.size == 0 or index_at(@history[@dropped_count()].time, @width) >= index
+  claim @unsettled is none or index_at(@history[@dropped_count()].time, @width) >= index
   claim @dropped_count() == (old self).dropped_count()
     or index_at(@history[@dropped_count() - 1].time, @width) < index
-  claim has_dropped_no_less(old @last_dropped, @last_dropped)
+  claim has_dropped_no_less((old self).last_dropped(), @last_dropped())
 
-  while @columns.first() is some(oldest) and column_index(oldest.first.time, @width) < index {
-    @last_dropped = oldest.last.time
-    @columns.pop_front()
+  // Comparing times spares a division for each column. If the edge doesn't fit in an Int, the
+  // nearest one that does is still on the same side of every time.
+  edge = index.saturating_mul(@width)
+  prove every point in @history {
+    (point.time < edge) == (index_at(point.time, @width) < index)
+  } by {
+    index_is_below(point.time, @width, index)
   }
+
+  while @settled.first() is some(oldest) {
+    if oldest.first.time >= edge { return }
+    @dropped = oldest.last
+    @settled.pop_front()
+  }
+
+  if @unsettled is some(point) and point.time < edge { @dropped = @unsettled.take() }
 }
 
 pub fn Series.double_width(edit self) {
@@ -139,38 +162,68 @@ pub fn Series.double_width(edit self) {
   claim @width == 2 * old @width
   claim @dropped_count() == (old self).dropped_count()
 
+  hint.no_inline()  // This is rare, and a copy of it would slow each add that starts a column.
   width = 2 * @width
-  if @columns.last() is some(last) {
-    // The last column is joined on its own, since that can change what the newest point displaced.
-    var joined = @joined_columns(0, @columns.size - 1, width)
-    proof a_column_is_never_split(last.first.time, last.last.time, @width, width)
-    if edit joined.last() is some(before)
-        and column_index(before.last.time, width) == column_index(last.first.time, width) {
-      spec left = before
-      @displaced = before.displaced_by(last, @displaced)
-      before.absorb(last)
-      proof absorbing_summarizes(left, last, before, @history, @gap_limit)
-      prove is_displaced(@displaced, before, @history)
-    } else {
-      joined.push(last)
-    }
-
-    @columns = Deque.of(joined)
-  }
-
+  @settled = Deque.of(@joined_columns(0, @settled.size, width))
   @width = width
-  if @newest is some(point) { @last_column_end = column_end(point.time, width) }
+  if @settled.last() is some(last) { @settled_end = column_end(last.last.time, width) }
 }
 
-// Returns the start and end of the columns that lie under a view, from its column first_x on.
-pub fn Series.columns_under(self, view: View, first_x: Size) -> (Size, Size) {
+// Returns the time of the first point that hasn't been dropped.
+pub fn Series.oldest_time(self) -> Time? {
+  claim result == @history.get(@dropped_count())?.time
+
+  @settled.first()?.first.time else @unsettled?.time
+}
+
+// Returns a view's columns from first_x on, and the first run of points beyond its right edge.
+pub fn Series.columns_in(self, view: View, first_x: Size) -> (List<Column>, Column?) {
+  proved require view.column_width % @width == 0
+    and counts_forgotten(first_x, view, @last_dropped())
+
+  claim are_true_columns(result.0, first_x, view, @history, @gap_limit)
+  claim @is_first_beyond(result.1, view)
+  claim result.0.size + Int(result.1 is not none) <= @column_count()
+
+  (start, end) = @settled_under(view, first_x)
+  var columns = @joined_columns(start, end, view.column_width)
+  spec (first, after) = (@first_number(start), @first_number(end))
+  proof a_run_covers_its_points(columns, first, after, view, @history, @gap_limit)
+  if @settled.get(end) is some(beyond) {
+    prove x_at(beyond.first.time, view) >= view.column_count
+    return (columns, beyond)
+  }
+
+  newest = @unsettled_run() else return (columns, none)
+  x = view.x(newest.first.time)
+  if @settled.last() is some(last) {
+    proof a_column_is_never_split(last.first.time, last.last.time, @width, view.column_width)
+    proof a_column_is_never_split(last.last.time, newest.first.time, @width, view.column_width)
+  }
+
+  if x >= view.column_count { return (columns, newest) }
+  if x >= first_x {
+    @append_run(edit columns, newest, view.column_width)
+    proof a_run_covers_its_points(columns, first, @history.size, view, @history, @gap_limit)
+  }
+
+  (columns, none)
+}
+
+// Returns the newest point as a run of its own, unless it has been dropped.
+fn Series.unsettled_run(self) -> Column? {
+  Column.of(try @unsettled, @settled.last()?.last else @dropped, @gap_limit)
+}
+
+// Returns the start and end of the settled columns that lie under a view, from its first_x on.
+fn Series.settled_under(self, view: View, first_x: Size) -> (Size, Size) {
   proved require view.column_width % @width == 0 and first_x <= view.column_count
 
-  claim result.0 <= result.1 <= @columns.size
+  claim result.0 <= result.1 <= @settled.size
   claim @is_split_at(result.0, first_x, view) and @is_split_at(result.1, view.column_count, view)
 
-  end = @columns.size.partition_point(at => view.x(@columns[at].first.time) < view.column_count)
-  start = end.partition_point(at => view.x(@columns[at].first.time) < first_x)
+  end = @settled.size.partition_point(at => view.x(@settled[at].first.time) < view.column_count)
+  start = end.partition_point(at => view.x(@settled[at].first.time) < first_x)
 
   // The search compares only each column's first point, but the rest are on the same side.
   proof a_split_of_columns_splits_their_points(self, start, first_x, view)
@@ -178,40 +231,67 @@ pub fn Series.columns_under(self, view: View, first_x: Size) -> (Size, Size) {
   (start, end)
 }
 
-// Returns the columns from start up to end, joined into columns of a multiple of their width.
-pub fn Series.joined_columns(self, start: Size, end: Size, width: Width) -> List<Column> {
-  require start <= end <= @columns.size
+// Returns the settled columns from start up to end, joined into columns of a multiple of their
+// width.
+fn Series.joined_columns(self, start: Size, end: Size, width: Width) -> List<Column> {
+  require start <= end <= @settled.size
   proved require width % @width == 0
 
   claim every column in result { summarizes(column, @history, @gap_limit) }
-  claim is_cut_at(width, result) and has_same_ends(result, @columns.items()[start..end])
+  claim is_cut_at(width, result) and is_run(result, @first_number(start), @first_number(end))
   claim result.size <= end - start
-  claim if width == @width { identical(result, @columns.items()[start..end]) }
 
-  // This spares a chart with no window a division for each column.
+  // Nothing is joined at the series' own width, so a plain copy spares a division for each column.
+  // It leaves room for the newest point's.
+  var joined = List<Column>()
   if width == @width {
-    return List.filled_by(end - start, at => @columns[start + at])
-  }
+    joined.reserve(end - start + Int(@unsettled is not none))
+    for at in start..end {
+      invariant identical(joined, @settled.items()[start..at])
 
-  var joined = List<Column>(), last_index = 0
-  for at in start..end {
-    invariant every done in joined { summarizes(done, @history, @gap_limit) }
-    invariant is_cut_at(width, joined) and has_same_ends(joined, @columns.items()[start..at])
-    invariant if joined.last() is some(last) { last_index == index_at(last.last.time, width) }
-
-    column = @columns[at]
-    proof a_column_is_never_split(column.first.time, column.last.time, @width, width)
-    index = column_index(column.first.time, width)
-    if index == last_index and edit joined.last() is some(last) {
-      spec left = last
-      last.absorb(column)
-      proof absorbing_summarizes(left, column, last, @history, @gap_limit)
-    } else {
-      joined.push(column)
+      joined.push(@settled[at])
     }
 
-    last_index = index
+    return joined
+  }
+
+  for at in start..end {
+    invariant every done in joined { summarizes(done, @history, @gap_limit) }
+    invariant is_cut_at(width, joined) and is_run(joined, @first_number(start), @first_number(at))
+    invariant joined.size <= at - start
+
+    column = @settled[at]
+    proof a_column_is_never_split(column.first.time, column.last.time, @width, width)
+    @append_run(edit joined, column, width)
   }
 
   joined
+}
+
+// Joins the next run of points to the last column if it falls there, or else starts a column.
+fn Series.append_run(self, edit columns: List<Column>, run: Column, width: Width) {
+  spec start = (old columns).first()?.first.number else run.first.number
+
+  proved require every column in columns { summarizes(column, @history, @gap_limit) }
+  proved require is_cut_at(width, columns) and summarizes(run, @history, @gap_limit)
+  proved require index_at(run.first.time, width) == index_at(run.last.time, width)
+  proved require if columns.last() is some(last) { run.first.number == last.last.number + 1 }
+
+  claim every column in columns { summarizes(column, @history, @gap_limit) }
+  claim is_cut_at(width, columns)
+  claim is_run(columns, start, run.last.number + 1)
+  claim columns.size
+    == (old columns).size + Int(not ends_in_slot(old columns, run.first.time, width))
+
+  if edit columns.last() is some(last) {
+    proof index_is_below(run.first.time, width, index_at(last.last.time, width) + 1)
+    if run.first.time < column_end(last.last.time, width) {
+      spec left = last
+      last.absorb(run)
+      proof absorbing_summarizes(left, run, last, @history, @gap_limit)
+      return
+    }
+  }
+
+  columns.push(run)
 }

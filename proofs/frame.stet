@@ -1,64 +1,5 @@
 part of frame
 
-proof fn joined_columns_are_true(
-  columns: [Column],
-  start: Int,
-  end: Int,
-  forgotten: Int,
-  view: View,
-  series: Series,
-) {
-  require 0 <= start <= end <= series.columns.size,
-    counts_forgotten(forgotten, view, series.last_dropped)
-  require series.is_split_at(start, forgotten, view),
-    series.is_split_at(end, view.column_count, view)
-  require every column in columns { summarizes(column, series.history, series.gap_limit) }
-  require is_cut_at(view.column_width, columns),
-    has_same_ends(columns, series.columns.items()[start..end])
-  claim are_true_columns(columns, forgotten, view, series.history, series.gap_limit)
-
-  history = series.history
-  (first, after) = (series.first_number(start), series.first_number(end))
-  a_run_covers_its_points(columns, first, after, view, history, series.gap_limit)
-}
-
-// The columns start at the point numbered first, and end just before the one numbered after.
-spec fn is_run(columns: [Column], first: Int, after: Int) -> Bool {
-  if columns.size == 0 {
-    first == after
-  } else {
-    columns[0].first.number == first and columns[columns.size - 1].last.number == after - 1
-  }
-}
-
-proof fn a_run_covers_its_points(
-  columns: [Column],
-  first: Int,
-  after: Int,
-  view: View,
-  history: [Point],
-  gap_limit: Int,
-) {
-  require is_in_order(history), is_cut_at(view.column_width, columns), is_run(columns, first, after)
-  require every column in columns { summarizes(column, history, gap_limit) }
-  claim every column in columns { first <= column.first.number < after }
-  claim every point in history {
-    if first <= point.number < after {
-      any column in columns { covers(column, point, view) }
-    }
-  }
-
-  last = columns.last() else return
-  a_run_covers_its_points(
-    columns[..columns.size - 1],
-    first,
-    last.first.number,
-    view,
-    history,
-    gap_limit,
-  )
-}
-
 // This is the one line that leaves by the right edge, or none if there isn't one.
 spec fn is_line_out(
   line_out: Segment?,

@@ -22,7 +22,7 @@ proof fn a_frame_has_the_right_columns(chart: Chart, frame: Frame) {
   require chart.is_shown_by(frame)
 
   claim frame.columns.size <= view.column_count
-    and series.columns.size <= chart.settings.column_count
+    and series.column_count() <= chart.settings.column_count
   claim every x in 0..view.column_count {
     (x < frame.forgotten) == chart.has_forgotten(x, view)
   } by {
@@ -35,8 +35,8 @@ proof fn a_frame_has_the_right_columns(chart: Chart, frame: Frame) {
     frame.forgotten == 0
       and traces(frame.segments, frame.columns)
       and (every point in series.history { x_at(point.time, view) < view.column_count })
-      and every column in series.columns.items() {
-        0 <= x_at(column.first.time, view) < view.column_count
+      and every n in series.dropped_count()..series.history.size {
+        x_at(series.history[n].time, view) >= 0
       }
   }
 
@@ -44,11 +44,11 @@ proof fn a_frame_has_the_right_columns(chart: Chart, frame: Frame) {
     columns_need_room(frame.columns, view.column_width, frame.columns.size - 1)
   }
 
-  if series.columns.size > 0 {
-    columns_need_room(series.columns.items(), series.width, series.columns.size - 1)
+  if series.settled.size > 0 {
+    columns_need_room(series.settled.items(), series.width, series.settled.size - 1)
   }
 
-  slots_ascend(series.columns.items(), series.width, series.columns.size)
+  slots_ascend(series.settled.items(), series.width, series.settled.size)
 }
 
 // The window's rightmost column has the latest time, and joins no more columns than the chart has.
@@ -60,26 +60,22 @@ proof fn the_latest_column_is_kept(chart: Chart, view: View) {
   claim if chart.window is some(window)
       and window.end_time is none
       and window.least_width <= settings.column_count * settings.column_width {
-    not is_forgotten(view.column_count - 1, view, series.last_dropped)
+    not is_forgotten(view.column_count - 1, view, series.last_dropped())
   }
 
-  if chart.window is some(window) and series.last_dropped is some(time) {
+  if chart.window is some(window) and series.last_dropped() is some(time) {
     factor = index_at(window.least_width - 1, series.width) + 1
     widening_divides_the_index(now, series.width, factor)
     widening_divides_the_index(time, series.width, factor)
   }
 }
 
-// The columns summarize the whole history, from its first point to its last.
+// The columns summarize the whole history but for its newest point.
 spec fn is_whole(columns: [Column], history: [Point], width: Int, gap_limit: Int) -> Bool {
   is_in_order(history)
     and is_cut_at(width, columns)
     and (every column in columns { summarizes(column, history, gap_limit) })
-    and if columns.size == 0 {
-      history.size == 0
-    } else {
-      columns[0].first.number == 0 and columns[columns.size - 1].last.number == history.size - 1
-    }
+    and is_run(columns, 0, max(history.size - 1, 0))
 }
 
 proof fn a_run_has_one_summary(a: Column, b: Column, history: [Point], gap_limit: Int) {
@@ -119,6 +115,7 @@ proof fn column_is_full(
 ) {
   require is_whole(columns, history, width, gap_limit), 0 <= at < columns.size
   require is_input(point, history),
+    point.number < history.size - 1,
     index_at(point.time, width) == index_at(columns[at].first.time, width)
   claim point.number <= columns[at].last.number
 

@@ -11,7 +11,7 @@ spec fn snapshot(frame: Frame, series: Series) -> Snapshot {
     frame,
     history: series.history,
     gap_limit: series.gap_limit,
-    last_dropped: series.last_dropped,
+    last_dropped: series.last_dropped(),
   }
 }
 
@@ -53,8 +53,8 @@ proof fn a_frame_is_repainted_exactly(
 
   require remembers(drawn, settings), series.gap_limit == settings.gap_limit
   require continues(drawn.history, series.history),
-    has_dropped_no_less(drawn.last_dropped, series.last_dropped)
-  require shows(frame, series.history, series.gap_limit, series.last_dropped)
+    has_dropped_no_less(drawn.last_dropped, series.last_dropped())
+  require shows(frame, series.history, series.gap_limit, series.last_dropped())
 
   claim drawn.view == last.view
   claim if overlaps(last.view, frame.view)

@@ -80,7 +80,7 @@ spec fn is_same_run(a: Column, b: Column) -> Bool {
 
 proof fn timing_decides_the_view(a: Chart, b: Chart) {
   require are_timed_alike(a, b)
-  claim a.view() == b.view() and a.series.last_dropped == b.series.last_dropped
+  claim a.view() == b.view() and a.series.last_dropped() == b.series.last_dropped()
 
   neither_is_wider(a, b)
   neither_is_wider(b, a)

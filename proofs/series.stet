@@ -13,8 +13,9 @@ pub proof fn widening_divides_the_index(time: Int, width: Int, factor: Int) {
 // Two times that share a column also share one at any multiple of its width.
 proof fn a_column_is_never_split(first: Int, last: Int, width: Int, multiple: Int) {
   require width > 0, multiple > 0, multiple % width == 0
-  require index_at(first, width) == index_at(last, width)
-  claim index_at(first, multiple) == index_at(last, multiple)
+  claim if index_at(first, width) == index_at(last, width) {
+    index_at(first, multiple) == index_at(last, multiple)
+  }
 
   widening_divides_the_index(first, width, multiple / width)
   widening_divides_the_index(last, width, multiple / width)
@@ -50,8 +51,49 @@ spec fn is_join(both: Column, left: Column, right: Column) -> Bool {
     )
 }
 
+proof fn a_run_covers_its_points(
+  columns: [Column],
+  first: Int,
+  after: Int,
+  view: View,
+  history: [Point],
+  gap_limit: Int,
+) {
+  require is_in_order(history), is_cut_at(view.column_width, columns), is_run(columns, first, after)
+  require every column in columns { summarizes(column, history, gap_limit) }
+  claim every column in columns { first <= column.first.number < after }
+  claim every point in history {
+    if first <= point.number < after {
+      any column in columns { covers(column, point, view) }
+    }
+  }
+
+  last = columns.last() else return
+  a_run_covers_its_points(
+    columns[..columns.size - 1],
+    first,
+    last.first.number,
+    view,
+    history,
+    gap_limit,
+  )
+}
+
+// The number of the first point that's in this settled column or a later one.
+spec fn Series.first_number(self, at: Int) -> Int {
+  @settled.items().get(at)?.first.number else @settled_count()
+}
+
+// Of the settled points that are kept, those before this column are those left of a view's x.
+spec fn Series.is_split_at(self, at: Int, x: Int, view: View) -> Bool {
+  @dropped_count() <= @first_number(at) <= @settled_count()
+    and every n in @dropped_count()..@settled_count() {
+      (n < @first_number(at)) == (x_at(@history[n].time, view) < x)
+    }
+}
+
 proof fn a_split_of_columns_splits_their_points(series: Series, at: Int, x: Int, view: View) {
-  spec columns = series.columns.items()
+  spec columns = series.settled.items()
 
   require view.column_width % series.width == 0, 0 <= at <= columns.size
   require at == 0 or x_at(columns[at - 1].first.time, view) < x
@@ -65,32 +107,4 @@ proof fn a_split_of_columns_splits_their_points(series: Series, at: Int, x: Int,
     prove before.last.number == series.first_number(at) - 1
     prove every i in 0..columns.size { columns[0].first.number <= columns[i].first.number }
   }
-}
-
-// If the column's last point is its low or its high, then displaced is what that would be without
-// it. A column of one point has none.
-spec fn is_displaced(displaced: Point?, column: Column, history: [Point]) -> Bool {
-  (start, end) = (column.first.number, column.last.number)
-  if start == end { return displaced is none }
-  (column.low.number < end or (displaced is some(low) and is_lowest(low, start, end, history)))
-    and (column.high.number < end
-      or (displaced is some(high) and is_highest(high, start, end, history)))
-}
-
-// The point is the earliest of the lowest from start up to end.
-spec fn is_lowest(point: Point, start: Int, end: Int, history: [Point]) -> Bool {
-  is_input(point, history)
-    and 0 <= start <= point.number < end <= history.size
-    and every n in start..end {
-      point.value <= history[n].value and (n >= point.number or point.value < history[n].value)
-    }
-}
-
-// The point is the earliest of the highest from start up to end.
-spec fn is_highest(point: Point, start: Int, end: Int, history: [Point]) -> Bool {
-  is_input(point, history)
-    and 0 <= start <= point.number < end <= history.size
-    and every n in start..end {
-      history[n].value <= point.value and (n >= point.number or history[n].value < point.value)
-    }
 }
