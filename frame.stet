@@ -3,11 +3,12 @@
 part proofs/frame
 
 import ./column { Column, Point, Time }
+import ./proofs/columns { ends_in_its_column }
 import ./rules {
-  are_positions, are_true_columns, are_true_segments, calls_for, counts_forgotten, covers, draws,
-  ends_at, follows_break, has_new_line, has_same_ends, has_segments_for, is_crossing, is_cut_at,
-  is_honest, is_in_order, is_line, is_new, is_visible, joins, overlaps, runs_left_to_right, shows,
-  summarizes, touches, traces, x_at,
+  are_positions, are_true_columns, are_true_segments, calls_for, counts_forgotten, draws, ends_at,
+  follows_break, has_new_line, has_segments_for, is_crossing, is_cut_at, is_honest, is_in_order,
+  is_line, is_new, is_visible, joins, overlaps, runs_left_to_right, shows, summarizes, touches,
+  traces, x_at,
 }
 import ./series { Series }
 import ./view { View }

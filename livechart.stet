@@ -10,15 +10,22 @@ must terminate
 part proofs/livechart, proofs/looking, proofs/repainting, proofs/revising
 
 import ./column { max_time }
-import ./frame { Drawn, build_frame, ends_in_its_column, first_faded }
-import ./rules {
-  are_positions, breaks_ignore_values, calls_for, continues, covers, draws, has_dropped_no_less,
-  has_lost_line, has_new_line, index_at, is_cut_at, is_doubled_from, is_extended, is_forgotten,
-  is_found_in, is_honest, is_in_order, is_input, is_line, is_moved, is_new, is_revised, is_run,
-  is_unchanged, joins, outgrows, overlaps, runs_left_to_right, shows, summarizes, touches, traces,
-  x_at,
+import ./frame { Drawn, build_frame, first_faded }
+import ./proofs/columns { a_history_has_one_cut, columns_need_room, fills_slot, slots_ascend }
+import ./proofs/snapshots {
+  Snapshot, are_comparable, columns_fill_their_slots, is_true, is_untouched, nothing_is_gained,
+  nothing_is_lost, shift, snapshot,
 }
-import ./series { Series, widening_divides_the_index }
+import ./proofs/widths {
+  doubling_keeps_a_fit, doubling_keeps_a_multiple, doublings_nest, widening_divides_the_index,
+}
+import ./rules {
+  are_positions, breaks_ignore_values, continues, covers, draws, has_dropped_no_less, has_lost_line,
+  has_new_line, index_at, is_cut_at, is_doubled_from, is_extended, is_forgotten, is_found_in,
+  is_line, is_revised, is_unchanged, joins, outgrows, overlaps, runs_left_to_right, shows,
+  summarizes, traces, x_at,
+}
+import ./series { Series }
 import ./view
 import ./window { Window }
 

@@ -8,10 +8,11 @@ part proofs/series
 
 import hint
 import ./column { Column, GapLimit, Point, Time, Value }
+import ./proofs/columns { a_run_covers_its_points, absorbing_summarizes }
+import ./proofs/widths { a_column_is_never_split, index_is_below }
 import ./rules {
-  are_true_columns, breaks_ignore_values, counts_forgotten, covers, ends_in_slot,
-  has_dropped_no_less, index_at, is_cut_at, is_extended, is_in_order, is_revised, is_run,
-  summarizes, x_at,
+  are_true_columns, breaks_ignore_values, counts_forgotten, ends_in_slot, has_dropped_no_less,
+  index_at, is_cut_at, is_extended, is_in_order, is_revised, is_run, summarizes, x_at,
 }
 import ./view { View, Width, column_end }
 

@@ -66,27 +66,6 @@ proof fn segments_are_true(
   }
 }
 
-// A segment ends in the column that calls for it, and only one to its first point comes from
-// outside.
-pub proof fn ends_in_its_column(
-  segment: Segment,
-  columns: [Column],
-  first_x: Int,
-  view: View,
-  history: [Point],
-  gap_limit: Int,
-) {
-  require is_in_order(history), are_true_columns(columns, first_x, view, history, gap_limit)
-  require is_honest(segment, view, history, gap_limit)
-  claim every column in columns {
-    if calls_for(column, segment.from.number, segment.to.number) {
-      segment.to_x == x_at(column.first.time, view)
-        and column.first.number <= segment.to.number
-        and (segment.to.number == column.first.number or segment.from_x == segment.to_x)
-    }
-  }
-}
-
 proof fn crossing_is_called_for(
   n: Int,
   columns: [Column],

@@ -102,43 +102,6 @@ proof fn neither_is_wider(a: Chart, b: Chart) {
   doubling_keeps_a_fit(start.time, a.now else 0, narrow, wide / 2, a.settings.column_count)
 }
 
-proof fn doubling_never_narrows(width: Int, doubled: Int) {
-  require width > 0, is_doubled_from(width, doubled)
-  decreases max(doubled, 0)
-  claim width <= doubled
-
-  if doubled != width { doubling_never_narrows(width, doubled / 2) }
-}
-
-proof fn doublings_nest(width: Int, narrow: Int, wide: Int) {
-  require width > 0, is_doubled_from(width, narrow), is_doubled_from(width, wide), narrow < wide
-  decreases max(wide, 0)
-  claim wide != width and is_doubled_from(narrow, wide / 2)
-
-  doubling_never_narrows(width, narrow)
-  half = wide / 2
-  if narrow < half { doublings_nest(width, narrow, half) }
-  if half < narrow {
-    doublings_nest(width, half, narrow)
-    doubling_never_narrows(half, narrow / 2)
-  }
-}
-
-proof fn doubling_keeps_a_fit(start: Int, end: Int, width: Int, doubled: Int, count: Int) {
-  require width > 0,
-    count >= 2,
-    is_doubled_from(width, doubled),
-    not outgrows(start, end, width, count)
-  decreases max(doubled, 0)
-  claim not outgrows(start, end, doubled, count)
-
-  if doubled == width { return }
-  half = doubled / 2
-  doubling_keeps_a_fit(start, end, width, half, count)
-  widening_divides_the_index(start, half, 2)
-  widening_divides_the_index(end, half, 2)
-}
-
 proof fn timing_decides_the_breaks(shot: Snapshot, other: Snapshot) {
   require is_true(shot), is_true(other), shot.frame.view == other.frame.view
   require shot.gap_limit == other.gap_limit, shot.last_dropped == other.last_dropped
