@@ -5,10 +5,9 @@ part proofs/frame
 import ./column { Column, Point, Time }
 import ./proofs/columns { ends_in_its_column }
 import ./rules {
-  are_positions, are_true_columns, are_true_segments, calls_for, counts_forgotten, draws, ends_at,
-  follows_break, has_new_line, has_segments_for, is_crossing, is_cut_at, is_honest, is_in_order,
-  is_line, is_new, is_visible, joins, overlaps, runs_left_to_right, shows, summarizes, touches,
-  traces, x_at,
+  are_true_columns, are_true_segments, calls_for, counts_forgotten, draws, ends_at, follows_break,
+  has_segments_for, is_crossing, is_cut_at, is_honest, is_in_order, is_line, is_visible, joins,
+  runs_left_to_right, shows, summarizes, touches, traces, x_at,
 }
 import ./series { Series }
 import ./view { View }
@@ -43,20 +42,8 @@ pub data Frame {
   forgotten: Size = 0,
 }
 
-// What a chart remembers of its last frame. newest is the chart's newest point as it was then.
-pub data Drawn {
-  view: View,
-  newest: Point?,
-  forgotten: Size,
-  first_segment: Segment?,
-
-  // The frame itself, and what had been added and dropped by then.
-  frame: ProofOnly<Frame>,
-  history: ProofOnly<List<Point>>,
-  last_dropped: ProofOnly<Time?>,
-}
-
-pub fn build_frame(view: View, series: Series, drawn: Drawn?) -> Frame {
+// Returns what a view shows. It leaves scrolled and changed for mark_changes to fill in.
+pub fn build_frame(view: View, series: Series) -> Frame {
   proved require view.column_width % series.width == 0
 
   claim result.view == view
@@ -64,20 +51,6 @@ pub fn build_frame(view: View, series: Series, drawn: Drawn?) -> Frame {
   claim every column in result.columns { draws(result.segments, column) }
   claim result.columns.size <= series.column_count()
     and result.segments.size <= 4 * series.column_count()
-
-  claim are_positions(result.changed, view.column_count)
-    and result.changed.size <= view.column_count
-  claim if drawn is some(before) and overlaps(before.view, view) {
-    result.scrolled == view.first_index - before.view.first_index
-      and every x in 0..view.column_count {
-        result.changed.has(x)
-          == (x >= view.column_count - result.scrolled
-            or first_faded(before, result.scrolled, view, series) <= x < result.forgotten
-            or has_new_line(result.segments, x, before.newest))
-      }
-  } else {
-    result.scrolled == 0 and every x in 0..view.column_count { result.changed.has(x) }
-  }
 
   forgotten = forgotten_count(view, series)
   (columns, beyond) = series.columns_in(view, forgotten)
@@ -97,15 +70,7 @@ pub fn build_frame(view: View, series: Series, drawn: Drawn?) -> Frame {
     series.last_dropped(),
   )
 
-  if drawn is some(before) and scrolled_since(before.view, view) is some(scrolled) {
-    faded = first_faded(before, scrolled, view, series)
-    changed =
-      changed_columns(segments, view.column_count, scrolled, faded, forgotten, before.newest)
-    return Frame { view, columns, segments, scrolled, changed, forgotten }
-  }
-
-  changed = List.filled_by(view.column_count, x => x)
-  Frame { view, columns, segments, scrolled: 0, changed, forgotten }
+  Frame { view, columns, segments, scrolled: 0, changed: [], forgotten }
 }
 
 // Returns the segments that start in, end in or cross a column, which are all that it takes to
@@ -203,71 +168,4 @@ fn line_out_of(view: View, series: Series, beyond: Column?) -> Segment? {
   from_x = view.x(from.time)
   if from_x >= view.column_count { return none }
   Segment { from, to: next.first, from_x, to_x: view.x(next.first.time) }
-}
-
-// Returns none if the old picture is of no use.
-fn scrolled_since(before: View, view: View) -> Size? {
-  if view.column_count != before.column_count or view.column_width != before.column_width {
-    return none
-  }
-
-  scrolled = view.first_index - before.first_index
-  if 0 <= scrolled < view.column_count { scrolled } else { none }
-}
-
-// Returns the x from which the forgotten columns differ from the last frame's. One that was already
-// forgotten can still lose the line that starts in it, which was that frame's first segment.
-internal fn first_faded(before: Drawn, scrolled: Size, view: View, series: Series) -> Int {
-  newly_forgotten = before.forgotten - scrolled
-  line = before.first_segment else return newly_forgotten
-  is_lost = series.last_dropped() is some(time) and view.x(line.to.time) <= view.x(time)
-  if is_lost { min(view.x(line.from.time), newly_forgotten) } else { newly_forgotten }
-}
-
-// A point that's added or revised is then its column's last, so every change that it makes shows up
-// as a segment that ends at a new point. That spares add and revise from marking anything.
-fn changed_columns(
-  segments: [Segment],
-  count: Size,
-  scrolled: Size,
-  faded: Int,
-  forgotten: Size,
-  newest_drawn: Point?,
-) -> List<Int> {
-  claim are_positions(result, count) and result.size <= count
-  claim every x in 0..count {
-    result.has(x)
-      == (x >= count - scrolled
-        or faded <= x < forgotten
-        or has_new_line(segments, x, newest_drawn))
-  }
-
-  var is_changed = List.filled_by(count, x => x >= count - scrolled or faded <= x < forgotten)
-  for at, segment in segments {
-    invariant every x in 0..count {
-      is_changed[x]
-        == (x >= count - scrolled
-          or faded <= x < forgotten
-          or has_new_line(segments[..at], x, newest_drawn))
-    }
-
-    if was_drawn(segment.to, newest_drawn) { continue }
-    for x in max(segment.from_x, 0)..min(segment.to_x, count - 1) + 1 { is_changed[x] = true }
-  }
-
-  var changed = List<Int>()
-  for x in 0..count {
-    if is_changed[x] { changed.push(x) }
-  }
-
-  changed
-}
-
-// Of the points that the last frame knew, only the newest can have been revised since.
-fn was_drawn(point: Point, newest_drawn: Point?) -> Bool {
-  claim result == not is_new(point, newest_drawn)
-
-  newest = newest_drawn else return false
-  point.number < newest.number
-    or (point.number == newest.number and point.value.bits() == newest.value.bits())
 }

@@ -7,23 +7,22 @@ pub module
 must not panic
 must terminate
 
-part proofs/livechart, proofs/looking, proofs/repainting, proofs/revising
+part proofs/livechart, proofs/looking, proofs/revising
 
+import ./changes { Drawn, mark_changes }
 import ./column { max_time }
-import ./frame { Drawn, build_frame, first_faded }
+import ./frame { build_frame }
 import ./proofs/columns { a_history_has_one_cut, columns_need_room, fills_slot, slots_ascend }
 import ./proofs/snapshots {
-  Snapshot, are_comparable, columns_fill_their_slots, is_true, is_untouched, nothing_is_gained,
-  nothing_is_lost, shift, snapshot,
+  Snapshot, columns_fill_their_slots, is_true, nothing_is_gained, nothing_is_lost, snapshot,
 }
 import ./proofs/widths {
   doubling_keeps_a_fit, doubling_keeps_a_multiple, doublings_nest, widening_divides_the_index,
 }
 import ./rules {
-  are_positions, breaks_ignore_values, continues, covers, draws, has_dropped_no_less, has_lost_line,
-  has_new_line, index_at, is_cut_at, is_doubled_from, is_extended, is_forgotten, is_found_in,
-  is_line, is_revised, is_unchanged, joins, outgrows, overlaps, runs_left_to_right, shows,
-  summarizes, traces, x_at,
+  breaks_ignore_values, covers, draws, has_dropped_no_less, index_at, is_cut_at, is_doubled_from,
+  is_extended, is_forgotten, is_found_in, is_line, is_revised, joins, lists_its_changes, outgrows,
+  runs_left_to_right, shows, summarizes, traces, x_at,
 }
 import ./series { Series }
 import ./view
@@ -107,11 +106,7 @@ pub type Chart {
   claim if @series.newest() is some(newest) { @now is some(now) and newest.time <= now }
   claim if @now is some(now) { is_fitted(@series, @settings, now) }
   claim has_reason_for_width(@series, @settings, @now else 0)
-  claim if @drawn is some(drawn) {
-    remembers(drawn, @settings)
-      and continues(drawn.history, @series.history)
-      and has_dropped_no_less(drawn.last_dropped, @series.last_dropped())
-  }
+  claim if @drawn is some(drawn) { drawn.is_from(@series) }
 
 // All the points that the chart has accepted, each with its latest value. Only proofs can read it.
 pub spec fn Chart.history(self) -> [Point] { @series.history }
@@ -432,39 +427,13 @@ pub fn Chart.next_frame(edit self) -> Frame {
       and outgrows(start.time, @now else 0, @series.width / 2, @settings.column_count)
   }
 
-  // Repainting the changed columns gives the whole picture.
-  claim identical(@last_frame(), result) and are_positions(result.changed, result.view.column_count)
-  claim every x in 0..result.view.column_count {
-    result.changed.has(x)
-      or ((old self).last_frame() is some(last) and is_unchanged(last, result, x))
-  }
+  claim identical(@last_frame(), result) and lists_its_changes(result, (old self).last_frame())
 
-  // If any of the last picture can be kept, then no column is repainted for nothing.
-  claim if (old self).last_frame() is some(last) and overlaps(last.view, result.view) {
-    result.scrolled == result.view.first_index - last.view.first_index
-      and every x in result.changed { not is_unchanged(last, result, x) }
-  } else {
-    result.scrolled == 0 and every x in 0..result.view.column_count { result.changed.has(x) }
-  }
-
-  view = @view()
-  frame = build_frame(view, @series, @drawn)
+  var frame = build_frame(@view(), @series)
+  mark_changes(edit frame, @drawn, @series)
   proof a_frame_has_the_right_columns(self, frame)
-  proof the_latest_column_is_kept(self, view)
-  if @drawn is some(drawn) {
-    proof a_frame_is_repainted_exactly(drawn, frame, @settings, @series)
-  }
-
-  @drawn = Drawn {
-    view,
-    newest: @series.newest(),
-    forgotten: frame.forgotten,
-    first_segment: frame.segments.first(),
-    frame: proof_only(frame),
-    history: proof_only(@history()),
-    last_dropped: proof_only(@series.last_dropped()),
-  }
-
+  proof the_latest_column_is_kept(self, frame.view)
+  @drawn = Drawn.of(frame, @series)
   frame
 }
 
@@ -558,14 +527,4 @@ spec fn is_view_through(
     } else {
       width == least_multiple and x_at(window.end_time else now, view) == count - 1
     }
-}
-
-// What's kept of the last frame agrees with that frame, which was right for the points so far.
-spec fn remembers(drawn: Drawn, settings: Settings) -> Bool {
-  opaque
-  drawn.view == drawn.frame.view
-    and drawn.forgotten == drawn.frame.forgotten
-    and identical(drawn.first_segment, drawn.frame.segments.first())
-    and identical(drawn.newest, drawn.history.last())
-    and shows(drawn.frame, drawn.history, settings.gap_limit, drawn.last_dropped)
 }

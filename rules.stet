@@ -427,3 +427,17 @@ pub spec fn overlaps(before: View, view: View) -> Bool {
     and view.column_width == before.column_width
     and 0 <= view.first_index - before.first_index < view.column_count
 }
+
+// Repainting the changed columns turns the last frame's picture into this one's. If any of that
+// picture can be kept, then no column is repainted for nothing.
+pub spec fn lists_its_changes(frame: Frame, before: Frame?) -> Bool {
+  count = frame.view.column_count
+  are_positions(frame.changed, count)
+    and frame.changed.size <= count
+    and if before is some(last) and overlaps(last.view, frame.view) {
+      frame.scrolled == frame.view.first_index - last.view.first_index
+        and every x in 0..count { frame.changed.has(x) == not is_unchanged(last, frame, x) }
+    } else {
+      frame.scrolled == 0 and every x in 0..count { frame.changed.has(x) }
+    }
+}
