@@ -142,6 +142,7 @@ fn column_segments(column: Column, view: View, series: Series) -> List<Segment> 
   claim every segment in result { calls_for(column, segment.from.number, segment.to.number) }
 
   var segments = List<Segment>()
+  segments.reserve(4)
   x = view.x(column.first.time)
   points = column.points()
   if column.lead_in is some(from) {

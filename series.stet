@@ -94,8 +94,7 @@ pub fn Series.add(edit self, time: Time, value: Value) -> Bool {
   number = if @newest() is some(before) { before.number + 1 } else { 0 }
   point = Point { number, time, value }
   if replace(edit @unsettled, point) is some(before) {
-    // This is append_run for one point. It runs on every call, so it keeps settled_end in place of
-    // dividing, and builds a run only to start a column.
+    // This is append_run, made quick for one point: it builds a run only to start a column.
     if @settled.last() is some(last) {
       proof index_is_below(before.time, @width, index_at(last.last.time, @width) + 1)
     }
@@ -167,7 +166,7 @@ pub fn Series.double_width(edit self) {
   width = 2 * @width
   @settled = Deque.of(@joined_columns(0, @settled.size, width))
   @width = width
-  if @settled.last() is some(last) { @settled_end = column_end(last.last.time, width) }
+  @settled_end = end_of(@settled.last(), width)
 }
 
 // Returns the time of the first point that hasn't been dropped.
@@ -204,7 +203,8 @@ pub fn Series.columns_in(self, view: View, first_x: Size) -> (List<Column>, Colu
 
   if x >= view.column_count { return (columns, newest) }
   if x >= first_x {
-    @append_run(edit columns, newest, view.column_width)
+    var last_end = end_of(columns.last(), view.column_width)
+    @append_run(edit columns, edit last_end, newest, view.column_width)
     proof a_run_covers_its_points(columns, first, @history.size, view, @history, @gap_limit)
   }
 
@@ -256,43 +256,59 @@ fn Series.joined_columns(self, start: Size, end: Size, width: Width) -> List<Col
     return joined
   }
 
+  var last_end = 0
   for at in start..end {
+    invariant last_end == end_of(joined.last(), width)
     invariant every done in joined { summarizes(done, @history, @gap_limit) }
     invariant is_cut_at(width, joined) and is_run(joined, @first_number(start), @first_number(at))
     invariant joined.size <= at - start
 
     column = @settled[at]
     proof a_column_is_never_split(column.first.time, column.last.time, @width, width)
-    @append_run(edit joined, column, width)
+    @append_run(edit joined, edit last_end, column, width)
   }
 
   joined
 }
 
 // Joins the next run of points to the last column if it falls there, or else starts a column.
-fn Series.append_run(self, edit columns: List<Column>, run: Column, width: Width) {
+// last_end is where the last column ends, which spares most runs a division.
+fn Series.append_run(
+  self,
+  edit columns: List<Column>,
+  edit last_end: Int,
+  run: Column,
+  width: Width,
+) {
   spec start = (old columns).first()?.first.number else run.first.number
 
   proved require every column in columns { summarizes(column, @history, @gap_limit) }
+  proved require if columns.last() is some(last) { last_end == end_of(last, width) }
   proved require is_cut_at(width, columns) and summarizes(run, @history, @gap_limit)
   proved require index_at(run.first.time, width) == index_at(run.last.time, width)
   proved require if columns.last() is some(last) { run.first.number == last.last.number + 1 }
 
   claim every column in columns { summarizes(column, @history, @gap_limit) }
-  claim is_cut_at(width, columns)
+  claim is_cut_at(width, columns) and last_end == end_of(columns.last(), width)
   claim is_run(columns, start, run.last.number + 1)
   claim columns.size
     == (old columns).size + Int(not ends_in_slot(old columns, run.first.time, width))
 
-  if edit columns.last() is some(last) {
+  if columns.last() is some(last) {
     proof index_is_below(run.first.time, width, index_at(last.last.time, width) + 1)
-    if run.first.time < column_end(last.last.time, width) {
-      spec left = last
-      last.absorb(run)
-      proof absorbing_summarizes(left, run, last, @history, @gap_limit)
-      return
-    }
   }
 
-  columns.push(run)
+  if run.first.time < last_end and edit columns.last() is some(last) {
+    spec left = last
+    last.absorb(run)
+    proof absorbing_summarizes(left, run, last, @history, @gap_limit)
+  } else {
+    columns.push(run)
+    last_end = column_end(run.last.time, width)
+  }
+}
+
+// Returns where the last column ends, if there is one.
+fn end_of(last: Column?, width: Width) -> Int {
+  if last is some(column) { column_end(column.last.time, width) } else { 0 }
 }

@@ -1,7 +1,9 @@
 // Returns all the columns that a series holds, with the newest point in its place.
 pub fn all_columns(series: Series) -> List<Column> {
   var columns = series.joined_columns(0, series.settled.size, series.width)
-  if series.unsettled_run() is some(run) { series.append_run(edit columns, run, series.width) }
+  run = series.unsettled_run() else return columns
+  var last_end = series.settled_end
+  series.append_run(edit columns, edit last_end, run, series.width)
   columns
 }
 
