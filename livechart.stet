@@ -1,5 +1,7 @@
 // Reduces an endless series to the first, last, lowest and highest point in each chart column, so
 // that spikes and gaps survive at any length.
+//
+// This file has the calls, each with its claims. promises.stet defines the claims' terms.
 
 pub module
 
@@ -7,7 +9,7 @@ pub module
 must not panic
 must terminate
 
-part proofs/livechart, proofs/looking, proofs/revising
+part promises, proofs/livechart, proofs/looking, proofs/revising
 
 import ./changes { Drawn, mark_changes }
 import ./column { max_time }
@@ -20,9 +22,9 @@ import ./proofs/widths {
   doubling_keeps_a_fit, doubling_keeps_a_multiple, doublings_nest, widening_divides_the_index,
 }
 import ./rules {
-  breaks_ignore_values, covers, draws, has_dropped_no_less, index_at, is_cut_at, is_doubled_from,
-  is_extended, is_forgotten, is_found_in, is_line, is_revised, joins, lists_its_changes, outgrows,
-  runs_left_to_right, shows, summarizes, traces, x_at,
+  breaks_ignore_values, covers, draws, has_dropped_no_less, index_at, is_doubled_from, is_extended,
+  is_forgotten, is_found_in, is_revised, joins, lists_its_changes, outgrows, shows, summarizes,
+  traces, x_at,
 }
 import ./series { Series }
 import ./view
@@ -104,78 +106,11 @@ pub type Chart {
 }
   claim @series.gap_limit == @settings.gap_limit
   claim if @series.newest() is some(newest) { @now is some(now) and newest.time <= now }
-  claim if @now is some(now) { is_fitted(@series, @settings, now) }
-  claim has_reason_for_width(@series, @settings, @now else 0)
   claim if @drawn is some(drawn) { drawn.is_from(@series) }
 
-// All the points that the chart has accepted, each with its latest value. Only proofs can read it.
-pub spec fn Chart.history(self) -> [Point] { @series.history }
-
-// What next_frame last returned. Only proofs can read it.
-pub spec fn Chart.last_frame(self) -> Frame? {
-  if @drawn is some(drawn) { drawn.frame } else { none }
-}
-
-// The frame has the chart's true columns and lines for its view, but for the forgotten columns.
-pub spec fn Chart.is_shown_by(self, frame: Frame) -> Bool {
-  shows(frame, @history(), @settings.gap_limit, @series.last_dropped())
-}
-
-// A point that has passed the chart's own left edge falls in a view's column x, or to its right.
-pub spec fn Chart.has_forgotten(self, x: Int, view: View) -> Bool {
-  any point in @history() {
-    index_at(point.time, @series.width) < left_edge(@series, @settings, @now else 0)
-      and x_at(point.time, view) >= x
-  }
-}
-
-// The time of the last point to be dropped is enough to tell which columns are forgotten.
-pub proof fn forgetting_is_exact(chart: Chart, x: Int, view: View) {
-  claim is_forgotten(x, view, chart.series.last_dropped()) == chart.has_forgotten(x, view)
-}
-
-// A column that isn't forgotten has just the points, breaks and lines that it has in any other
-// chart of the same points at that width, such as one that started at it and forgot nothing.
-pub proof fn a_window_matches(
-  chart: Chart,
-  frame: Frame,
-  x: Int,
-  plain: Chart,
-  plain_frame: Frame,
-) {
-  spec plain_x = x + frame.view.first_index - plain_frame.view.first_index
-
-  require chart.is_shown_by(frame), plain.is_shown_by(plain_frame)
-  require identical(plain.history(), chart.history()),
-    plain.settings.gap_limit == chart.settings.gap_limit
-  require plain_frame.view.column_width == frame.view.column_width
-  require frame.forgotten <= x < frame.view.column_count
-  require plain_frame.forgotten <= plain_x < plain_frame.view.column_count
-
-  claim is_found_in(plain_frame, plain_x, frame, x) and is_found_in(frame, x, plain_frame, plain_x)
-
-  nothing_is_gained(snapshot(plain_frame, plain.series), snapshot(frame, chart.series), x)
-  nothing_is_lost(snapshot(plain_frame, plain.series), snapshot(frame, chart.series), x)
-}
-
-// Doubling the width matches having started at that width.
-pub proof fn doubling_matches(doubled: Chart, wide: Chart) {
-  require doubled.settings.when_full is :double_width
-  require wide.settings == Settings { ..doubled.settings, column_width: doubled.series.width }
-  require identical(wide.history(), doubled.history()), wide.now == doubled.now
-
-  claim if wide.window == doubled.window { wide.view() == doubled.view() }
-  claim identical(wide.series.settled.items(), doubled.series.settled.items())
-  claim identical(wide.series.unsettled, doubled.series.unsettled)
-
-  a_history_has_one_cut(
-    wide.series.settled.items(),
-    doubled.series.settled.items(),
-    doubled.history(),
-    doubled.series.width,
-    doubled.settings.gap_limit,
-  )
-}
+  // The chart keeps just the points in its own view, and gives up no detail for nothing.
+  claim if @now is some(now) { is_fitted(@series, @settings, now) }
+  claim has_reason_for_width(@series, @settings, @now else 0)
 
 pub fn Chart.new(settings: Settings) -> Chart {
   claim result.settings == settings and result.history().size == 0 and result.now is none
@@ -184,8 +119,9 @@ pub fn Chart.new(settings: Settings) -> Chart {
   Chart { settings, series: Series.new(settings.column_width, settings.gap_limit) }
 }
 
-// Adds a point, which may have the same time as the one before it, but not an earlier one. Once
-// the chart has a time, the point may be at most the jump limit after it.
+// Adds a point, which may have the same time as the one before it. It can't be earlier, since a
+// column's four points can't tell whether it would have closed a gap. Once the chart has a time,
+// the point may be at most the jump limit after it.
 pub fn Chart.add(edit self, time: Int, value: F64) fails Refusal {
   claim @settings == old @settings and identical(@last_frame(), (old self).last_frame())
   claim @window == old @window
@@ -322,9 +258,7 @@ pub fn Chart.view(self) -> View {
   claim if @window is some(window) {
     is_view_through(window, result, @series, @settings, @now else 0)
   } else {
-    result.column_count == @settings.column_count
-      and result.column_width == @series.width
-      and result.first_index == left_edge(@series, @settings, @now else 0)
+    is_own_view(result, @series, @settings, @now else 0)
   }
 
   now = @now else 0
@@ -344,90 +278,24 @@ pub fn Chart.view(self) -> View {
 // Returns what to draw, and what has changed since the last call. Its cost depends on the number of
 // columns in view and of the chart's columns under them, and not on the number of points.
 pub fn Chart.next_frame(edit self) -> Frame {
-  claim identical(self, Chart { ..old self, drawn: @drawn })
+  claim identical(self, Chart { ..old self, drawn: @drawn }) and identical(@last_frame(), result)
   claim result.view == @view() and @is_shown_by(result)
-  claim result.view.column_count == (@window?.column_count else @settings.column_count)
-  claim result.columns.size <= min(result.view.column_count, @settings.column_count)
-  claim is_cut_at(result.view.column_width, result.columns)
-  claim every column in result.columns {
-    summarizes(column, @history(), @settings.gap_limit)
-      and result.forgotten <= x_at(column.first.time, result.view) < result.view.column_count
-  }
-
-  claim is_line(result.segments, result.view, @history(), @settings.gap_limit)
   claim every column in result.columns { draws(result.segments, column) }
-  claim runs_left_to_right(result.segments)
+  claim if @window is none { @is_shown_whole_by(result) }
+  claim lists_its_changes(result, (old self).last_frame())
 
-  // With no window, the frame has all that the chart keeps, and no line leaves by the right edge.
-  claim if @window is none {
-    result.forgotten == 0
-      and traces(result.segments, result.columns)
-      and every n in @series.dropped_count()..@history().size {
-        any column in result.columns { covers(column, @history()[n], result.view) }
-      }
-  }
-
-  // A column is forgotten just if a point that has scrolled off the chart is in it or to its right.
-  claim 0 <= result.forgotten <= result.view.column_count
+  // The forgotten columns are the right ones, and a live window isn't all forgotten unless it's
+  // zoomed out too far.
   claim every x in 0..result.view.column_count {
     (x < result.forgotten) == @has_forgotten(x, result.view)
   }
 
-  // A live window's rightmost column isn't forgotten, unless it's wider than the whole chart.
-  claim if @window is some(window)
-      and window.end_time is none
-      and window.least_width <= @settings.column_count * @settings.column_width {
-    result.forgotten < result.view.column_count
-  }
+  claim if @has_narrow_live_window() { result.forgotten < result.view.column_count }
 
-  // Whatever the settings and the series, a frame is small enough to fit in memory.
-  claim result.columns.size <= 65_536 and result.changed.size <= 65_536
+  // However long the series is, the chart and its frame are small enough to fit in memory.
+  claim result.columns.size <= @series.column_count() <= @settings.column_count
+  claim result.columns.size <= result.view.column_count <= 65_536
   claim result.segments.size <= 4 * 65_536
-
-  // No line hides a stretch in which the source was quiet.
-  claim every segment in result.segments {
-    if segment.to_x - segment.from_x > 1 {
-      segment.to.time - segment.from.time <= @settings.gap_limit
-    }
-  }
-
-  // No spike is lost, unless it's out of view or in a forgotten column.
-  claim every point in @history() {
-    if result.forgotten <= x_at(point.time, result.view) < result.view.column_count {
-      any column in result.columns { covers(column, point, result.view) }
-    }
-  }
-
-  // With no window, none is out of view unless it has scrolled away.
-  claim if @window is none {
-    every point in @history() {
-      if @settings.when_full is :double_width or x_at(point.time, result.view) >= 0 {
-        any column in result.columns { covers(column, point, result.view) }
-      }
-    }
-  }
-
-  // A chart that scrolls has gone no further than the latest time that it was given.
-  claim if @window is none and @settings.when_full is :scroll {
-    x_at(@now else 0, result.view) == @settings.column_count - 1
-  }
-
-  // A chart that doubles starts at its first point and reaches the latest time.
-  claim if @window is none and @settings.when_full is :double_width {
-    x_at(@history().first()?.time else @now else 0, result.view) == 0
-      and x_at(@now else 0, result.view) < @settings.column_count
-  }
-
-  // No detail is given up for nothing: a chart that has doubled wouldn't fit at half its width.
-  claim if @window is none { result.view.column_width == @series.width }
-  claim is_doubled_from(@settings.column_width, @series.width)
-  claim if @series.width != @settings.column_width {
-    @settings.when_full is :double_width
-      and @history().first() is some(start)
-      and outgrows(start.time, @now else 0, @series.width / 2, @settings.column_count)
-  }
-
-  claim identical(@last_frame(), result) and lists_its_changes(result, (old self).last_frame())
 
   var frame = build_frame(@view(), @series)
   mark_changes(edit frame, @drawn, @series)
@@ -468,63 +336,4 @@ fn make_room(edit series: Series, settings: Settings, now: Time) {
       series.double_width()
     }
   }
-}
-
-// The index of the column at the left edge.
-spec fn left_edge(series: Series, settings: Settings, now: Int) -> Int {
-  match settings.when_full {
-    :scroll => index_at(now, series.width) - settings.column_count + 1
-    :double_width => index_at(series.history.first()?.time else now, series.width)
-  }
-}
-
-spec fn has_dropped_none_in_view(series: Series, settings: Settings, now: Int) -> Bool {
-  dropped = series.dropped_count()
-  dropped == 0
-    or (settings.when_full is :scroll
-      and series.history.get(dropped - 1) is some(point)
-      and index_at(point.time, series.width) < left_edge(series, settings, now))
-}
-
-// The view reaches now, and the series holds exactly the columns that are in it.
-spec fn is_fitted(series: Series, settings: Settings, now: Int) -> Bool {
-  left = left_edge(series, settings, now)
-  has_dropped_none_in_view(series, settings, now)
-    and index_at(now, series.width) < left + settings.column_count
-    and if series.history.get(series.dropped_count()) is some(oldest) {
-      index_at(oldest.time, series.width) >= left
-    }
-}
-
-// The width is still the one that was asked for, unless the series has outgrown both that and half
-// of the present width.
-spec fn has_reason_for_width(series: Series, settings: Settings, now: Int) -> Bool {
-  series.width == settings.column_width
-    or (settings.when_full is :double_width
-      and is_doubled_from(settings.column_width, series.width)
-      and series.history.first() is some(start)
-      and outgrows(start.time, now, settings.column_width, settings.column_count)
-      and outgrows(start.time, now, series.width / 2, settings.column_count))
-}
-
-// The view is the window's, for a chart whose latest time is now.
-spec fn is_view_through(
-  window: Window,
-  view: View,
-  series: Series,
-  settings: Settings,
-  now: Int,
-) -> Bool {
-  (count, width) = (view.column_count, view.column_width)
-  least_multiple = (index_at(window.least_width - 1, series.width) + 1) * series.width
-  start = series.history.first()?.time else now
-  count == window.column_count
-    and if window.end_time is none and settings.when_full is :double_width {
-      x_at(start, view) == 0
-        and x_at(now, view) < count
-        and is_doubled_from(least_multiple, width)
-        and (width == least_multiple or outgrows(start, now, width / 2, count))
-    } else {
-      width == least_multiple and x_at(window.end_time else now, view) == count - 1
-    }
 }

@@ -1,5 +1,7 @@
 part of livechart
 
+// The lemmas that next_frame uses.
+
 proof fn a_frame_has_the_right_columns(chart: Chart, frame: Frame) {
   spec (view, series) = (frame.view, chart.series)
 
@@ -41,9 +43,7 @@ proof fn the_latest_column_is_kept(chart: Chart, view: View) {
 
   require if chart.window is some(window) { is_view_through(window, view, series, settings, now) }
 
-  claim if chart.window is some(window)
-      and window.end_time is none
-      and window.least_width <= settings.column_count * settings.column_width {
+  claim if chart.has_narrow_live_window() {
     not is_forgotten(view.column_count - 1, view, series.last_dropped())
   }
 
