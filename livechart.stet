@@ -9,12 +9,12 @@ pub module
 must not panic
 must terminate
 
-part promises, proofs/livechart, proofs/looking, proofs/revising
+part promises, proofs/calls, proofs/livechart, proofs/looking, proofs/revising
 
 import ./changes { Drawn, mark_changes }
 import ./column { max_time }
 import ./frame { build_frame }
-import ./proofs/columns { a_history_has_one_cut, columns_need_room, fills_slot, slots_ascend }
+import ./proofs/columns { a_history_has_one_cut, columns_need_room, slots_ascend }
 import ./proofs/snapshots {
   Snapshot, columns_fill_their_slots, is_true, nothing_is_gained, nothing_is_lost, snapshot,
 }

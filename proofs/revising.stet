@@ -1,5 +1,7 @@
 part of livechart
 
+import ./columns { fills_slot }
+
 // Revising moves nothing in time. It leaves a chart timed like one that wasn't revised, each later
 // call keeps the two that way, and such charts differ in nothing that depends on time.
 
@@ -19,26 +21,11 @@ fn revising_keeps_the_timing(edit revised: Chart, other: Chart, time: Int, value
   revised.revise(time, value) catch _ {}
 }
 
-fn adding_ignores_revisions(edit a: Chart, edit b: Chart, time: Int, value: F64) -> Bool {
+fn calls_ignore_revisions(edit a: Chart, edit b: Chart, call: Call) -> Bool {
   proved require are_timed_alike(a, b)
   claim result and are_timed_alike(a, b)
 
-  var a_refusal: Refusal? = none, b_refusal: Refusal? = none
-  a.add(time, value) catch refusal { a_refusal = refusal }
-  b.add(time, value) catch refusal { b_refusal = refusal }
-  a_refusal == b_refusal
-}
-
-// set_window, remove_window and next_frame need no such proof, since each claims that it changes
-// only the window or what's been drawn.
-fn advancing_ignores_revisions(edit a: Chart, edit b: Chart, time: Int) -> Bool {
-  proved require are_timed_alike(a, b)
-  claim result and are_timed_alike(a, b)
-
-  var a_refusal: Refusal? = none, b_refusal: Refusal? = none
-  a.advance_to(time) catch refusal { a_refusal = refusal }
-  b.advance_to(time) catch refusal { b_refusal = refusal }
-  a_refusal == b_refusal
+  a.answer(call) == b.answer(call)
 }
 
 fn frames_ignore_revisions(edit a: Chart, edit b: Chart) -> ProofOnly<Bool> {
