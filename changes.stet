@@ -4,12 +4,8 @@ part proofs/changes
 
 import ./column { Point, Time }
 import ./frame { Frame, Segment }
-import ./proofs/snapshots {
-  Snapshot, are_comparable, is_untouched, nothing_is_gained, nothing_is_lost, shift, snapshot,
-}
 import ./rules {
-  are_positions, continues, has_dropped_no_less, has_lost_line, has_new_line, is_forgotten, is_new,
-  is_unchanged, lists_its_changes, overlaps, shows,
+  are_positions, continues, has_dropped_no_less, has_new_line, is_new, lists_its_changes, shows,
 }
 import ./series { Series }
 import ./view { View }

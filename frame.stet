@@ -3,10 +3,8 @@
 part proofs/frame
 
 import ./column { Column, Point, Time }
-import ./proofs/columns { ends_in_its_column }
 import ./rules {
-  are_true_columns, are_true_segments, calls_for, counts_forgotten, draws, ends_at, follows_break,
-  has_segments_for, is_crossing, is_cut_at, is_honest, is_in_order, is_line, is_visible, joins,
+  calls_for, counts_forgotten, draws, ends_at, has_segments_for, is_cut_at, is_line,
   runs_left_to_right, shows, summarizes, touches, traces, x_at,
 }
 import ./series { Series }

@@ -14,18 +14,8 @@ part promises, proofs/calls, proofs/livechart, proofs/looking, proofs/revising
 import ./changes { Drawn, mark_changes }
 import ./column { max_time }
 import ./frame { build_frame }
-import ./proofs/columns { a_history_has_one_cut, columns_need_room, slots_ascend }
-import ./proofs/snapshots {
-  Snapshot, columns_fill_their_slots, is_true, nothing_is_gained, nothing_is_lost, snapshot,
-}
-import ./proofs/widths {
-  doubling_keeps_a_fit, doubling_keeps_a_multiple, doublings_nest, widening_divides_the_index,
-}
-import ./rules {
-  breaks_ignore_values, covers, draws, has_dropped_no_less, index_at, is_doubled_from, is_extended,
-  is_forgotten, is_found_in, is_revised, joins, lists_its_changes, outgrows, shows, summarizes,
-  traces, x_at,
-}
+import ./proofs/widths { doubling_keeps_a_multiple }
+import ./rules { draws, has_dropped_no_less, is_extended, is_revised, lists_its_changes }
 import ./series { Series }
 import ./view
 import ./window { Window }

@@ -1,5 +1,11 @@
 part of livechart
 
+import ./proofs/columns { a_history_has_one_cut }
+import ./proofs/snapshots { nothing_is_gained, nothing_is_lost, snapshot }
+import ./rules {
+  covers, index_at, is_doubled_from, is_forgotten, is_found_in, outgrows, shows, traces, x_at,
+}
+
 // The terms that livechart.stet's claims are written in, and the promises that aren't about one
 // call. None of this is compiled.
 

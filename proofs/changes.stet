@@ -1,5 +1,10 @@
 part of changes
 
+import ../rules { has_lost_line, is_forgotten, is_unchanged, overlaps }
+import ./snapshots {
+  Snapshot, are_comparable, is_untouched, nothing_is_gained, nothing_is_lost, shift, snapshot,
+}
+
 // Of the columns that were already in view, those that changed_columns marks are those that differ.
 proof fn a_frame_is_repainted_exactly(drawn: Drawn, frame: Frame, series: Series) {
   spec last = drawn.frame

@@ -1,5 +1,11 @@
 part of frame
 
+import ../rules {
+  are_true_columns, are_true_segments, follows_break, is_crossing, is_honest, is_in_order,
+  is_visible, joins,
+}
+import ./columns { ends_in_its_column }
+
 // This is the one line that leaves by the right edge, or none if there isn't one.
 spec fn is_line_out(
   line_out: Segment?,

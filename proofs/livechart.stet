@@ -1,5 +1,9 @@
 part of livechart
 
+import ../rules { index_at, is_forgotten, traces, x_at }
+import ./columns { columns_need_room, slots_ascend }
+import ./widths { widening_divides_the_index }
+
 // The lemmas that next_frame uses.
 
 proof fn a_frame_has_the_right_columns(chart: Chart, frame: Frame) {

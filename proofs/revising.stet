@@ -1,6 +1,9 @@
 part of livechart
 
+import ../rules { breaks_ignore_values, covers, index_at, joins, summarizes }
 import ./columns { fills_slot }
+import ./snapshots { Snapshot, columns_fill_their_slots, is_true, snapshot }
+import ./widths { doubling_keeps_a_fit, doublings_nest }
 
 // Revising moves nothing in time. It leaves a chart timed like one that wasn't revised, each later
 // call keeps the two that way, and such charts differ in nothing that depends on time.
