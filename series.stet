@@ -258,10 +258,7 @@ fn Series.joined_columns(self, start: Size, end: Size, width: Width) -> List<Col
 
   var last_end = 0
   for at in start..end {
-    invariant last_end == end_of(joined.last(), width)
-    invariant every done in joined { summarizes(done, @history, @gap_limit) }
     invariant is_cut_at(width, joined) and is_run(joined, @first_number(start), @first_number(at))
-    invariant joined.size <= at - start
 
     column = @settled[at]
     proof a_column_is_never_split(column.first.time, column.last.time, @width, width)

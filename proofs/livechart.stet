@@ -16,6 +16,7 @@ proof fn a_frame_has_the_right_columns(chart: Chart, frame: Frame) {
   claim every x in 0..view.column_count {
     (x < frame.forgotten) == chart.has_forgotten(x, view)
   } by {
+    // The frame counts from the last dropped point, which stands for them all.
     forgetting_is_exact(chart, x, view)
   }
 
@@ -34,6 +35,7 @@ proof fn a_frame_has_the_right_columns(chart: Chart, frame: Frame) {
     columns_need_room(frame.columns, view.column_width, frame.columns.size - 1)
   }
 
+  // Each column takes a slot of its own, and the chart's view has only so many.
   if series.settled.size > 0 {
     columns_need_room(series.settled.items(), series.width, series.settled.size - 1)
   }

@@ -24,6 +24,7 @@ pub proof fn a_column_is_never_split(first: Int, last: Int, width: Int, multiple
     index_at(first, multiple) == index_at(last, multiple)
   }
 
+  // Each wide index depends only on the narrow one.
   widening_divides_the_index(first, width, multiple / width)
   widening_divides_the_index(last, width, multiple / width)
 }
