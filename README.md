@@ -2,7 +2,15 @@
 
 Reduces an endless series to the first, last, lowest and highest point in each chart column, so that spikes and gaps survive at any length. You add timestamped values, and each frame gives you line segments to draw and the columns that changed. Memory and the cost of a frame depend only on the number of columns. To resize, zoom, pause or look back, use a [window](#windows). To plot a value that's still changing, [revise](#revising-the-newest-point) it.
 
-Add it to a program with `stet add PATH/TO/THIS/FOLDER charts/livechart`, and then:
+With `LIVECHART` set to this folder's full path, these commands make a program that has the package:
+
+```sh
+stet new plot tool empty
+cd plot
+stet add "$LIVECHART" charts/livechart
+```
+
+Save this as src/main.stet, and run it with `stet run src/main.stet`. The other examples run the same way.
 
 ```stet
 import charts/livechart { Chart, Settings }
@@ -71,109 +79,17 @@ Each plot keeps its own window and its own picture. To draw one:
 4. **Repaint in full,** unless this plot drew the chart's previous frame, and at the same scale. Only then may it move its picture left by `scrolled`, and clear and repaint just the columns in `changed`.
 5. **Paint a column from `segments_at(x)`,** clipped to that column and to the scale. Draw any segment whose ends land on one pixel as a dot, since a line of no length may paint nothing. Shade the `forgotten` columns.
 
-In this program, a paused plot and a live one share a chart. All but its import and `main` is [demo/drawing.stet](demo/drawing.stet), which you can copy.
+[demo/drawing.stet](demo/drawing.stet) follows those steps, and draws in text. Copy it into your program, with its import changed to the name that you gave the package:
+
+```sh
+sed 's|^import livechart|import charts/livechart|' "$LIVECHART/demo/drawing.stet" > src/drawing.stet
+```
+
+This program uses it to draw a paused plot and a live one, which share a chart.
 
 ```stet
-import charts/livechart { Chart, Frame, Settings }
-
-pub const row_count = 12
-
-// A chart for any number of plots. Count every frame that's taken from it, as draw does.
-pub data Source { chart: Chart, frame_count: Int = 0 }
-
-pub data Window { column_count: Int, least_width: Int, end_time: Int? = none }
-
-// A plot stays with one source. last_frame is the number of the frame that its picture shows.
-pub data Plot { window: Window? = none, picture: Picture = Picture {}, last_frame: Int? = none }
-
-pub fn Plot.draw(edit self, edit source: Source) {
-  if @window is some(window) {
-    source.chart.set_window(window.column_count, window.least_width, window.end_time)
-  } else {
-    source.chart.remove_window()
-  }
-
-  frame = source.chart.next_frame()
-  @picture.paint(frame, scale_of(frame), drew_previous: @last_frame == source.frame_count)
-  source.frame_count += 1
-  @last_frame = source.frame_count
-}
-
-// The values at the bottom and the top of a picture.
-pub data Scale { low: F64, high: F64 }
-
-fn scale_of(frame: Frame) -> Scale {
-  if frame.value_range() is some((low, high)) and low < high { return Scale { low, high } }
-
-  // With no segments there's no line to draw, so any scale will do.
-  ends = frame.segments.flat_map(line => [F64(line.from.value), F64(line.to.value)])
-  Scale { low: ends.min() else 0.0, high: ends.max() else 0.0 }
-}
-
-// A picture is kept from frame to frame, as a canvas would be. Each strip is one column of its
-// pixels, from the bottom up.
-pub type Strip = [Bool; row_count]
-pub data Picture { strips: List<Strip> = [], scale: Scale? = none, forgotten: Int = 0 }
-
-const blank: Strip = [false; row_count]
-
-// What has scrolled and changed serves only the picture that shows the chart's previous frame.
-pub fn Picture.paint(edit self, frame: Frame, scale: Scale, drew_previous: Bool) {
-  claim @strips.size == frame.view.column_count
-
-  count = frame.view.column_count
-  if drew_previous and @scale == scale {
-    @strips.remove_range(0, frame.scrolled)
-    @strips.truncate(count)
-    @strips.grow_to(count, blank)
-    for x in frame.changed { @strips[x] = paint_strip(frame, x, scale) }
-  } else {
-    @strips = List.filled_by(count, x => paint_strip(frame, x, scale))
-  }
-
-  @scale = scale
-  @forgotten = frame.forgotten
-}
-
-// Fills the rows that each segment passes through on its way across column x. Both ends count, so a
-// segment whose ends land on one pixel is a dot.
-fn paint_strip(frame: Frame, x: Int, scale: Scale) -> Strip {
-  var strip = blank
-  for line in frame.segments_at(x) {
-    (from, to) = (scale.height_of(line.from.value), scale.height_of(line.to.value))
-    (run, middle) = (F64(line.to_x - line.from_x), F64(x - line.from_x))
-    entry = if x == line.from_x { from } else { from + (to - from) * ((middle - 0.5) / run) }
-    exit = if x == line.to_x { to } else { from + (to - from) * ((middle + 0.5) / run) }
-    (low, high) = (min(entry, exit), max(entry, exit))
-
-    // A line is clipped, but its end stays at the edge, so that a fixed scale can't hide a spike.
-    if x < line.to_x and (high < 0.0 or low > 1.0) { continue }
-    for row in row_of(low)..=row_of(high) { strip[row] = true }
-  }
-
-  strip
-}
-
-// Returns 0 at the bottom and 1 at the top. The halving and the clamp keep any value's height, and
-// the difference between two heights, from overflowing.
-fn Scale.height_of(self, value: F64) -> F64 {
-  if @low == @high { return 0.5 }
-  k = if (max(value, @high) - min(value, @low)).is_finite() { 1.0 } else { 0.5 }
-  ((k * value - k * @low) / (k * @high - k * @low)).clamp(-1e300, 1e300)
-}
-
-fn row_of(height: F64) -> Int { (height * F64(row_count)).to_int_clamped(0, row_count - 1) }
-
-// Forgotten columns are shaded, to tell them from a silence.
-pub fn Picture.print(self) {
-  for row in reverse 0..row_count {
-    pixels = List.filled_by(@strips.size, x => {
-      if @strips[x][row] { "#" } else if x < @forgotten { "." } else { " " }
-    })
-
-    Console.print("|{pixels.join("")}|")
-  }
-}
+import charts/livechart { Chart, Settings }
+import ./drawing { Plot, Source, Window }
 
 fn main() {
   settings = Settings { column_count: 40, column_width: 10, gap_limit: 15, when_full: :scroll }
@@ -357,7 +273,7 @@ These hold for any settings, any windows and any series of calls.
 
 ## What's only tested
 - That a plot that's [drawn as above](#drawing) has the same picture as one drawn afresh from its frame, that every point which its columns keep has its pixel painted, and that no pixel is painted away from a segment. [demo/drawing.tests](demo/drawing.tests) tries that on generated series and windows, with up to four plots to a chart. Comparing with a fresh picture also covers the demo's plot, and in [test/two_plots.stet](test/two_plots.stet), plots of 800 and 65,536 columns.
-- That each example here prints what's shown, and that the one in Drawing is the code that those tests run. [test/readme.sh](test/readme.sh) checks both.
+- That each example here prints what's shown. [test/readme.sh](test/readme.sh) sets them up with this page's own commands, and runs them.
 - The text of each `Refusal`, `RevisionRefusal` and `WindowRefusal`, and which reason a window gets if several apply.
 - That `ColumnCount.of` accepts 2 and 65,536, and that it and `Settings` refuse the counts just outside those.
 - That the limit on times, and on a window's least width, is 4 × 10^18, that `no_gap_limit` never breaks the line, and that a jump limit that's left out refuses nothing. The proofs take those constants as they find them.

@@ -1,3 +1,6 @@
+// Draws a chart's frames as the five steps in the README say, in pictures of text. To use it in a
+// program of your own, copy it and change this import to the name that you gave the package.
+
 import livechart { Chart, Frame }
 
 pub const row_count = 12
@@ -70,7 +73,9 @@ fn paint_strip(frame: Frame, x: Int, scale: Scale) -> Strip {
     exit = if x == line.to_x { to } else { from + (to - from) * ((middle + 0.5) / run) }
     (low, high) = (min(entry, exit), max(entry, exit))
 
-    // A line is clipped, but its end stays at the edge, so that a fixed scale can't hide a spike.
+    // A line is clipped, but in its last column it stays at the edge, so that a fixed scale can't
+    // hide a spike. Sparing that end is enough: if the line starts at a point in view, then another
+    // segment or a dot ends at that point, and has painted it.
     if x < line.to_x and (high < 0.0 or low > 1.0) { continue }
     for row in row_of(low)..=row_of(high) { strip[row] = true }
   }

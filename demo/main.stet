@@ -7,24 +7,25 @@ import ./drawing { Picture, Scale }
 const scale = Scale { low: 0.0, high: 100.0 }
 const minute = 60_000
 
-type Plot { chart: Chart, picture: Picture = Picture {} }
+// A picture on a fixed scale, with a chart of its own. To share a chart, use drawing.Plot.
+type Panel { chart: Chart, picture: Picture = Picture {} }
 
 fn settings_of(when_full: WhenFull, column_width: Int) -> Settings {
   Settings { column_count: 72, column_width, gap_limit: 500, when_full }
 }
 
-fn Plot.new(when_full: WhenFull, column_width: Int) -> Plot {
-  Plot { chart: Chart.new(settings_of(when_full, column_width)) }
+fn Panel.new(when_full: WhenFull, column_width: Int) -> Panel {
+  Panel { chart: Chart.new(settings_of(when_full, column_width)) }
 }
 
-fn Plot.repaint(edit self) {
+fn Panel.repaint(edit self) {
   claim @picture.strips.size == @chart.view().column_count
 
-  // This plot draws all of its chart's frames. For plots that share a chart, use drawing.Plot.
+  // Nothing else takes this chart's frames, so the picture always shows the previous one.
   @picture.paint(@chart.next_frame(), scale, drew_previous: true)
 }
 
-fn Plot.print(self, title: Str) {
+fn Panel.print(self, title: Str) {
   Console.print("{title}, at {@chart.view().column_width} ms per column")
   @picture.print()
 }
@@ -37,17 +38,17 @@ fn reading_at(time: Int) -> F64? {
 }
 
 fn main() {
-  var plots = [Plot.new(:double_width, 50), Plot.new(:scroll, 8000)]
+  var panels = [Panel.new(:double_width, 50), Panel.new(:scroll, 8000)]
   for time in 0..60 * minute {
-    for edit plot in plots {
-      if reading_at(time) is some(value) { plot.chart.add(time, value) }
+    for edit panel in panels {
+      if reading_at(time) is some(value) { panel.chart.add(time, value) }
       if time % 1000 == 999 {
-        plot.chart.advance_to(time)
-        plot.repaint()
+        panel.chart.advance_to(time)
+        panel.repaint()
       }
     }
   }
 
-  plots[0].print("The whole hour")
-  plots[1].print("The last few minutes")
+  panels[0].print("The whole hour")
+  panels[1].print("The last few minutes")
 }

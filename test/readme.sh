@@ -1,28 +1,22 @@
 #!/bin/sh
-# Runs each of the README's examples in a project of its own, and compares what it prints with the
-# block that follows it. The way to draw has to be the code that demo/drawing.tests checks.
+# Makes a program with the README's commands. Then runs each of the README's examples in it, and
+# compares what it prints with the block that follows it.
 set -eu
 
-package=$PWD
+LIVECHART=$PWD
 scratch=$(mktemp -d)
 trap 'rm -rf "$scratch"' EXIT
 
 awk -v folder="$scratch" '
-  /^## / { section = $2 }
-  /^```stet$/ { count += 1; name = folder "/" count "-" section; file = name ".stet"; next }
+  /^```sh$/ { file = folder "/setup.sh"; next }
+  /^```stet$/ { count += 1; name = folder "/" count; file = name ".stet"; next }
   /^```text$/ { file = name ".txt"; next }
   /^```$/ { file = ""; next }
   file != "" { print > file }
 ' README.md
 
-# The example has its own import, and ends with a blank line and main.
-sed '1d; /^fn main/,$d' "$scratch"/*-Drawing.stet | sed '$d' > "$scratch/shown"
-sed 1d demo/drawing.stet | diff - "$scratch/shown"
-
-stet new "$scratch/caller" tool empty
-cd "$scratch/caller"
-stet add "$package" charts/livechart
-rm -f src/main.tests
+cd "$scratch"
+. ./setup.sh
 for example in "$scratch"/*.stet; do
   cp "$example" src/main.stet
   stet run src/main.stet > "$scratch/printed"
