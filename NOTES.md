@@ -18,7 +18,6 @@ None.
 12. On a chart that scrolls, a live window's rightmost column is never forgotten if its least width is at most the chart's column count times its width.
 
 ## Other rules
-- Columns start at multiples of their width, counted from time 0, so two charts of the same width line up. A chart that doubles may therefore start with a partly filled column.
 - Points with the same time keep the order that they came in. Each point's `number` counts those accepted before it.
 - Where points tie for a column's lowest or highest, the earliest is kept, even if the tie comes from a revision.
 - A break is counted in the column of the point that ends it. A silence that's still going on isn't counted yet.

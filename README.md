@@ -1,7 +1,12 @@
 # livechart
 
-Reduces an endless series to the first, last, lowest and highest point in each chart column, so that spikes and gaps survive at any length. You add timestamped values, and each frame gives you line segments to draw and the columns that changed. Memory and the cost of a frame depend only on the number of columns. To resize, zoom, pause or look back, use a [window](#windows). To plot a value that's still changing, [revise](#revising-the-newest-point) it.
+livechart is a Stet package for live plots. A plot that's a few hundred pixels wide can't redraw millions of points on every frame, so the package keeps only the first, last, lowest and highest point in each of its columns. Spikes and gaps survive however long the series runs, while memory and the cost of a frame depend only on the number of columns.
 
+You add timestamped values to a `Chart`, and ask it for a `Frame` whenever you want to draw. The frame has line segments, and says which columns have changed since the last one. You can also look at a chart through a [window](#windows), to resize, zoom, pause or look back, and [revise](#revising-the-newest-point) a value that's still changing.
+
+It's [proved](#whats-proved) that a frame loses no spike, hides no gap between its columns and invents no point, and that no call panics. Turning frames into pixels is [only tested](#whats-only-tested).
+
+## Getting started
 With `LIVECHART` set to this folder's full path, these commands make a program that has the package:
 
 ```sh
@@ -37,7 +42,9 @@ fn main() {
 (3, 4) to (3, 4)
 repaint [3]
 ```
-The third segment is a dot, for a point that stands alone after a break. [Drawing](#drawing) shows how to turn frames into pictures. [demo/main.stet](demo/main.stet) is a whole plot that scrolls and repaints only what changed. Build it with `stet build demo/main.stet -o tmp/demo`.
+The first five points share column 0, where the spike to 9 survives. The third segment is a dot, for a point that stands alone after a break. The point that's added last changes only column 3.
+
+[Drawing](#drawing) shows how to turn frames into pictures. For a whole plot that scrolls and repaints only what changed, run `stet run demo/main.stet` in this folder.
 
 ## Settings
 Times are Ints in any unit, up to 4 × 10^18 either side of 0, so nanoseconds since 1970 fit.
@@ -55,21 +62,20 @@ A setting that's out of range panics, so check one from outside with `ColumnCoun
 ## Calls
 | Call | What it does |
 |-|-|
-| `chart.add(time, value)` | Adds a point. It fails with a `Refusal` if the time is out of range, before the last point's or beyond the jump limit, or the value is NaN or infinite. It also fails once the chart has taken 2^63 points, which is 292 years at a billion a second. |
+| `chart.add(time, value)` | Adds a point. It fails with a `Refusal`, and changes nothing, if the time is out of range (`:time_out_of_range`), before the last point's (`:out_of_order`) or beyond the jump limit (`:time_jump`), or the value is NaN or infinite (`:not_finite`). It also fails once the chart has taken 2^63 points (`:too_many_points`), which is 292 years at a billion a second. The chart can still be drawn after that. |
 | `chart.revise(time, value)` | Gives the [newest point](#revising-the-newest-point) a new value. It fails with a `RevisionRefusal`, and changes nothing, if the chart has no point (`:no_point`) or the time isn't the newest point's (`:not_newest_time`), or else if the value is NaN or infinite (`:value_not_finite`). |
 | `chart.advance_to(time)` | Moves the chart on while the source is quiet. Call it with your clock before each frame. Points from before that time are still accepted. It fails only if the time is out of range. |
 | `chart.set_window(column_count, least_width, end_time)` | Sets or replaces the [window](#windows). Leave out `end_time` for a live one. It fails with a `WindowRefusal`, and changes nothing, if one of the three is out of range. |
 | `chart.remove_window()` | Goes back to the chart's own view. |
 | `chart.next_frame()` | Returns a `Frame`. |
-| `chart.view()`, `frame.view` | Has the current `column_count` and `column_width`, and `x(time)`, the column that a time falls in. It takes any Int, even a time that `add` would refuse. |
+| `chart.view()`, `frame.view` | Has the current `column_count` and `column_width`, and the `first_index` that you need to [label the time axis](#labeling-the-time-axis). |
+| `view.x(time)` | Returns the column that a time falls in, counting from 0 at the left edge. It takes any Int, even a time that `add` would refuse. |
 | `frame.segments` | The whole picture, in time order. Clip it, since the first may come in from a negative x, and the last may leave by a window's right edge. |
 | `frame.columns` | Each column that has points and isn't forgotten: its `first`, `last`, `low` and `high`, and its number of `breaks`, which lets you mark gaps that have become too narrow to see. |
 | `frame.scrolled`, `frame.changed` | How many columns the picture has moved left since the chart's previous frame, and which columns differ after that. They serve only the plot that drew that frame. See [Drawing](#drawing). |
 | `frame.forgotten` | How many of a window's columns, from the left, are forgotten. Shade them differently from a silence. It's 0 with no window. |
 | `frame.segments_at(x)` | The segments that it takes to repaint one column. |
 | `frame.value_range()` | The lowest and highest value in the columns shown, if they have any points. A line that passes an edge, or comes from a forgotten column, may be outside that range. It [isn't always enough](#drawing) for a vertical scale. |
-
-[bench/main.stet](bench/main.stet) runs 100 million points through 800 columns, which take under 1 MB. It took about 6 ns a point, or 30 ns if each starts a new column, and 50 µs a frame. At the limit of 65,536 columns, a full chart and two of its frames took about 80 MB, measured as the peak of [test/widest.stet](test/widest.stet).
 
 ## Drawing
 Each plot keeps its own window and its own picture. To draw one:
@@ -135,6 +141,28 @@ live
 |    # #             |
 |    # #             |
 |##### ##############|
+```
+
+## Labeling the time axis
+Columns start at multiples of their width, counted from time 0, so two charts of the same width line up, and a chart that doubles may start with a partly filled column. A view's `first_index` says which multiple is at its left edge. Column x therefore starts at `(first_index + x) * column_width`.
+
+```stet
+import charts/livechart { Chart, Settings }
+
+fn main() {
+  settings = Settings { column_count: 4, column_width: 10, gap_limit: 15, when_full: :scroll }
+  var chart = Chart.new(settings)
+  chart.add(-25, 1.0)
+
+  view = chart.next_frame().view
+  starts = List.filled_by(view.column_count, x => (view.first_index + x) * view.column_width)
+  Console.print("the first index is {view.first_index}, so the columns start at {starts}")
+  Console.print("the point is at x = {view.x(-25)}")
+}
+```
+```text
+the first index is -6, so the columns start at [-60, -50, -40, -30]
+the point is at x = 3
 ```
 
 ## Revising the newest point
@@ -215,8 +243,6 @@ Each frame is compared with the chart's last, whichever plot that was for and wh
 ### How many columns to keep
 Make the chart's `column_width` the finest that you'll want to zoom in to, since a window can't be finer. Then keep the time that you want to look back over, divided by that width. Add the longest pause that you expect, since the chart scrolls on meanwhile. With 65,536 columns, an 800-pixel plot can zoom in about 80 times. A chart that doubles forgets nothing, but its finest width doubles with it, and it may be only half full, so give it twice as many.
 
-Windows don't slow adding. A frame's cost grows with the window's columns and the chart's columns under it, which a binary search finds. On a full chart of 65,536 columns, which takes about 13 MB, [bench/main.stet](bench/main.stet) measured an 800-column frame at about 0.1 ms zoomed all the way in, and 0.7 ms zoomed out to the whole chart.
-
 ## Wrong times
 A chart's latest time is the latest that `add` or `advance_to` has accepted. It never goes back, so one wrong time far ahead would scroll the picture away, or squeeze it into one column, for good. Set a `jump_limit`, and `add` refuses a point that's more than that after the latest time, with `:time_jump`. Exactly the limit is accepted. If there's another reason to refuse the point, that one is given.
 
@@ -227,8 +253,13 @@ A chart can't tell a wrong time from a long silence, so this leaves some things 
 - The limit only looks ahead. A first point far in the past is accepted even after `advance_to`, so that you can set the clock and then load older points. On a chart that doubles, a wrong one squeezes the rest into one column.
 - A wrong time within the limit is accepted, and then points are refused as out of order until they catch up with it.
 
+## Speed and memory
+[bench/main.stet](bench/main.stet) runs 100 million points through 800 columns, which take under 1 MB. It took about 6 ns a point, or 15 ns if each starts a new column, and 40 µs a frame. To time it yourself, build it with `stet build bench/main.stet -o tmp/bench`.
+
+Windows don't slow adding. A frame's cost grows with the window's columns and the chart's columns under it, which a binary search finds. On a full chart of 65,536 columns, which takes about 13 MB, an 800-column frame took about 40 µs zoomed all the way in, and 0.4 ms zoomed out to the whole chart. Such a chart and two of its own frames took about 80 MB, measured as the peak of [test/widest.stet](test/widest.stet).
+
 ## What's proved
-These hold for any settings, any windows and any series of calls.
+Stet's prover has shown that these hold for any settings, any windows and any series of calls.
 
 **Points**
 - Every point in a frame is one that was added, with the value that it was last given. Columns and segments are in time order.
@@ -261,7 +292,7 @@ These hold for any settings, any windows and any series of calls.
 - `x(time)` is that time's column. If that's too far off to count, it's the lowest or the highest Int, on the same side of the chart.
 - `segments_at` gives just the segments that start in, end in or cross its column.
 - `value_range` is the lowest and the highest value in the frame's columns, and is none only if it has none.
-- `Picture.paint`, in [Drawing](#drawing), leaves a picture with just as many columns as its frame. Its pixels are only tested.
+- `Picture.paint`, in [demo/drawing.stet](demo/drawing.stet), leaves a picture with just as many columns as its frame. Its pixels are only tested.
 
 **Refusals and limits**
 - A call is refused only for the reasons in [Calls](#calls). The reason that it gives is true, and it changes nothing.
@@ -272,6 +303,8 @@ These hold for any settings, any windows and any series of calls.
 - No call panics or loops forever. That doesn't cover a machine that runs out of memory, or building `Settings` that are [out of range](#settings), which panics in your own code.
 
 ## What's only tested
+These are checked by tests, on some inputs, and aren't proved.
+
 - That a plot that's [drawn as above](#drawing) has the same picture as one drawn afresh from its frame, that every point which its columns keep has its pixel painted, and that no pixel is painted away from a segment. [demo/drawing.tests](demo/drawing.tests) tries that on generated series and windows, with up to four plots to a chart. Comparing with a fresh picture also covers the demo's plot, and in [test/two_plots.stet](test/two_plots.stet), plots of 800 and 65,536 columns.
 - That each example here prints what's shown. [test/readme.sh](test/readme.sh) sets them up with this page's own commands, and runs them.
 - The text of each `Refusal`, `RevisionRefusal` and `WindowRefusal`, and which reason a window gets if several apply.
@@ -280,3 +313,17 @@ These hold for any settings, any windows and any series of calls.
 - That a separate project which says `must not panic` and `must terminate` passes its own proofs. [test/import.sh](test/import.sh) builds one from [test/never_panics.stet](test/never_panics.stet), which makes every call with unchecked numbers.
 
 The tests also compare charts of 2 to 1000 columns with a plain one that keeps every point, with revisions, and with no window and through changing ones. Speed and memory are only measured.
+
+## Working on the package
+Run `stet prove` to check the proofs, and `stet test --scripts` to run the tests. [NOTES.md](NOTES.md) has the rules that a change has to keep.
+
+| Where | What's there |
+|-|-|
+| livechart.stet | The calls, each with its claims. |
+| series.stet, column.stet | What a chart keeps, and how it takes in a point. |
+| view.stet, window.stet | Which stretch of time is shown. |
+| frame.stet, changes.stet | Building a frame, and comparing it with the last one. |
+| promises.stet, rules.stet | The terms that the claims are written in, and the promises that aren't about one call. |
+| proofs/ | The lemmas, in a file for each module or subject. |
+| tests/ | The tests, in a file for each subject. tests/support/ has their helpers, and the plain model. |
+| test/ | Scripts that run whole programs. |
