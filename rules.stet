@@ -129,15 +129,6 @@ pub spec fn is_cut_at(width: Int, columns: [Column]) -> Bool {
     }
 }
 
-// The two lists start at the same point and end at the same point, or are both empty.
-pub spec fn has_same_ends(columns: [Column], others: [Column]) -> Bool {
-  (columns.size == 0) == (others.size == 0)
-    and if columns.size > 0 {
-      identical(columns[0].first, others[0].first)
-        and identical(columns[columns.size - 1].last, others[others.size - 1].last)
-    }
-}
-
 // The last column lies in the same slot as this time.
 pub spec fn ends_in_slot(columns: [Column], time: Int, width: Int) -> Bool {
   columns.last() is some(last) and index_at(last.last.time, width) == index_at(time, width)

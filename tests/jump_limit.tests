@@ -1,11 +1,11 @@
 // How a jump limit keeps one wrong time from spoiling a chart.
 
 import ../livechart { Chart, Point, Settings, WhenFull, renumber_newest_point }
-import ./support/charts { chart_of, lines, scrolling }
+import ./support/charts { chart_of, lines, four_columns }
 import ./support/inputs { Pause, Setup, Step }
 import ./support/trial { Trial, expect_agreement }
 
-const limited = Settings { ..scrolling, column_count: 4, jump_limit: 100 }
+const limited = Settings { ..four_columns, jump_limit: 100 }
 
 test "one wrong time is refused, and the good points on both sides of it are kept" {
   (when_full, scrolled, changed) = each((WhenFull.scroll, 1, [2, 3]), (:double_width, 0, [1, 2]))
@@ -81,7 +81,7 @@ test "a point is refused as a jump only if there's no other reason" {
 
 test "the longest jump is refused only by a limit that's shorter" {
   end = 4_000_000_000_000_000_000
-  var unlimited = chart_of(Settings { ..scrolling, column_count: 4 }, [(-end, 0)])
+  var unlimited = chart_of(four_columns, [(-end, 0)])
   expect unlimited.add(end, 0.0) succeeds
   var exact = chart_of(Settings { ..limited, jump_limit: 2 * end }, [(-end, 0)])
   expect exact.add(end, 0.0) succeeds

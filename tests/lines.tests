@@ -3,12 +3,12 @@
 
 import ../column { max_time }
 import ../livechart { Chart, Settings, WhenFull, kept_columns, no_gap_limit }
-import ./support/charts { chart_of, doubling, frame_of, kept_times, lines, scrolling }
+import ./support/charts { chart_of, doubling, four_columns, frame_of, kept_times, lines, scrolling }
 import ./support/inputs { Pixels, Setup, Step }
 import ./support/trial { Trial, expect_agreement }
 
 test "only a silence that's longer than the gap limit is a break" {
-  chart = chart_of(Settings { ..scrolling, column_count: 4 }, [(0, 0), (15, 0), (31, 0)])
+  chart = chart_of(four_columns, [(0, 0), (15, 0), (31, 0)])
   expect kept_columns(chart).map(column => column.breaks) == [0, 0, 1]
   expect kept_columns(chart).map(column => column.lead_in?.time) == [none, 0, none]
 }
