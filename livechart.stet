@@ -306,7 +306,9 @@ fn view_of(series: Series, settings: Settings, now: Time) -> View {
 // Returns the time that a chart which doubles has at its left edge.
 fn start_of(series: Series, now: Time) -> Time { series.oldest_time() else now }
 
-fn make_room(edit series: Series, settings: Settings, now: Time) {
+// Scrolls or widens the series until its view reaches now. It runs for each new column, so it's
+// inline, and leaves the long work of doubling to widen.
+inline fn make_room(edit series: Series, settings: Settings, now: Time) {
   proved require has_dropped_none_in_view(series, settings, now)
   proved require has_reason_for_width(series, settings, now)
 
@@ -316,14 +318,30 @@ fn make_room(edit series: Series, settings: Settings, now: Time) {
 
   match settings.when_full {
     :scroll => series.drop_columns_before(view_of(series, settings, now).first_index)
+    :double_width => widen(edit series, settings, now)
+  }
+}
 
-    // At a width above max_time, every time falls in one of two columns, so any series fits.
-    :double_width => while series.width <= max_time
-        and view_of(series, settings, now).x(now) >= settings.column_count {
-      invariant series.dropped_count() == 0 and has_reason_for_width(series, settings, now)
-      decreases Int.max_value() - series.width
+fn view_reaches(series: Series, settings: Settings, now: Time) -> Bool {
+  view_of(series, settings, now).x(now) < settings.column_count
+}
 
-      series.double_width()
-    }
+fn widen(edit series: Series, settings: Settings, now: Time) {
+  proved require settings.when_full is :double_width and series.dropped_count() == 0
+  proved require has_reason_for_width(series, settings, now)
+
+  claim is_fitted(series, settings, now) and has_reason_for_width(series, settings, now)
+  claim series.dropped_count() == 0
+  claim identical(series.history, old series.history) and series.gap_limit == old series.gap_limit
+
+  // Nearly every call ends here, which is quicker than setting up the loop.
+  if view_reaches(series, settings, now) { return }
+
+  // At a width above max_time, every time falls in one of two columns, so any series fits.
+  while series.width <= max_time and not view_reaches(series, settings, now) {
+    invariant series.dropped_count() == 0 and has_reason_for_width(series, settings, now)
+    decreases Int.max_value() - series.width
+
+    series.double_width()
   }
 }

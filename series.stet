@@ -6,7 +6,6 @@
 
 part proofs/series
 
-import hint
 import ./column { Column, GapLimit, Point, Time, Value }
 import ./proofs/columns { a_run_covers_its_points, absorbing_summarizes }
 import ./proofs/widths { a_column_is_never_split, index_is_below }
@@ -162,7 +161,6 @@ pub fn Series.double_width(edit self) {
   claim @width == 2 * old @width
   claim @dropped_count() == (old self).dropped_count()
 
-  hint.no_inline()  // This is rare, and a copy of it would slow each add that starts a column.
   width = 2 * @width
   @settled = Deque.of(@joined_columns(0, @settled.size, width))
   @width = width
@@ -177,7 +175,7 @@ pub fn Series.oldest_time(self) -> Time? {
 }
 
 // Returns a view's columns from first_x on, and the first run of points beyond its right edge.
-pub fn Series.columns_in(self, view: View, first_x: Size) -> (List<Column>, Column?) {
+pub inline fn Series.columns_in(self, view: View, first_x: Size) -> (List<Column>, Column?) {
   proved require view.column_width % @width == 0
     and counts_forgotten(first_x, view, @last_dropped())
 
